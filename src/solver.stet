@@ -76,10 +76,10 @@ pub spec fn holds(places: [TruePlace], pin: Pin) -> Bool {
   first.root == second.root and first.offset + pin.first.offset == second.offset + pin.second.offset
 }
 
-// Whether each block has an area of its own, and no node lies before the start of its area.
+// Whether each block starts an area of its own, and no node lies before the start of its area.
 pub spec fn is_anchored(places: [TruePlace], block_count: Int) -> Bool {
   every node, place in places {
-    place.offset >= 0 and (node >= block_count or place.root == node)
+    if node < block_count { place.root == node and place.offset == 0 } else { place.offset >= 0 }
   }
 }
 
