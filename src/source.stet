@@ -1,0 +1,94 @@
+// Splits a file into statements: drops comments, joins continued lines and folds case.
+
+pub type Form = free | fixed
+
+pub data Mistake { line: Int, message: Text }
+
+// In fixed form, these are the indexes of columns 6, 73 and 81.
+const continuation_mark = 5
+const sequence_start = 72
+const sequence_end = 80
+
+// Calls `handle` with each statement's first line number and its text, in capitals.
+pub fn each_statement<E>(source: [u8], form: Form, handle: fn(Int, Str) fails E) {
+  var statement = "", first_line = 0, number = 0, expects_more = false
+  for ended in (source.strip_prefix("\u{feff}") else source).split('\n') {
+    number += 1
+    text = ended.trim_end()
+    found = match form {
+      :free => free_line(text, expects_more)
+      :fixed => fixed_line(text, number)
+    }
+
+    line = found else continue
+
+    if not line.continues {
+      if first_line > 0 { handle(first_line, statement) }
+      statement.clear()
+      first_line = number
+    } else if first_line == 0 {
+      fail Mistake { line: number, message: "there's no statement for this line to continue" }
+    }
+
+    // The space keeps two words from being run together, so a word that's split is an error.
+    statement.add(line.code.utf8_lossy().upper_ascii())
+    statement.push(' ')
+    expects_more = line.expects_more
+  }
+
+  if expects_more {
+    fail Mistake { line: first_line, message: "the file ends after an &" }
+  }
+
+  if first_line > 0 { handle(first_line, statement) }
+}
+
+data Line { code: [u8], continues: Bool, expects_more: Bool = false }
+
+// Returns none for a comment or a blank line.
+fn free_line(text: [u8], continues: Bool) -> Line? {
+  whole = without_comment(text).trim()
+  if whole.is_empty() { return none }
+  code = if continues { whole.strip_prefix("&") else whole } else { whole }
+  Line { code: code.strip_suffix("&") else code, continues, expects_more: code.ends_with("&") }
+}
+
+// Returns none for a comment or a blank line.
+fn fixed_line(text: [u8], number: Int) -> Line? {
+  if text.is_empty() or text[0] is 'C' | 'c' | '*' { return none }
+  label = text.first_items(continuation_mark)
+  if label.trim_start().starts_with("!") { return none }
+  if not label.all(byte => byte == ' ' or byte.is_digit()) {
+    fail Mistake { line: number, message: "columns 1 to 5 may hold only spaces and a label" }
+  }
+
+  mark = text.get(continuation_mark) else return none
+  continues = mark is not ' ' | '0' | '\t'
+  rest = without_comment(text[continuation_mark + 1..]).trim_end()
+  code = rest.first_items(sequence_start - continuation_mark - 1)
+
+  // Some compilers read longer lines. Dropping part of a list would give a wrong map.
+  if continuation_mark + 1 + rest.size > sequence_end
+      or not rest[code.size..].all(byte => byte == ' ' or byte.is_digit() or byte.is_letter()) {
+    fail Mistake { line: number, message: "the statement runs past column 72" }
+  }
+
+  if not continues and code.trim().is_empty() { return none }
+  Line { code, continues }
+}
+
+fn without_comment(text: [u8]) -> [u8] {
+  if not text.has('!') { return text }
+  var quote: u8? = none
+  for at, byte in text {
+    if quote is some(open) {
+      if byte == open { quote = none }
+    } else if byte is '\'' | '"' {
+      quote = byte
+    } else if byte == '!' {
+      return text[..at]
+    }
+  }
+
+  text
+}

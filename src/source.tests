@@ -1,0 +1,34 @@
+fn statements(source: [u8], form: Form) -> List<Text> {
+  var found = List<Text>()
+  each_statement(
+    source,
+    form,
+    (line, text) => found.push("{line}: {text.words().list().join(" ")}"),
+  )
+  found
+}
+
+test "free form has comments after ! and continues after &" {
+  source = "\u{feff}! top\r\nreal a, & ! first\r\n\r\n  ! between\n  & b, &\n c\nend"
+  expect statements(source, :free) == ["2: REAL A, B, C", "7: END"]
+  expect statements("x = 'a!b' ! it's\n", :free) == ["1: X = 'A!B'"]
+  expect statements(concat(["end !", [u8(0xe9)]]), :free) == ["1: END"]
+  expect statements("", :free).is_empty()
+  expect statements("end\nreal a, &\n", :free) fails Mistake { line: 2, .. }
+}
+
+test "fixed form has comments in column 1 and continues by column 6" {
+  source =
+    "C top\n      real a,\n* more\n  ! more\n       ! more\n     !b, ! why\n     2c\n   990end\n"
+  expect statements(source, :fixed) == ["2: REAL A, B, C", "8: END"]
+  expect statements("     1real a", :fixed) fails Mistake { line: 1, .. }
+  expect statements("\nreal a", :fixed) fails Mistake { line: 2, .. }
+}
+
+test "fixed form drops a card's sequence number, but not the end of a long statement" {
+  card = "      REAL A".pad_end(71) + "B"
+  expect statements(card + "PK 00010", :fixed) == ["1: REAL A B"]
+  expect statements(card + " ! a comment may go on, and on", :fixed) == ["1: REAL A B"]
+  expect statements(card + ", C", :fixed) fails Mistake { line: 1, .. }
+  expect statements(card + "PK 000100", :fixed) fails Mistake { line: 1, .. }
+}
