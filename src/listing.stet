@@ -1,0 +1,24 @@
+// What the routines declare about storage. Records refer to each other by their positions here.
+import ./shape { ByteCount, Shape }
+
+pub data Listing {
+  routines: List<Routine> = [],
+  blocks: List<Text> = [],  // Blank COMMON has an empty name.
+  variables: List<Variable> = [],
+  members: List<Member> = [],
+  overlays: List<Overlay> = [],
+}
+
+pub data Routine { name: Text, file: Text }
+
+// A variable that's named by COMMON or EQUIVALENCE. `bounds_line` is 0 unless it's an array.
+pub data Variable { routine: Size, name: Text, shape: Shape, size: ByteCount, bounds_line: Int }
+
+// A variable's place in a block. Its routine began to list that block on `first_line`.
+pub data Member { block: Size, variable: Size, offset: Int, line: Int, first_line: Int }
+
+// With no subscripts, it's the variable's first element. They may be out of bounds.
+pub data Element { variable: Size, subscripts: List<Int> }
+
+// Two elements that an EQUIVALENCE puts at the same byte.
+pub data Overlay { first: Element, second: Element, line: Int }

@@ -1,0 +1,176 @@
+// Collects what one routine says about its names. A type or bounds may come after the COMMON that
+// lists a variable, so no size is known until the routine ends.
+import ./listing { Element, Listing, Member, Overlay, Routine, Variable }
+import ./shape { Bounds, Scalar, Shape }
+import ./source { Mistake }
+import ./syntax { Constants, Type }
+
+// Only a variable can share storage. A function's result counts as an argument.
+pub type Role = variable | argument | constant
+
+type Symbol {
+  role: Role = :variable,
+  declared: Type? = none,
+  dimensions: List<Bounds> = [],
+  bounds_line: Int = 0,
+  number: Size? = none,  // its position in `stored`
+  is_in_block: Bool = false,
+}
+
+data Mention { name: Text, line: Int }
+data Listed { block: Size, number: Size, line: Int }
+
+pub type Scope {
+  pub readonly routine: Routine,
+  pub readonly line: Int,
+  pub readonly constants: Constants = Map(),
+  first_variable: Size,
+  symbols: Map<Text, Symbol> = Map(),
+  implicit: [Type?; 26] = [none; 26],
+  is_implicit_none: Bool = false,
+  stored: List<Mention> = [],  // where COMMON or EQUIVALENCE first names each variable
+  listed: List<Listed> = [],
+  overlays: List<Overlay> = [],
+}
+
+// The routine's variables will follow those that the listing has.
+pub fn Scope.new(take routine: Routine, line: Int, listing: Listing) -> Scope {
+  Scope { routine, line, first_variable: listing.variables.size }
+}
+
+fn mistake(line: Int, take message: Text) -> Mistake { Mistake { line, message } }
+
+fn Scope.symbol(edit self, name: Str) -> edit Symbol { @symbols.get_or_insert(name, Symbol {}) }
+
+pub fn Scope.is_argument(self, name: Str) -> Bool { @symbols.get(name)?.role == :argument }
+
+pub fn Scope.set_role(edit self, name: Str, role: Role, line: Int) {
+  edit symbol = @symbol(name)
+  if symbol.role != :variable or symbol.number is not none {
+    fail mistake(line, "{name} is already in use")
+  }
+
+  symbol.role = role
+}
+
+pub fn Scope.set_value(edit self, name: Str, value: Int) { @constants[name] = value }
+
+pub fn Scope.set_type(edit self, name: Str, declared: Type, line: Int) {
+  edit symbol = @symbol(name)
+  if symbol.declared is not none { fail mistake(line, "{name} already has a type") }
+  symbol.declared = declared
+}
+
+pub fn Scope.set_bounds(edit self, name: Str, take dimensions: List<Bounds>, line: Int) {
+  edit symbol = @symbol(name)
+  if not symbol.dimensions.is_empty() { fail mistake(line, "{name} already has bounds") }
+  symbol.dimensions = dimensions
+  symbol.bounds_line = line
+}
+
+pub fn Scope.set_implicit(edit self, letter: u8, implied: Type, line: Int) {
+  if @implicit[letter - 'A'] is not none {
+    fail mistake(line, "the letter {Char(letter)} already has an IMPLICIT type")
+  }
+
+  @implicit[letter - 'A'] = implied
+}
+
+pub fn Scope.set_implicit_none(edit self) { @is_implicit_none = true }
+
+pub fn Scope.type_of(self, name: Str, line: Int) -> Type {
+  if @symbols.get(name)?.declared is some(declared) { return declared }
+  if @implicit[name[0] - 'A'] is some(implied) { return implied }
+  if @is_implicit_none { fail mistake(line, "{name} has no type") }
+  Type { kind: if name[0] is 'I'..='N' { :integer } else { :real }, size: 4 }
+}
+
+// Returns the position that a variable will have in the listing.
+pub fn Scope.store(edit self, name: Str, line: Int) -> Size {
+  edit symbol = @symbols.get_or_insert(name, Symbol {})
+  match symbol.role {
+    :variable => {}
+    :argument => fail mistake(line, "{name} is an argument or a result, so it can't share storage")
+    :constant => fail mistake(line, "{name} is a PARAMETER, so it has no storage")
+  }
+
+  if symbol.number is some(number) { return number }
+  number = @first_variable + @stored.size
+  symbol.number = number
+  @stored.push(Mention { name, line })
+  number
+}
+
+pub fn Scope.add_member(edit self, block: Size, name: Str, line: Int) {
+  number = @store(name, line)
+  if replace(edit @symbol(name).is_in_block, true) {
+    fail mistake(line, "{name} is already in a COMMON block")
+  }
+
+  @listed.push(Listed { block, number, line })
+}
+
+pub fn Scope.add_overlay(edit self, take overlay: Overlay) { @overlays.push(overlay) }
+
+// Adds the routine to the listing. `total_bytes` is the size of all the listing's variables, and
+// keeping that within an Int is what stops any offset from overflowing.
+pub fn Scope.finish(self, edit listing: Listing, edit total_bytes: Int) {
+  for mention in @stored {
+    variable = @variable(mention, listing.routines.size)
+    total_bytes = total_bytes.checked_add(variable.size) else fail too_large(mention)
+    listing.variables.push(variable)
+  }
+
+  // A later COMMON for the same block carries on where the last one stopped.
+  var filled = Map<Size, (Int, Int)>()
+  for Listed { block, number, line } in @listed {
+    edit so_far = filled.get_or_insert(block, (0, line))
+    listing.members.push(Member {
+      block,
+      variable: number,
+      offset: so_far.0,
+      line,
+      first_line: so_far.1,
+    })
+
+    so_far.0 += listing.variables[number].size
+  }
+
+  for overlay in @overlays {
+    check_rank(listing, overlay.first, overlay.line)
+    check_rank(listing, overlay.second, overlay.line)
+    listing.overlays.push(overlay)
+  }
+
+  listing.routines.push(@routine)
+}
+
+fn Scope.variable(self, mention: Mention, routine: Size) -> Variable {
+  Mention { name, line } = mention
+  symbol = @symbols.get(name) else panic("a stored name has a symbol")
+  declared = @type_of(name, line)
+  element_size = declared.size else fail mistake(line, "{name} needs a length to share storage")
+  shape = Shape {
+    scalar: Scalar { kind: declared.kind, size: element_size },
+    dimensions: symbol.dimensions,
+  }
+
+  size = shape.byte_count() else fail too_large(mention)
+  Variable { routine, name, shape, size, bounds_line: symbol.bounds_line }
+}
+
+fn too_large(mention: Mention) -> Mistake {
+  mistake(mention.line, "with {mention.name}, the variables take 2**63 bytes or more")
+}
+
+fn check_rank(listing: Listing, element: Element, line: Int) {
+  variable = listing.variables[element.variable]
+  rank = variable.shape.dimensions.size
+  given = element.subscripts.size
+  if given == 0 or given == rank { return }
+  if rank == 0 { fail mistake(line, "{variable.name} isn't an array") }
+  fail mistake(
+    line,
+    "{variable.name} takes {rank.with_noun("subscript", "subscripts")}, not {given}",
+  )
+}
