@@ -1,0 +1,94 @@
+// Reads files of routines into one listing.
+import scan { Scanner }
+import ./declarations { BlockNumbers }
+import ./listing { Listing, Routine }
+import ./scope { Scope }
+import ./source { Form, Mistake }
+import ./syntax { eat_keyword, eat_keywords }
+
+pub type Reader {
+  listing: Listing = Listing {},
+  blocks: BlockNumbers = Map(),
+  routine_names: Set<Text> = Set(),
+  total_bytes: Int = 0,
+}
+
+pub fn Reader.new() -> Reader { Reader {} }
+
+pub fn Reader.add_file(edit self, file: Str, contents: [u8], form: Form) fails Mistake {
+  var open: Scope? = none
+  source.each_statement(contents, form, (line, text) => {
+    @add_statement(edit open, file, line, text) catch e {
+      match e {
+        Mistake(mistake) => fail mistake
+        scan.ParseError(error) => fail Mistake { line, message: error.message }
+        TooDeep(_) => fail Mistake { line, message: "an expression is nested too deeply" }
+      }
+    }
+  })
+
+  if open is some(unfinished) {
+    fail Mistake { line: unfinished.line, message: "{unfinished.routine.name} has no END" }
+  }
+}
+
+pub fn Reader.finish(take self) -> Listing { Listing { ..@listing, blocks: @blocks.keys() } }
+
+fn Reader.add_statement(edit self, edit open: Scope?, file: Str, line: Int, text: Str) {
+  var input = scan.new(text)
+  if edit open is some(current) {
+    if eat_end(edit input) {
+      current.finish(edit @listing, edit @total_bytes)
+      open = none
+    } else {
+      declarations.read_declaration(edit input, line, edit current, edit @blocks)
+    }
+  } else {
+    started = read_header(edit input, file, line, @listing)
+    name = started.routine.name
+    if @routine_names.has(name) { fail input.error("there's already a routine called {name}") }
+    @routine_names.add(name)
+    open = started
+  }
+
+  if input.skip_to_token() is not none { fail input.error("unexpected text: {input.rest.trim()}") }
+}
+
+fn read_header(edit input: Scanner, file: Str, line: Int, so_far: Listing) -> Scope {
+  if eat_keywords(edit input, "BLOCK", "DATA") {
+    name = if syntax.is_at_name(edit input) { syntax.name(edit input) } else { "BLOCKDATA" }
+    return Scope(Routine { name, file }, line, so_far)
+  }
+
+  is_function = not eat_keyword(edit input, "SUBROUTINE") and not eat_keyword(edit input, "PROGRAM")
+  if is_function {
+    _ = syntax.eat_type(edit input, Map())
+    if not eat_keyword(edit input, "FUNCTION") {
+      fail input.error("expected SUBROUTINE, FUNCTION, PROGRAM or BLOCK DATA")
+    }
+  }
+
+  name = syntax.name(edit input)
+  var started = Scope(Routine { name, file }, line, so_far)
+  if is_function { started.set_role(name, :argument, line) }
+  if input.skip_to_token() == '(' {
+    declarations.each_in_brackets(edit input, (edit item) => {
+      // A * is an alternate return, and a function may have no arguments.
+      if item.eat_token("*") or item.skip_to_token() == ')' { return }
+      started.set_role(syntax.name(edit item), :argument, line)
+    })
+  }
+
+  started
+}
+
+// Eats END, or a longer form such as END SUBROUTINE DOSE.
+fn eat_end(edit input: Scanner) -> Bool {
+  if not eat_keyword(edit input, "END") { return false }
+  has_kind = eat_keyword(edit input, "SUBROUTINE")
+    or eat_keyword(edit input, "FUNCTION")
+    or eat_keyword(edit input, "PROGRAM")
+    or eat_keywords(edit input, "BLOCK", "DATA")
+  if has_kind and syntax.is_at_name(edit input) { _ = syntax.name(edit input) }
+  true
+}

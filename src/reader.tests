@@ -1,0 +1,102 @@
+import ./listing { Element, Overlay }
+
+// The lines are separated by semicolons.
+fn read(lines: Str) -> Listing {
+  var reader = Reader()
+  reader.add_file("f", lines.replace(";", "\n"), :free)
+  reader.finish()
+}
+
+fn members(lines: Str) -> List<Text> {
+  found = read(lines)
+  found.members.map(member => {
+    variable = found.variables[member.variable]
+    "/{found.blocks[member.block]}/ {member.offset} {variable.shape.scalar} {variable.name}"
+  })
+}
+
+fn refusal(lines: Str) -> Text {
+  _ = read(lines) catch e { return "{e.line}: {e.message}" }
+  "accepted"
+}
+
+test "one COMMON may list several blocks, and blank COMMON has no name" {
+  expect members("program p; common a, b(3) /x/ c, // d, /x/ i; end")
+    == ["// 0 REAL*4 A", "// 4 REAL*4 B", "/X/ 0 REAL*4 C", "// 16 REAL*4 D", "/X/ 4 INTEGER*4 I"]
+}
+
+test "IMPLICIT, PARAMETER, DIMENSION and lengths all set sizes" {
+  lines = """
+    subroutine s(v, m, *); implicit double precision (a-h, z), logical*1 (l); integer size
+    parameter (pi = 3.14d0, size = 2, n = size * 3); real v(m, 0:*)
+    character*5 p, q(2)*3; dimension z(-1:n, size); common /b/ z, p, q, l, k; end subroutine s
+    """
+  expect members(lines) == [
+    "/B/ 0 REAL*8 Z",
+    "/B/ 128 CHARACTER*5 P",
+    "/B/ 133 CHARACTER*3 Q",
+    "/B/ 139 LOGICAL*1 L",
+    "/B/ 140 INTEGER*4 K",
+  ]
+}
+
+test "routines share blocks, but not names, types or constants" {
+  lines = "real*8 function f(); integer x; common /b/ x, y; end; block data; common /b/ x; end"
+  expect members(lines) == ["/B/ 0 INTEGER*4 X", "/B/ 4 REAL*4 Y", "/B/ 0 REAL*4 X"]
+  expect read(lines).routines.map(routine => routine.name) == ["F", "BLOCKDATA"]
+}
+
+test "each later element of a group is pinned onto the first" {
+  first = Element { variable: 0, subscripts: [2, -1] }
+  [b, c] = [1, 2].map(variable => Element { variable, subscripts: [] }) else panic("two elements")
+  expect read("program p; equivalence (a(2, -1), b, c), (c, b); real a(2, 2); end").overlays == [
+    Overlay { first, second: b, line: 2 },
+    Overlay { first, second: c, line: 2 },
+    Overlay { first: c, second: b, line: 2 },
+  ]
+}
+
+test "a statement that isn't understood is refused, and never skipped" {
+  unknown = "2: expected a type, DIMENSION, COMMON, EQUIVALENCE, PARAMETER, IMPLICIT or END"
+  expect refusal("program p; {each("include 'b.inc'", "x = 1", "endif")}; end") == unknown
+  expect refusal("common a") == "1: expected SUBROUTINE, FUNCTION, PROGRAM or BLOCK DATA"
+  expect refusal("program p; common a b; end") == "2: unexpected text: B"
+  expect refusal("program p; end if") == "2: unexpected text: IF"
+  expect refusal("program p; real(8) x; end") == "2: expected a name"
+  expect refusal("program p; common /b/ a,; end") == "2: expected a name"
+  expect refusal("program p; equivalence (a); end").starts_with("2: expected")
+  expect refusal("program p; common a") == "1: P has no END"
+  expect refusal("program p; real a({"(".repeat(5000)}") == "2: an expression is nested too deeply"
+}
+
+test "declarations that make no sense are refused" {
+  expect refusal("program p; end; subroutine p; end") == "3: there's already a routine called P"
+  expect refusal("program p; real a; integer a; end") == "3: A already has a type"
+  expect refusal("program p; real a(2); common a(2); end") == "3: A already has bounds"
+  expect refusal("program p; dimension a; end") == "2: A needs bounds"
+  expect refusal("program p; real a(0); end") == "2: the bounds 1:0 have no elements"
+  expect refusal("program p; common /b/ a /c/ a; end") == "2: A is already in a COMMON block"
+  expect refusal("program p; equivalence (a(1), b); end") == "2: A isn't an array"
+  expect refusal("program p; real b(2, 2); equivalence (a, b(3)); end")
+    == "3: B takes 2 subscripts, not 1"
+  expect refusal("function f(a); common {each("a", "f")}; end")
+    .ends_with("so it can't share storage")
+  expect refusal("program p; parameter (n = 1); common n; end")
+    == "3: N is a PARAMETER, so it has no storage"
+  expect refusal("program p; common n; parameter (n = 1); end") == "3: N is already in use"
+  expect refusal("program p; parameter (x = 2); real a(x); end")
+    == "3: X isn't an integer PARAMETER"
+  expect refusal("program p; implicit none; common a; end") == "3: A has no type"
+  expect refusal("program p; implicit real (a-c, b); end")
+    == "2: the letter B already has an IMPLICIT type"
+  expect refusal("program p; implicit real (z-a); end") == "2: the letters Z-A are out of order"
+  expect refusal("program p; character*(*) c; common c; end")
+    == "3: C needs a length to share storage"
+}
+
+test "the variables of all routines together have to fit in an Int" {
+  half = "program p; byte a(2**62); common a; end"
+  expect refusal("{half}; subroutine s; byte b(2**62 - 1); common b; end") == "accepted"
+  expect refusal("{half}; subroutine s; byte b(2**62); common b; end")
+    == "7: with B, the variables take 2**63 bytes or more"
+}
