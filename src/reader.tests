@@ -1,11 +1,5 @@
 import ./listing { Element, Overlay }
-
-// The lines are separated by semicolons.
-fn read(lines: Str) -> Listing {
-  var reader = Reader()
-  reader.add_file("f", lines.replace(";", "\n"), :free)
-  reader.finish()
-}
+import ./samples { read }
 
 fn members(lines: Str) -> List<Text> {
   found = read(lines)

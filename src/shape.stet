@@ -37,7 +37,7 @@ spec fn element_count(dimensions: [Bounds]) -> Int {
 }
 
 // How many elements are stored before this one. The first subscript varies fastest.
-spec fn elements_before(dimensions: [Bounds], subscripts: [Int]) -> Int {
+pub spec fn elements_before(dimensions: [Bounds], subscripts: [Int]) -> Int {
   if dimensions.size == 0 or subscripts.size == 0 { return 0 }
   first = dimensions[0]
   whole_columns = elements_before(dimensions[1..], subscripts[1..])
