@@ -22,3 +22,22 @@ pub data Element { variable: Size, subscripts: List<Int> }
 
 // Two elements that an EQUIVALENCE puts at the same byte.
 pub data Overlay { first: Element, second: Element, line: Int }
+
+pub fn Listing.block_text(self, block: Size) -> Text { "/{@blocks[block]}/" }
+
+pub fn Listing.element_text(self, element: Element) -> Text {
+  with_list(@variables[element.variable].name, element.subscripts)
+}
+
+// Such as REAL*8 CONC(0:4,2).
+pub fn Variable.declaration(self) -> Text {
+  "{@shape.scalar} {with_list(@name, @shape.dimensions)}"
+}
+
+// Returns NAME(A,B), or just NAME if there are no items.
+pub fn with_list<T: Shown>(name: Str, items: [T]) -> Text {
+  var text = "{name}"
+  for at, item in items { text.add("{if at == 0 { "(" } else { "," }}{item}") }
+  if not items.is_empty() { text.push(')') }
+  text
+}
