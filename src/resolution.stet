@@ -21,6 +21,10 @@ pub fn Resolution.place_of(self, listing: Listing, variable: Size) -> Place {
   @solution.places[node_of(listing, variable)]
 }
 
+pub fn Resolution.refused_count(self) -> Size {
+  @outcomes.count(outcome => outcome is not :accepted)
+}
+
 pub fn resolve(listing: Listing) -> Resolution {
   claim result.outcomes.size == listing.overlays.size
 
