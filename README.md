@@ -45,7 +45,7 @@ COMMON /PK/, 52 bytes
     40-47  ELIM.RATES(2) = ABSORB.KE = ELIM.IWORK(1)..IWORK(2)  ** INTEGER OVER FLOAT
   Can be divided before bytes 32, 48
 
-1 block, 1 overlay accepted, 0 contradictions, 1 integer/float overlap, 2 safe divisions
+1 block, 1 accepted overlay, 0 contradictions, 1 integer/float overlap, 2 safe divisions
 ```
 Bytes count from 0, and a range includes both ends. Routines that declare a variable alike share a
 row, and the aliases call it by the first of them. `X(2)[4-7]` is bytes 4 to 7 of that element.
@@ -72,7 +72,7 @@ COMMON /PLAN/, 64 bytes
     32-63  DOSE.WORK(5)..WORK(8) = DOSE.TIMES(1)..TIMES(4)
   No division is proposed until its contradictions are mended
 
-1 block, 1 overlay accepted, 1 contradiction, 0 integer/float overlaps, 0 safe divisions
+1 block, 1 accepted overlay, 1 contradiction, 0 integer/float overlaps, 0 safe divisions
 ```
 
 ## What to list

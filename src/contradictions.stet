@@ -1,6 +1,6 @@
 // Words each refused overlay, with the statements that it conflicts with.
 import ./chain { Chain, Paths, Step }
-import ./listing { Element, Listing, Member, Overlay }
+import ./listing { Element, Listing, Member, Overlay, counted }
 import ./resolution { Resolution }
 import ./solver { Reason }
 
@@ -74,9 +74,5 @@ fn node_text(listing: Listing, node: Size) -> Text {
 
 fn distance_text(distance: Int) -> Text {
   if distance == 0 { return "at the same byte as" }
-  "{bytes_text(distance.abs())} {if distance > 0 { "after" } else { "before" }}"
-}
-
-pub fn bytes_text(count: Int) -> Text {
-  if count == 1 { "1 byte" } else { "{count} bytes" }
+  "{counted(distance.abs(), "byte")} {if distance > 0 { "after" } else { "before" }}"
 }

@@ -41,3 +41,8 @@ pub fn with_list<T: Shown>(name: Str, items: [T]) -> Text {
   if not items.is_empty() { text.push(')') }
   text
 }
+
+// Unlike `with_noun`, it puts no commas in the number, as counts are printed in lists.
+pub fn counted(count: Int, noun: Str) -> Text {
+  "{count} {noun}{if count == 1 { "" } else { "s" }}"
+}

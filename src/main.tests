@@ -25,7 +25,7 @@ test "standard input is read if there's no file" with scenarios {
   with_tool(() => {
     expect run_command("", input: "subroutine a\ncommon /b/ x, y\nend") == run_command("a.f")
     expect run_command("", input: "") == CommandResult {
-      stdout: "0 blocks, 0 overlays accepted, 0 contradictions, 0 integer/float overlaps, 0 safe divisions\n",
+      stdout: "0 blocks, 0 accepted overlays, 0 contradictions, 0 integer/float overlaps, 0 safe divisions\n",
     }
   })
 }

@@ -1,7 +1,7 @@
 // Writes the whole report: the contradictions, a map of each area, and a summary.
 import ./areas { Area }
-import ./contradictions { bytes_text }
-import ./listing { Listing, Variable, with_list }
+import ./contradictions
+import ./listing { Listing, Variable, counted, with_list }
 import ./resolution { Resolution }
 import ./sweep { Sweep }
 
@@ -11,7 +11,7 @@ pub fn write<E>(listing: Listing, resolved: Resolution, add: fn([u8]) fails E) {
 
   var flagged = 0, divisions = 0
   areas.each_area(listing, resolved, area => {
-    add("{title(listing, area)}, {bytes_text(area.size)}\n")
+    add("{title(listing, area)}, {counted(area.size, "byte")}\n")
     write_variables(listing, area, add)
     flagged += write_aliases(listing, area, add)
     if area.block is not none { divisions += write_divisions(area, add) }
@@ -20,11 +20,11 @@ pub fn write<E>(listing: Listing, resolved: Resolution, add: fn([u8]) fails E) {
 
   refused = resolved.refused_count()
   counts = [
-    listing.blocks.size.with_noun("block", "blocks"),
-    (resolved.outcomes.size - refused).with_noun("overlay accepted", "overlays accepted"),
-    refused.with_noun("contradiction", "contradictions"),
-    flagged.with_noun("integer/float overlap", "integer/float overlaps"),
-    divisions.with_noun("safe division", "safe divisions"),
+    counted(listing.blocks.size, "block"),
+    counted(resolved.outcomes.size - refused, "accepted overlay"),
+    counted(refused, "contradiction"),
+    counted(flagged, "integer/float overlap"),
+    counted(divisions, "safe division"),
   ]
   add("{counts.join(", ")}\n")
 }

@@ -27,7 +27,7 @@ test "aliases name the elements, and the bytes of those that are only partly sha
         20-31  A.D(0,2)[4-7]..D(1,2) = B.Y(1)..Y(3)
       Can be divided before byte 32
 
-    1 block, 0 overlays accepted, 0 contradictions, 1 integer/float overlap, 1 safe division
+    1 block, 0 accepted overlays, 0 contradictions, 1 integer/float overlap, 1 safe division
     """
 }
 
@@ -40,7 +40,7 @@ test "an integer over a float is flagged in local storage too" {
       Aliases
         0-3  P.Z[0-3] = P.I  ** INTEGER OVER FLOAT
 
-    0 blocks, 1 overlay accepted, 0 contradictions, 1 integer/float overlap, 0 safe divisions
+    0 blocks, 1 accepted overlay, 0 contradictions, 1 integer/float overlap, 0 safe divisions
     """
 }
 

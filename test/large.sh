@@ -1,0 +1,52 @@
+#!/bin/sh
+# Runs the built program, $PROGRAM, on inputs that would be too slow if any step were quadratic.
+set -e
+
+# Checks the exit code and the summary for the file `in`.
+check() {
+  code=0
+  "$PROGRAM" in > out || code=$?
+  summary=$(tail -n 1 out)
+  if [ "$code" != "$1" ] || [ "$summary" != "$2" ]; then
+    echo "expected $1 and '$2', but got $code and '$summary'"
+    exit 1
+  fi
+}
+
+# 20,000 routines with a million members. Every second routine calls them by other names.
+awk 'BEGIN {
+  for (r = 0; r < 20000; r++) {
+    print "subroutine r" r
+    for (v = 0; v < 50; v++) print "common /b" int(r / 200) "/ " (r % 2 ? "n" : "x") v "(10)"
+    print "end"
+  }
+}' > in
+check 0 "100 blocks, 0 accepted overlays, 0 contradictions, 5000 integer/float overlaps, 4900 safe divisions"
+
+# Each overlay puts a new root above the last, which is union-find's deepest tree. Then the last
+# overlay contradicts them all, so its chain has every one of them.
+awk 'BEGIN {
+  n = 300000
+  print "program p"
+  for (v = 0; v <= n; v++) print "real a" v "(2)"
+  for (v = 0; v < n; v++) print "equivalence (a" v "(1), a" v + 1 "(2))"
+  print "equivalence (a0, a" n ")"
+  print "end"
+}' > in
+check 1 "0 blocks, 300000 accepted overlays, 1 contradiction, 0 integer/float overlaps, 0 safe divisions"
+[ "$(grep -c '^  line' out)" = 300001 ]
+
+# Many short contradictions in one large block.
+awk 'BEGIN {
+  n = 200000
+  print "program p"
+  for (v = 0; v <= n; v++) print "common a" v
+  for (v = 0; v < n; v++) print "equivalence (a" v ", a" v + 1 ")"
+  print "end"
+}' > in
+check 1 "1 block, 0 accepted overlays, 200000 contradictions, 0 integer/float overlaps, 0 safe divisions"
+
+# The time doesn't depend on the arrays' sizes.
+printf 'program p\nbyte b(2**62)\nreal x(2**60 - 1)\ncommon b\nequivalence (b(2**62), x)\nend\n' > in
+check 0 "1 block, 1 accepted overlay, 0 contradictions, 1 integer/float overlap, 0 safe divisions"
+grep -q '^COMMON //, 9223372036854775803 bytes$' out
