@@ -15,6 +15,12 @@ pub fn each_statement<E>(source: [u8], form: Form, handle: fn(Int, Str) fails E)
   for ended in (source.strip_prefix("\u{feff}") else source).split('\n') {
     number += 1
     text = ended.trim_end()
+
+    // If lines end at CR alone, one comment would hide the rest of the file.
+    if text.has('\r') {
+      fail Mistake { line: number, message: "lines have to end with LF or CR LF" }
+    }
+
     found = match form {
       :free => free_line(text, expects_more)
       :fixed => fixed_line(text, number)

@@ -32,3 +32,7 @@ test "fixed form drops a card's sequence number, but not the end of a long state
   expect statements(card + ", C", :fixed) fails Mistake { line: 1, .. }
   expect statements(card + "PK 000100", :fixed) fails Mistake { line: 1, .. }
 }
+
+test "lines that end at CR alone aren't taken for one long comment" {
+  expect statements("! top\r      end\r", each(Form.all)) fails Mistake { line: 1, .. }
+}
