@@ -17,3 +17,21 @@
 4. Wherever an integer and a float share a byte, it's flagged.
 5. The map shows every variable that's on a shared byte, and none that isn't.
 6. A statement that isn't understood stops the run. It's never skipped to give a wrong map.
+
+## Other rules that a user would notice
+- COMMON is always believed. Overlays are taken in the order written, so the later one is refused.
+- In `EQUIVALENCE (A, B, C)`, B and C are each pinned onto A, and accepted or refused separately.
+- An overlay may lengthen a block past its last member, and routines may give it different lengths.
+- Each subscript has to be within its own bounds, even if the byte that it names is in the array.
+  The wrong number of subscripts, or a substring, stops the run.
+- REAL and COMPLEX are floats, and INTEGER and BYTE are integers. LOGICAL and CHARACTER are neither.
+- A flagged overlap doesn't change the exit code. The summary counts flagged rows.
+- Two variables with the same name are shown as aliases if their types, bounds or places differ.
+- A block goes without divisions if a refused overlay names any variable that's in it.
+- Routines need different names, across all files. An unnamed BLOCK DATA is called BLOCKDATA.
+- An argument's bounds and the value of a PARAMETER that isn't an integer are passed over.
+- A continued statement is reported by its first line. Spaces separate words, even in fixed form.
+- In fixed form, letters and digits in columns 73 to 80 are a sequence number, and are dropped.
+  Any other code past column 72 stops the run, and so does a tab in columns 1 to 5.
+- All routines' variables together must take under 2^63 bytes, and an expression nests at most
+  1,000 deep.

@@ -91,3 +91,25 @@ List each routine's declarations, and leave out its other statements, which stop
 INTEGER, REAL and LOGICAL take 4 bytes unless a size is given, and **blocks are packed with no
 padding**. Case is ignored, `!` starts a comment, and `&` continues a line. `--fixed-form` reads the
 punched-card layout instead.
+
+A million COMMON members take about half a second and 250 MB. Each row of aliases names all that's
+on its bytes, so if many routines lay a block out differently, the map grows with the square of
+their number: 1,000 unlike layouts of 50 arrays print 37 MB.
+
+## What's proved, and what's only tested
+Proved, for runs that finish:
+- Every accepted overlay puts its two elements at exactly the same byte, given the types and bounds
+  that were read. No block is moved into another, and nothing lies before the start of its block.
+- An element gets an offset exactly when its subscripts are in bounds, and it's inside its array.
+- Given the bytes that a block's variables take up, no division cuts through one, and there's a
+  division wherever one starts inside the block and no other is cut.
+- Given the same, every byte that a variable takes up is in a stretch, each stretch lists exactly the
+  variables that are on it, and it's flagged exactly when it has both an integer and a float.
+
+Checked on every call: before a chain is printed, its distances are added up, and the program stops
+if they don't conflict. It's proved that no layout satisfies every link of a chain that passes.
+
+Only tested: reading the declarations, packing COMMON's members, gathering each block's variables
+from all the routines, withholding divisions, the printed text, and that nothing overflows or
+panics. The places, aliases, flags, divisions and refusals in the printed report are compared with a
+slow model's, on generated programs.
