@@ -111,8 +111,9 @@ fn follow(pins: [Pin], from: Size, route: [Size]) -> Chain {
 
   var steps = List<Step>(), at = from, total = 0
   for number in route {
-    invariant every step in steps { step.pin < pins.size }
     invariant steps.size > 0 or (at == from and total == 0)
+
+    // Any layout that keeps the steps so far has `at` exactly `total` bytes after `from`.
     invariant every layout: List<TruePlace> {
       if all_hold(layout, pins, steps) and steps.size > 0 { lies_after(layout, from, at, total) }
     }

@@ -47,7 +47,7 @@ pub fn Forest.find(edit self, node: Size) -> Place {
 
   var at = node, offset = 0
   while @links[at].parent != at {
-    invariant at < @links.size and @places[at].root == @places[node].root
+    // `offset` is how far the node starts after `at`.
     invariant @places[node].offset == @places[at].offset + offset
     decreases @places[at].depth
 

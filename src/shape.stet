@@ -49,9 +49,7 @@ pub fn Shape.byte_count(self) -> ByteCount? {
   claim if result is some(bytes) { bytes == @scalar.size * element_count(@dimensions) }
 
   var count = 1
-  for at, bounds in reverse @dimensions {
-    invariant count == element_count(@dimensions[at..])
-
+  for bounds in reverse @dimensions {
     extent = try (try bounds.high.checked_sub(bounds.low)).checked_add(1)
     count = try count.checked_mul(extent)
   }
@@ -75,7 +73,6 @@ pub fn Shape.offset_of(self, subscripts: [Int]) -> Int? {
 
   var index = 0
   for at, bounds in reverse @dimensions {
-    invariant index == elements_before(@dimensions[at..], subscripts[at..])
     invariant 0 <= index < element_count(@dimensions[at..])
 
     if not bounds.low <= subscripts[at] <= bounds.high { return none }

@@ -47,7 +47,6 @@ pub fn solve(node_count: Size, block_count: Size, pins: [Pin]) -> Solution {
   var areas = Forest(node_count), verdicts = List<Verdict>()
   for at, pin in pins {
     invariant areas.places.size == node_count and verdicts.size == at
-    invariant is_anchored(areas.places, block_count)
     invariant every done in 0..at {
       if verdicts[done] is not :refused(_) { holds(areas.places, pins[done]) }
     }
@@ -59,9 +58,6 @@ pub fn solve(node_count: Size, block_count: Size, pins: [Pin]) -> Solution {
   var places = List<Place>()
   for node in 0..node_count {
     invariant areas.places == solved and places.size == node
-    invariant every done, place in places {
-      place.root == solved[done].root and place.offset == solved[done].offset
-    }
 
     places.push(areas.find(node))
   }

@@ -36,14 +36,6 @@ pub fn Spans.divisions(self) -> List<Int> {
   for at, next in @items {
     invariant every i in 0..at { @items[i].end <= reach }
     invariant if at == 0 { reach == 0 } else { 0 <= longest < at and @items[longest].end == reach }
-    invariant every byte in found {
-      every span in @items { span.end <= byte or byte <= span.start }
-    }
-
-    invariant every i in 0..at {
-      start = @items[i].start
-      start == 0 or found.has(start) or any span in @items { span.start < start < span.end }
-    }
 
     spec longest = if next.end > reach { at } else { longest }
     if next.start > 0 and next.start >= reach { found.push(next.start) }

@@ -49,11 +49,6 @@ pub fn Sweep.advance(edit self) -> Bool {
   @start = start
   @covering.retain(span => span.end > start)
   while @reached < items.size and items[@reached].start <= start {
-    invariant @reached <= items.size
-    invariant every i in @reached..items.size { start <= items[i].start }
-    invariant every i in 0..@reached { @covering.has(items[i]) or items[i].end <= start }
-    invariant every span in @covering { items.has(span) and span.start <= start < span.end }
-
     @covering.push(items[@reached])
     @reached += 1
   }
