@@ -1,193 +1,231 @@
 // Compares the printed report with a slow model that works a byte at a time. The model calls none
 // of the program's code, and has no union-find.
-import random
+import ./programs { Declared, Named, Pinned, Program, bracketed }
 import ./report
 import ./resolution
 import ./samples
 
-table Sort | keyword: Str  | size: Int | is_integer: Bool | is_float: Bool {
-  short    | "integer*2"   | 2         | true             | false
-  long     | "integer"     | 4         | true             | false
-  single   | "real"        | 4         | false            | true
-  pair     | "complex"     | 8         | false            | true
-  flag     | "logical"     | 4         | false            | false
-  word     | "character*3" | 3         | false            | false
-}
-
-// An array NAME(low:low+rows-1, columns). Areas 0 and 1 are the blocks.
-data Array { routine: Int, sort: Sort, low: Int, rows: Int, columns: Int, area: Int, start: Int }
-
-fn Array.end(self) -> Int { @start + @rows * @columns * @sort.size }
-
-// Finds an element by counting through the array.
-fn Array.byte_of(self, row: Int, column: Int) -> Int? {
-  var byte = @start
-  for j in 1..=@columns {
-    for i in @low..@low + @rows {
-      if (i, j) == (row, column) { return byte }
-      byte += @sort.size
+// Lists a variable's elements in the order that they're stored.
+fn elements_of(variable: Declared) -> List<List<Int>> {
+  var elements: List<List<Int>> = [[]]
+  for dimension in variable.dimensions {
+    var longer = List<List<Int>>()
+    for subscript in dimension.low..=dimension.high {
+      for element in elements { longer.push(element + [subscript]) }
     }
+
+    elements = longer
   }
 
-  none
+  elements
 }
 
-const block_count = 2
+fn size_of(variable: Declared) -> Int { elements_of(variable).size * variable.sort.size }
 
-type Model {
-  lines: List<Text> = [],
-  arrays: List<Array> = [],
-  refused_lines: List<Int> = [],
-  disputed: List<Size> = [],
+// Finds an element by counting through its variable. Returns none if it's out of bounds.
+fn byte_of(program: Program, element: Named) -> Int? {
+  if element.subscripts.is_empty() { return 0 }
+  variable = program.variables[element.variable]
+  (try elements_of(variable).find(element.subscripts)) * variable.sort.size
 }
 
-fn Model.add_routine(edit self, routine: Int, edit rng: random.Rng) {
-  @lines.push("subroutine r{routine}")
-  first = @arrays.size
-  var filled = [0; block_count]
-  for number in first..first + 1 + rng.below(6) {
-    var array = Array {
-      routine,
-      sort: Sort.all[rng.below(Sort.all.size)],
-      low: rng.below(3) - 1,
-      rows: 1 + rng.below(3),
-      columns: 1 + rng.below(2),
-      area: block_count + number,
-      start: 0,
-    }
+fn declaration(variable: Declared) -> Text {
+  bounds = variable.dimensions.map(d => if d.low == 1 { "{d.high}" } else { "{d.low}:{d.high}" })
+  "{variable.sort.shown} {bracketed(variable.name, bounds)}"
+}
 
-    @lines.push(
-      "{array.sort.keyword} v{number}({array.low}:{array.low + array.rows - 1}, {array.columns})"
-    )
-    block = rng.below(5)
-    if block < block_count {
-      @lines.push("common /b{block}/ v{number}")
-      (array.area, array.start) = (block, filled[block])
-      filled[block] = array.end()
-    }
+fn counted(count: Int, noun: Str) -> Text {
+  if count == 1 { "1 {noun}" } else { "{count} {noun}s" }
+}
 
-    @arrays.push(array)
+type Storage = block(Text) | local(Size)
+
+// A variable's bytes. They may start below 0 in local storage.
+data Placed { storage: Storage, start: Int, end: Int }
+
+// There's a place for each variable, and a verdict for each overlay.
+type Model { program: Program, places: List<Placed>, is_accepted: List<Bool> = [] }
+
+fn Model.new(program: Program) -> Model {
+  var model = Model {
+    program,
+    places: List.filled_by(program.variables.size, number => {
+      Placed { storage: :local(number), start: 0, end: size_of(program.variables[number]) }
+    }),
   }
 
-  for _ in 0..rng.below(@arrays.size - first) {
-    (a, a_text, a_byte) = @pick_element(first, edit rng)
-    (b, b_text, b_byte) = @pick_element(first, edit rng)
-    @lines.push("equivalence ({a_text}, {b_text})")
-    if not (a_byte is some(at) and b_byte is some(other) and @overlay(a, b, at - other)) {
-      @refused_lines.push(@lines.size)
-      @disputed.extend([a, b])
-    }
+  var filled = Map<(Int, Text), Int>()
+  for member in program.members {
+    edit end = filled.get_or_insert((program.variables[member.variable].routine, member.block), 0)
+    model.move(:local(member.variable), :block(member.block), end)
+    end = model.places[member.variable].end
   }
 
-  @lines.push("end")
+  for overlay in program.overlays {
+    is_accepted = model.try_overlay(overlay)
+    model.is_accepted.push(is_accepted)
+  }
+
+  model
 }
 
-// Now and then the element is out of bounds.
-fn Model.pick_element(self, first: Size, edit rng: random.Rng) -> (Size, Text, Int?) {
-  number = first + rng.below(@arrays.size - first)
-  array = @arrays[number]
-  row = array.low + if rng.below(20) == 0 { array.rows } else { rng.below(array.rows) }
-  column = 1 + rng.below(array.columns)
-  (number, "v{number}({row}, {column})", array.byte_of(row, column))
+fn Model.move(edit self, from: Storage, to: Storage, shift: Int) {
+  for edit place in @places {
+    if place.storage == from {
+      place = Placed { storage: to, start: place.start + shift, end: place.end + shift }
+    }
+  }
 }
 
-// Moves b's area into a's, `shift` bytes along, or a's into b's, if the result is allowed.
-fn Model.overlay(edit self, a: Size, b: Size, shift: Int) -> Bool {
-  (kept, moved) = (@arrays[a].area, @arrays[b].area)
-  if kept == moved { return shift == 0 }
-  if moved < block_count { return kept >= block_count and @overlay(b, a, -shift) }
-  if kept < block_count and @arrays.any(array => array.area == moved and array.start + shift < 0) {
+// Moves one element's storage onto the other's, if the result is allowed.
+fn Model.try_overlay(edit self, overlay: Pinned) -> Bool {
+  (kept, moved) = (@places[overlay.first.variable], @places[overlay.second.variable])
+  kept_byte = byte_of(@program, overlay.first) else return false
+  moved_byte = byte_of(@program, overlay.second) else return false
+  shift = (kept.start + kept_byte) - (moved.start + moved_byte)
+  if kept.storage == moved.storage { return shift == 0 }
+  if moved.storage is :block(_) {
+    return kept.storage is :local(_)
+      and @try_overlay(Pinned { ..overlay, first: overlay.second, second: overlay.first })
+  }
+
+  if kept.storage is :block(_)
+      and @places.any(place => place.storage == moved.storage and place.start + shift < 0) {
     return false
   }
 
-  for edit array in @arrays {
-    if array.area == moved { (array.area, array.start) = (kept, array.start + shift) }
-  }
-
+  @move(moved.storage, kept.storage, shift)
   true
 }
 
-// Returns a sorted list of all that the report should say. An area is named by its lowest-numbered
-// array, and its bytes are counted from its first.
-fn Model.facts(self) -> List<Text> {
-  var facts = @refused_lines.map(line => "line {line} is refused")
-  for area in Set.of(@arrays.map(array => array.area)) {
-    numbers = List.filled_by(@arrays.size, n => n).filter(n => @arrays[n].area == area)
-    inside = numbers.map(n => @arrays[n])
-    if area >= block_count and inside.size == 1 { continue }
-    origin = inside.map(array => array.start).min() else panic("an area has an array")
-    end = inside.map(array => array.end()).max() else panic("an area has an array")
-    for n in numbers {
-      facts.push(
-        "{numbers[0]}: {n} is at {@arrays[n].start - origin}-{@arrays[n].end() - origin - 1}"
-      )
-    }
-
-    may_divide = area < block_count and not @disputed.any(n => numbers.has(n))
-    for byte in origin..end {
-      here = numbers.filter(n => @arrays[n].start <= byte < @arrays[n].end())
-      is_flagged =
-        here.any(n => @arrays[n].sort.is_integer) and here.any(n => @arrays[n].sort.is_float)
-      if here.size > 1 {
-        facts.push("{numbers[0]}: {byte - origin} has {here}, {is_flagged}")
-      }
-
-      if may_divide and byte > 0 and not inside.any(array => array.start < byte < array.end()) {
-        facts.push("{numbers[0]}: divide at {byte}")
-      }
-    }
-  }
-
-  facts.sorted()
+fn Model.refused(self) -> List<Pinned> {
+  List
+    .filled_by(@is_accepted.size, number => number)
+    .filter(number => not @is_accepted[number])
+    .map(number => @program.overlays[number])
 }
 
-fn number_in(text: Str) -> Int { text.to_int() else panic("{text} isn't a number") }
+// A row of the variables, whose bytes are counted from the area's first.
+data Row { variable: Declared, start: Int, end: Int, routines: List<Text> }
 
-// Returns the 7 of V7(1,2) or R0.V7(1,2).
-fn array_number(text: Str) -> Int { number_in((text.cut('V').1 else "").cut('(').0) }
+fn Model.rows(self, storage: Storage) -> List<Row> {
+  inside = @program.mentioned.filter(number => @places[number].storage == storage)
+  origin = inside.map(number => @places[number].start).min() else panic("an area has a variable")
+  var rows = List<Row>()
+  for number in inside {
+    variable = @program.variables[number]
+    (start, end) = (@places[number].start - origin, @places[number].end - origin)
+    at = rows.find_where(row => {
+      row.start == start and declaration(row.variable) == declaration(variable)
+    })
 
-fn printed_facts(text: Str) -> List<Text> {
-  var facts = List<Text>()
-  for section in text.split_text("\n\n") {
-    if section.strip_prefix("f:") is some(rest) {
-      facts.push("line {rest.cut(':').0} is refused")
-      continue
-    }
-
-    rows = section.lines().map(line => line.words().list())
-    name = rows
-        .filter(row => row.has("in") and row[0] != "Local")
-        .map(row => array_number(row[2]))
-        .min()
-      else continue
-    for row in rows {
-      if row[0] == "Can" {
-        for byte in row[5..] { facts.push("{name}: divide at {byte.trim_suffix(",")}") }
-      }
-
-      (first, some(last)) = row[0].cut('-') else continue
-      if row.has("in") {
-        facts.push("{name}: {array_number(row[2])} is at {row[0]}")
-        continue
-      }
-
-      here = row.filter(word => word.contains(".V")).map(array_number).sorted()
-      for byte in number_in(first)..=number_in(last) {
-        facts.push("{name}: {byte} has {here}, {row.has("FLOAT")}")
-      }
-    }
+    if at is none { rows.push(Row { variable, start, end, routines: [] }) }
+    rows[at else rows.size - 1].routines.push("R{variable.routine}")
   }
 
-  facts.sorted()
+  rows.sorted_by(row => row.start)
+}
+
+// Names the elements that a row has on some bytes of its area.
+fn Row.part(self, bytes: [Int]) -> Text {
+  size = @variable.sort.size
+  var pieces = List<Text>()
+  for at, element in elements_of(@variable) {
+    shared = List.filled_by(size, byte => byte).filter(byte => bytes.has(@start + at * size + byte))
+    if shared.is_empty() { continue }
+    range = if shared.size == size { "" } else { "[{shared[0]}-{shared[shared.size - 1]}]" }
+    pieces.push(bracketed(@variable.name, element) + range)
+  }
+
+  if pieces.size > 2 { pieces.remove_range(1, pieces.size - 1) }
+  "{@routines[0]}.{pieces.join("..")}"
+}
+
+data Section { lines: List<Text>, flagged: Int = 0, divisions: Int = 0 }
+
+fn Model.section(self, storage: Storage) -> Section {
+  rows = @rows(storage)
+  size = rows.map(row => row.end).max() else panic("an area has a variable")
+  title = match storage {
+    :block(name) => "COMMON /{name}/"
+    :local(_) => "Local storage in {rows[0].routines[0]}"
+  }
+
+  var section = Section { lines: ["{title}, {counted(size, "byte")}", "Variables"] }
+  for row in rows {
+    section.lines.push(
+      "{row.start}-{row.end - 1} {declaration(row.variable)} in {row.routines.join(", ")}"
+    )
+  }
+
+  bytes = List.filled_by(size, byte => Int(byte))
+  for run in bytes.chunks_by(byte => rows.map(row => row.start <= byte < row.end)) {
+    here = rows.filter(row => row.start <= run[0] < row.end)
+    if here.size < 2 { continue }
+    section.lines.push_unique("Aliases")
+    var line = "{run[0]}-{run[run.size - 1]} {here.map(row => row.part(run)).join(" = ")}"
+    if here.any(row => row.variable.sort.is_integer)
+        and here.any(row => row.variable.sort.is_float) {
+      line.add(" ** INTEGER OVER FLOAT")
+      section.flagged += 1
+    }
+
+    section.lines.push(line)
+  }
+
+  if storage is :local(_) { return section }
+  named = @refused().flat_map(overlay => [overlay.first.variable, overlay.second.variable])
+  safe = bytes[1..].filter(byte => not rows.any(row => row.start < byte < row.end))
+  if named.any(number => @places[number].storage == storage) {
+    section.lines.push("No division is proposed until its contradictions are mended")
+  } else if safe.is_empty() {
+    section.lines.push("Can't be divided")
+  } else {
+    noun = if safe.size == 1 { "byte" } else { "bytes" }
+    section.lines.push("Can be divided before {noun} {safe.map(byte => "{byte}").join(", ")}")
+    section.divisions = safe.size
+  }
+
+  section
+}
+
+// Returns the lines of each area's map and of the summary, in sorted order.
+fn Model.maps(self) -> List<List<Text>> {
+  storages = Set.of(@places.map(place => place.storage)).filter(storage => {
+    storage is :block(_) or @places.count(place => place.storage == storage) > 1
+  })
+
+  sections = storages.map(storage => @section(storage))
+  summary = [
+    counted(storages.count(storage => storage is :block(_)), "block"),
+    counted(@is_accepted.size - @refused().size, "accepted overlay"),
+    counted(@refused().size, "contradiction"),
+    counted(sections.sum(section => section.flagged), "integer/float overlap"),
+    counted(sections.sum(section => section.divisions), "safe division"),
+  ]
+  (sections.map(section => section.lines) + [[summary.join(", ")]]).sorted()
+}
+
+fn report_for(program: Program) -> Text {
+  found = samples.read(program.lines.join(";"))
+  var text = ""
+  report.write(found, resolution.resolve(found), bytes => text.add(bytes.utf8_lossy()))
+  text
+}
+
+// Splits a report into sections and lines, and leaves out the spaces that line up its columns.
+fn sections_of(text: Str) -> List<List<Text>> {
+  text.split_text("\n\n").map(section => section.lines().map(line => line.words().list().join(" ")))
 }
 
 // Returns the report.
 fn compare(seed: u64) -> Text {
-  var rng = random.new(seed), model = Model {}, text = ""
-  for routine in 0..1 + rng.below(3) { model.add_routine(routine, edit rng) }
-  found = samples.read(model.lines.join(";"))
-  report.write(found, resolution.resolve(found), bytes => text.add(bytes.utf8_lossy()))
-  expect printed_facts(text) == model.facts()
+  model = Model(programs.generate(seed))
+  text = report_for(model.program)
+  sections = sections_of(text)
+  refused = model.refused()
+  for at, overlay in refused { expect sections[at][0].starts_with("f:{overlay.line}: ") }
+  expect sections[refused.size..].sorted() == model.maps()
   text
 }
 
@@ -197,6 +235,7 @@ test "the model's programs reach every kind of finding" {
   reports = List.filled_by(300, seed => compare(u64(seed)))
   for finding in [
     "itself", "share storage", "before /B", "out of bounds", "FLOAT", "Can be", "Local",
+    "Can't be", "No division", "COMMON //", "carrying on", " in R0, R1", "]..", " A in ",
   ] {
     expect reports.count(text => text.contains(finding)) >= 10
   }
