@@ -54,6 +54,22 @@ test "an element that's out of bounds" {
     """
 }
 
+test "a chain names the right statements after one that was out of bounds" {
+  lines = """
+    program p; real a(2), b(2), c(2)
+    equivalence (c(3), a(1)); equivalence (a(1), b(1)); equivalence (a(2), b(1)); end
+    """
+  expect shown(lines) == """
+    f:3: contradiction in P: C(3) is out of bounds
+      line 2: the array is REAL*4 C(2)
+      line 3: EQUIVALENCE (C(3), A(1))  (refused)
+
+    f:5: contradiction in P: B would start 4 bytes after itself
+      line 4: EQUIVALENCE (A(1), B(1)) starts A at the same byte as B
+      line 5: EQUIVALENCE (A(2), B(1)) starts B 4 bytes after A  (refused)
+    """
+}
+
 test "the largest distances don't overflow" {
   size = Int.max_value() - 1
   expect shown("program p; byte a({size}), b; equivalence (a({size}), b), (b, a); end")

@@ -98,11 +98,11 @@ fn Model.try_overlay(edit self, overlay: Pinned) -> Bool {
   true
 }
 
-fn Model.refused(self) -> List<Pinned> {
+// Returns the numbers of the overlays that are refused.
+fn Model.refused(self) -> List<Size> {
   List
-    .filled_by(@is_accepted.size, number => number)
+    .filled_by(@is_accepted.size, number => Size(number))
     .filter(number => not @is_accepted[number])
-    .map(number => @program.overlays[number])
 }
 
 // A row of the variables, whose bytes are counted from the area's first.
@@ -174,7 +174,9 @@ fn Model.section(self, storage: Storage) -> Section {
   }
 
   if storage is :local(_) { return section }
-  named = @refused().flat_map(overlay => [overlay.first.variable, overlay.second.variable])
+  named = @refused()
+    .map(number => @program.overlays[number])
+    .flat_map(overlay => [overlay.first.variable, overlay.second.variable])
   safe = bytes[1..].filter(byte => not rows.any(row => row.start < byte < row.end))
   if named.any(number => @places[number].storage == storage) {
     section.lines.push("No division is proposed until its contradictions are mended")
@@ -206,6 +208,92 @@ fn Model.maps(self) -> List<List<Text>> {
   (sections.map(section => section.lines) + [[summary.join(", ")]]).sorted()
 }
 
+// What a chain's line may say: that its statement starts `to` `distance` bytes after `from`. An
+// end is named as it's printed, so a block is one that has a slash.
+data Link { text: Text, from: Text, to: Text, distance: Int }
+
+fn distance_text(distance: Int) -> Text {
+  if distance > 0 { return "{counted(distance, "byte")} after" }
+  if distance < 0 { "{counted(-distance, "byte")} before" } else { "at the same byte as" }
+}
+
+fn overlay_text(program: Program, overlay: Pinned) -> Text {
+  (first, second) = (program.element_text(overlay.first), program.element_text(overlay.second))
+  "line {overlay.line}: EQUIVALENCE ({first}, {second})"
+}
+
+// Returns every true line that a refused overlay's chain could have, read in either direction. Only
+// its routine's members and the overlays that were accepted before it may be blamed.
+fn Model.links(self, refused: Size) -> List<Link> {
+  variables = @program.variables
+  routine = variables[@program.overlays[refused].first.variable].routine
+  members = @program.members.filter(member => variables[member.variable].routine == routine)
+  var links = List<Link>()
+  for member in members {
+    (block, name) = ("/{member.block}/", variables[member.variable].name)
+    start = @places[member.variable].start
+    first_line = members.filter(other => other.block == member.block)[0].line
+    aside = if first_line == member.line { "" } else { ", carrying on from line {first_line}," }
+    text = "line {member.line}: COMMON {block}{aside} starts {name} at byte {start}"
+    links.push(Link { text, from: block, to: name, distance: start })
+    links.push(Link { text, from: name, to: block, distance: -start })
+  }
+
+  for number, overlay in @program.overlays[..refused + 1] {
+    if variables[overlay.first.variable].routine != routine { continue }
+    if number != refused and not @is_accepted[number] { continue }
+    for (near, far) in [(overlay.first, overlay.second), (overlay.second, overlay.first)] {
+      (from, to) = (variables[near.variable].name, variables[far.variable].name)
+      distance = (byte_of(@program, near) else continue) - (byte_of(@program, far) else continue)
+      var text = "{overlay_text(@program, overlay)} starts {to} {distance_text(distance)} {from}"
+      if number == refused { text.add(" (refused)") }
+      links.push(Link { text, from, to, distance })
+    }
+  }
+
+  links
+}
+
+// Follows printed lines as a reader would. Returns the conflict that they add up to, if they do.
+fn conflict_in(lines: [Text], links: [Link], start: Str) -> Text? {
+  var at = "{start}", total = 0
+  for line in lines {
+    link = try links.first_where(link => link.text == line and link.from == at)
+    at = link.to
+    total += link.distance
+  }
+
+  if at == start {
+    return if total == 0 { none } else { "{at} would start {distance_text(total)} itself" }
+  }
+
+  if not start.has('/') { return none }
+  if at.has('/') { return "{start} and {at} would share storage" }
+  if total < 0 { "{at} would start {distance_text(total)} {start}" } else { none }
+}
+
+fn Model.check_contradiction(self, refused: Size, lines: [Text]) {
+  overlay = @program.overlays[refused]
+  routine = @program.variables[overlay.first.variable].routine
+  heading = "f:{overlay.line}: contradiction in R{routine}: "
+  for element in [overlay.first, overlay.second] {
+    if byte_of(@program, element) is not none { continue }
+    variable = @program.variables[element.variable]
+    expect lines == [
+      "{heading}{@program.element_text(element)} is out of bounds",
+      "line {variable.bounds_line}: the array is {declaration(variable)}",
+      "{overlay_text(@program, overlay)} (refused)",
+    ]
+    return
+  }
+
+  links = @links(refused)
+  conflicts = links.filter_map(link => conflict_in(lines[1..], links, link.from))
+  expect conflicts.map(conflict => heading + conflict).has(lines[0])
+  expect lines.count(line => line.ends_with("(refused)")) == 1
+  expect Set.of(lines).size == lines.size
+}
+
 fn report_for(program: Program) -> Text {
   found = samples.read(program.lines.join(";"))
   var text = ""
@@ -224,7 +312,7 @@ fn compare(seed: u64) -> Text {
   text = report_for(model.program)
   sections = sections_of(text)
   refused = model.refused()
-  for at, overlay in refused { expect sections[at][0].starts_with("f:{overlay.line}: ") }
+  for at, number in refused { model.check_contradiction(number, sections[at]) }
   expect sections[refused.size..].sorted() == model.maps()
   text
 }
@@ -239,4 +327,8 @@ test "the model's programs reach every kind of finding" {
   ] {
     expect reports.count(text => text.contains(finding)) >= 10
   }
+
+  // An overlay that's out of bounds has no pin, so those after it are numbered differently.
+  after_bounds = reports.filter_map(text => text.cut_text("out of bounds").1)
+  expect after_bounds.count(rest => rest.contains("would")) >= 10
 }
