@@ -38,6 +38,7 @@ fn Reader.add_statement(edit self, edit open: Scope?, file: Str, line: Int, text
   var input = scan.new(text)
   if edit open is some(current) {
     if eat_end(edit input) {
+      expect_end(edit input)  // END DO mustn't finish a routine whose declarations go on.
       current.finish(edit @listing, edit @total_bytes)
       open = none
     } else {
@@ -51,6 +52,10 @@ fn Reader.add_statement(edit self, edit open: Scope?, file: Str, line: Int, text
     open = started
   }
 
+  expect_end(edit input)
+}
+
+fn expect_end(edit input: Scanner) {
   if input.skip_to_token() is not none { fail input.error("unexpected text: {input.rest.trim()}") }
 }
 

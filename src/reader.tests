@@ -38,6 +38,7 @@ test "routines share blocks, but not names, types or constants" {
   lines = "real*8 function f(); integer x; common /b/ x, y; end; block data; common /b/ x; end"
   expect members(lines) == ["/B/ 0 INTEGER*4 X", "/B/ 4 REAL*4 Y", "/B/ 0 REAL*4 X"]
   expect read(lines).routines.map(routine => routine.name) == ["F", "BLOCKDATA"]
+  expect read("block data init; end block data init").routines[0].name == "INIT"
 }
 
 test "each later element of a group is pinned onto the first" {
@@ -56,6 +57,8 @@ test "a statement that isn't understood is refused, and never skipped" {
   expect refusal("common a") == "1: expected SUBROUTINE, FUNCTION, PROGRAM or BLOCK DATA"
   expect refusal("program p; common a b; end") == "2: unexpected text: B"
   expect refusal("program p; end if") == "2: unexpected text: IF"
+  expect refusal("program p; equivalence (a(2), b); end do; real a(2); end")
+    == "3: unexpected text: DO"
   expect refusal("program p; real(8) x; end") == "2: expected a name"
   expect refusal("program p; common /b/ a,; end") == "2: expected a name"
   expect refusal("program p; equivalence (a); end").starts_with("2: expected")
@@ -83,6 +86,8 @@ test "declarations that make no sense are refused" {
   expect refusal("program p; implicit none; common a; end") == "3: A has no type"
   expect refusal("program p; implicit real (a-c, b); end")
     == "2: the letter B already has an IMPLICIT type"
+  expect refusal("program p; implicit (a); end") == "2: expected a type"
+  expect refusal("program p; implicit real (ab); end") == "2: expected a letter"
   expect refusal("program p; implicit real (z-a); end") == "2: the letters Z-A are out of order"
   expect refusal("program p; character*(*) c; common c; end")
     == "3: C needs a length to share storage"
@@ -93,4 +98,6 @@ test "the variables of all routines together have to fit in an Int" {
   expect refusal("{half}; subroutine s; byte b(2**62 - 1); common b; end") == "accepted"
   expect refusal("{half}; subroutine s; byte b(2**62); common b; end")
     == "7: with B, the variables take 2**63 bytes or more"
+  expect refusal("program p; real a(2**61); common a; end")
+    == "3: with A, the variables take 2**63 bytes or more"
 }

@@ -31,6 +31,7 @@ test "each type has its size" {
   expect type_of("REAL * 16 X") == Type { kind: :real, size: 16 }
   expect type_of(each("DOUBLE PRECISION", "DOUBLEPRECISION")) == Type { kind: :real, size: 8 }
   expect type_of("COMPLEX") == Type { kind: :complex, size: 8 }
+  expect type_of("COMPLEX*32") == Type { kind: :complex, size: 32 }
   expect type_of("DOUBLE COMPLEX") == Type { kind: :complex, size: 16 }
   expect type_of("LOGICAL") == Type { kind: :logical, size: 4 }
   expect type_of("BYTE") == Type { kind: :integer, size: 1 }
@@ -41,9 +42,9 @@ test "each type has its size" {
 }
 
 test "a size that the type doesn't have is refused" {
-  expect type_of(each("REAL*10", "INTEGER*3", "CHARACTER*0", "REAL*(*)")) fails scan.ParseError {
-    ..,
-  }
+  expect type_of(
+    each("REAL*10", "INTEGER*3", "COMPLEX*4", "CHARACTER*0", "REAL*(*)")
+  ) fails scan.ParseError { .. }
 }
 
 test "a skipped expression may hold brackets and strings" {

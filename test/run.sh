@@ -17,3 +17,10 @@ check() {
 
 check 0 examples/kinetics.f
 check 1 examples/conflict.f
+
+# A map that couldn't be written mustn't look like a success.
+if [ -w /dev/full ]; then
+  code=0
+  "$PROGRAM" examples/kinetics.f > /dev/full || code=$?
+  [ "$code" = 3 ]
+fi

@@ -1,0 +1,113 @@
+// Changes how a generated program is written. What's only spelling mustn't change its map, and what
+// isn't understood has to stop the run.
+import random { Rng }
+import ./programs
+import ./reader { Reader }
+import ./report
+import ./resolution
+import ./source { Form, Mistake }
+
+// Leaves out the contradictions, whose file names and line numbers do depend on the spelling.
+fn maps_for(files: [Text], form: Form) -> List<Text> {
+  var reader = Reader(), text = ""
+  for file in files { reader.add_file("f", file, form) }
+  found = reader.finish()
+  report.write(found, resolution.resolve(found), bytes => text.add(bytes.utf8_lossy()))
+  text.split_text("\n\n").filter(part => not part.starts_with("f:")).map(part => "{part}")
+}
+
+// Breaks a statement between its words, into pieces that fit on a card.
+fn pieces_of(statement: Str, edit rng: Rng) -> List<Text> {
+  var pieces = List<Text>()
+  for word in statement.words() {
+    if pieces.is_empty() or pieces[pieces.size - 1].size > 40 or rng.below(3) == 0 {
+      pieces.push("")
+    }
+
+    pieces[pieces.size - 1].add(" {if rng.below(2) == 0 { word.upper_ascii() } else { word }}")
+  }
+
+  pieces
+}
+
+// Every comment here would change the map if it were read as code.
+fn respelled(statement: Str, form: Form, edit rng: Rng) -> Text {
+  pieces = pieces_of(statement, edit rng)
+  var text = ""
+  for at, piece in pieces {
+    is_last = at == pieces.size - 1
+    match form {
+      :free => {
+        text.add("{if at > 0 and rng.below(2) == 0 { " &" } else { "" }}{piece}")
+        if not is_last { text.add(" &") }
+        text.add(["\n", "\r\n", "! , z &\n", "\n\n! common z\n"][rng.below(4)])
+      }
+      :fixed => {
+        label = if at == 0 { ["      ", "  10 0"] } else { ["     1", "     !"] }
+        text.add((label[rng.below(2)] + piece).pad_end(72))
+        text.add(["\n", "PK000010\r\n", "! , z\n", "\n   12\nc     common z\n"][rng.below(4)])
+      }
+    }
+  }
+
+  text
+}
+
+test "form, case, comments, continuations and files don't change a map" (seed: u64, form: Form) {
+  lines = programs.generate(seed).lines
+  var rng = random.new(seed), files: List<Text> = [""]
+  for line in lines {
+    files[files.size - 1].add(respelled(line, form, edit rng))
+    if line == "end" and rng.below(2) == 0 { files.push("") }
+  }
+
+  expect maps_for(files, form) == maps_for([lines.join("\n")], :free)
+}
+
+// Most of these could change where a variable lies.
+const unsupported: List<Text> = [
+  "include 'b.inc'",
+  "#include \"b.inc\"",
+  "use state",
+  "entry other(a)",
+  "pointer (p, z)",
+  "record /pair/ z",
+  "real(8) z",
+  "real :: z",
+  "real(kind=8) z",
+  "character(len=4) z",
+  "real, dimension(2) :: z",
+  "real z(2) /1, 2/",
+  "real*3 z",
+  "double z",
+  "common /z/",
+  "common /b/ z; common /b/ y",
+  "equivalence (y(1:2), z)",
+  "implicit undefined (a-z)",
+  "dimension z(*)",
+  "parameter m = 1",
+  "real = 1",
+  "common(1) = 2",
+  "end do",
+  "save",
+  "z = 1",
+]
+
+test "a statement that isn't understood stops the run, wherever it is" (seed: u64, place: Size) {
+  lines = programs.generate(seed).lines
+  at = place % (lines.size + 1)
+  for statement in unsupported {
+    var changed = copy lines
+    changed.insert(at, statement)
+    expect maps_for([changed.join("\n")], :free) fails Mistake { line, .. } and line == at + 1
+  }
+}
+
+test "no statement's end is passed over" (seed: u64) {
+  lines = programs.generate(seed).lines
+  for at in 0..lines.size {
+    var changed = copy lines
+    changed[at].add(" z")
+    expect maps_for([changed.join("\n")], :free) fails Mistake { line, .. } and line == at + 1
+  }
+}
