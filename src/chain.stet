@@ -1,6 +1,6 @@
 // Explains a refused pin by a chain of pins that can't all hold.
 import ./forest { TruePlace }
-import ./solver { Conflict, Pin, Solution, holds, is_anchored }
+import ./solver { Conflict, Pin, Solution, holds, is_anchored, lies_after }
 
 // A pin, read in one direction: it makes `to` start `distance` bytes after `from`.
 pub data Step { pin: Size, from: Size, to: Size, distance: Int }
@@ -137,10 +137,4 @@ fn follow(pins: [Pin], from: Size, route: [Size]) -> Chain {
 
 spec fn all_hold(layout: [TruePlace], pins: [Pin], steps: [Step]) -> Bool {
   every step in steps { step.pin < pins.size and holds(layout, pins[step.pin]) }
-}
-
-spec fn lies_after(layout: [TruePlace], from: Int, to: Int, distance: Int) -> Bool {
-  first = layout.get(from) else return false
-  last = layout.get(to) else return false
-  first.root == last.root and last.offset == first.offset + distance
 }

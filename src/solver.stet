@@ -44,11 +44,37 @@ pub fn solve(node_count: Size, block_count: Size, pins: [Pin]) -> Solution {
   claim every block in 0..block_count { result.places[block] == Place { root: block, offset: 0 } }
   claim every place in result.places { place.offset >= 0 }
 
+  // A pin is refused only if no layout could keep it along with those accepted before it.
+  claim every at, pin in pins {
+    if result.verdicts[at] is :refused(_) {
+      every layout: List<TruePlace> {
+        if is_anchored(layout, block_count) and keeps_accepted(layout, pins, result.verdicts, at) {
+          not holds(layout, pin)
+        }
+      }
+    }
+  }
+
   var areas = Forest(node_count), verdicts = List<Verdict>()
   for at, pin in pins {
     invariant areas.places.size == node_count and verdicts.size == at
     invariant every done in 0..at {
       if verdicts[done] is not :refused(_) { holds(areas.places, pins[done]) }
+    }
+
+    // The forest has only what the accepted pins force on every layout.
+    invariant every layout: List<TruePlace> {
+      if keeps_accepted(layout, pins, verdicts, at) { has_distances_of(layout, areas.places) }
+    }
+
+    invariant every done in 0..at {
+      if verdicts[done] is :refused(_) {
+        every layout: List<TruePlace> {
+          if is_anchored(layout, block_count) and keeps_accepted(layout, pins, verdicts, done) {
+            not holds(layout, pins[done])
+          }
+        }
+      }
     }
 
     verdicts.push(apply(edit areas, block_count, pin))
@@ -79,6 +105,31 @@ pub spec fn is_anchored(places: [TruePlace], block_count: Int) -> Bool {
   }
 }
 
+// Whether a layout keeps each of the first `count` pins that wasn't refused.
+pub spec fn keeps_accepted(
+  layout: [TruePlace],
+  pins: [Pin],
+  verdicts: [Verdict],
+  count: Int,
+) -> Bool {
+  count <= pins.size
+    and count <= verdicts.size
+    and every at in 0..count { verdicts[at] is :refused(_) or holds(layout, pins[at]) }
+}
+
+// Whether a layout starts `to` exactly `distance` bytes after `from`.
+pub spec fn lies_after(layout: [TruePlace], from: Int, to: Int, distance: Int) -> Bool {
+  first = layout.get(from) else return false
+  last = layout.get(to) else return false
+  first.root == last.root and last.offset == first.offset + distance
+}
+
+spec fn has_distances_of(layout: [TruePlace], places: [TruePlace]) -> Bool {
+  every node, place in places {
+    place.root == node or lies_after(layout, place.root, node, place.offset)
+  }
+}
+
 fn apply(edit areas: Forest, block_count: Size, pin: Pin) -> Verdict {
   proved require pin.first.node < areas.places.size and pin.second.node < areas.places.size
   proved require is_anchored(areas.places, block_count)
@@ -86,6 +137,19 @@ fn apply(edit areas: Forest, block_count: Size, pin: Pin) -> Verdict {
   claim if result is not :refused(_) { holds(areas.places, pin) }
   claim every earlier: Pin {
     if holds(old areas.places, earlier) { holds(areas.places, earlier) }
+  }
+
+  claim every layout: List<TruePlace> {
+    if has_distances_of(layout, old areas.places) {
+      if result is :refused(_) {
+        has_distances_of(layout, areas.places)
+          and not (is_anchored(layout, block_count) and holds(layout, pin))
+      } else if holds(layout, pin) {
+        has_distances_of(layout, areas.places)
+      } else {
+        true
+      }
+    }
   }
 
   first = areas.find(pin.first.node)
