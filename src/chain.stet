@@ -83,6 +83,8 @@ pub fn Paths.explain(
     }
   }
 
+  claim every step in result.steps { is_step_of(pins, step) }
+
   var route = @between(pins, conflict.from, pins[refused].first.node)
   route.push(refused)
   route.append(@between(pins, pins[refused].second.node, conflict.to))
@@ -102,7 +104,7 @@ fn is_impossible(chain: Chain, block_count: Size) -> Bool {
 
 // Adds up the distances along a route of pins.
 fn follow(pins: [Pin], from: Size, route: [Size]) -> Chain {
-  claim every step in result.steps { step.pin < pins.size }
+  claim every step in result.steps { is_step_of(pins, step) }
   claim every layout: List<TruePlace> {
     if all_hold(layout, pins, result.steps) and result.steps.size > 0 {
       lies_after(layout, result.from, result.to, result.distance)
@@ -133,6 +135,14 @@ fn follow(pins: [Pin], from: Size, route: [Size]) -> Chain {
   }
 
   Chain { from, to: at, distance: total, steps }
+}
+
+// Whether a step says what its pin does, in one direction or the other.
+pub spec fn is_step_of(pins: [Pin], step: Step) -> Bool {
+  pin = pins.get(step.pin) else return false
+  distance = pin.first.offset - pin.second.offset
+  (step.from == pin.first.node and step.to == pin.second.node and step.distance == distance)
+    or (step.from == pin.second.node and step.to == pin.first.node and step.distance == -distance)
 }
 
 spec fn all_hold(layout: [TruePlace], pins: [Pin], steps: [Step]) -> Bool {

@@ -1,12 +1,17 @@
 // Words each refused overlay, with the statements that it conflicts with.
 import ./chain { Chain, Paths, Step }
+import ./forest { TruePlace }
 import ./listing { Element, Listing, Member, Overlay, counted }
-import ./resolution { Resolution }
-import ./solver { Reason }
+import ./resolution { Resolution, are_pins_for, keeps_member, keeps_overlay }
+import ./solver { Reason, is_anchored, lies_after }
+
+type Statement = member(Member) | overlay(Overlay)
 
 // Passes on one contradiction at a time, since together the chains can be far longer than the
 // input.
 pub fn write<E>(listing: Listing, resolved: Resolution, add: fn([u8]) fails E) {
+  proved require are_pins_for(listing, resolved.pins, resolved.overlay_numbers)
+
   paths = Paths(resolved.pins, resolved.solution)
   for number, outcome in resolved.outcomes {
     overlay = listing.overlays[number]
@@ -15,15 +20,50 @@ pub fn write<E>(listing: Listing, resolved: Resolution, add: fn([u8]) fails E) {
       :out_of_bounds(element) => add(bounds_text(listing, overlay, element))
       :refused(pin, conflict) => {
         chain = paths.explain(resolved.pins, listing.blocks.size, pin, conflict)
-        var text = heading(listing, overlay, conclusion(listing, conflict.reason, chain))
-        for step in chain.steps {
-          text.add("  {step_text(listing, resolved, step)}")
-          text.add(if step.pin == pin { "  (refused)\n" } else { "\n" })
-        }
-
-        add(text + "\n")
+        statements = chain.steps.map(step => statement_of(listing, resolved, step.pin))
+        add(heading(listing, overlay, conclusion(listing, conflict.reason, chain)))
+        add(chain_text(listing, statements, chain.steps, pin))
       }
     }
+  }
+}
+
+fn statement_of(listing: Listing, resolved: Resolution, pin: Size) -> Statement {
+  if listing.members.get(pin) is some(member) { return :member(member) }
+  :overlay(listing.overlays[resolved.overlay_numbers[pin - listing.members.size]])
+}
+
+// Returns a line for each statement, and a blank one.
+fn chain_text(listing: Listing, statements: [Statement], steps: [Step], refused: Size) -> Text {
+  // The statements that are shown really conflict: every layout breaks one of them.
+  proved require every layout: List<TruePlace> {
+    if is_anchored(layout, listing.blocks.size) {
+      any statement in statements { not keeps(listing, layout, statement) }
+    }
+  }
+
+  // The distance that's shown beside a statement is just what that statement says.
+  proved require statements.size == steps.size
+  proved require every at, step in steps {
+    every layout: List<TruePlace> {
+      keeps(listing, layout, statements[at])
+        == lies_after(layout, step.from, step.to, step.distance)
+    }
+  }
+
+  var text = ""
+  for at, step in steps {
+    text.add("  {step_text(listing, statements[at], step)}")
+    text.add(if step.pin == refused { "  (refused)\n" } else { "\n" })
+  }
+
+  text + "\n"
+}
+
+spec fn keeps(listing: Listing, layout: [TruePlace], statement: Statement) -> Bool {
+  match statement {
+    :member(member) => keeps_member(listing, layout, member)
+    :overlay(overlay) => keeps_overlay(listing, layout, overlay)
   }
 }
 
@@ -49,11 +89,14 @@ fn conclusion(listing: Listing, reason: Reason, chain: Chain) -> Text {
   }
 }
 
-fn step_text(listing: Listing, resolved: Resolution, step: Step) -> Text {
-  if listing.members.get(step.pin) is some(member) { return member_text(listing, member) }
-  overlay = listing.overlays[resolved.overlay_numbers[step.pin - listing.members.size]]
-  (from, to) = (node_text(listing, step.from), node_text(listing, step.to))
-  "{overlay_text(listing, overlay)} starts {to} {distance_text(step.distance)} {from}"
+fn step_text(listing: Listing, statement: Statement, step: Step) -> Text {
+  match statement {
+    :member(member) => member_text(listing, member)
+    :overlay(overlay) => {
+      (from, to) = (node_text(listing, step.from), node_text(listing, step.to))
+      "{overlay_text(listing, overlay)} starts {to} {distance_text(step.distance)} {from}"
+    }
+  }
 }
 
 fn member_text(listing: Listing, member: Member) -> Text {

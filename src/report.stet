@@ -2,11 +2,13 @@
 import ./areas { Area }
 import ./contradictions
 import ./listing { Listing, Variable, counted, with_list }
-import ./resolution { Resolution }
+import ./resolution { Resolution, are_pins_for }
 import ./sweep { Sweep }
 
 // Passes on a line at a time, since the aliases can be far longer than the input.
 pub fn write<E>(listing: Listing, resolved: Resolution, add: fn([u8]) fails E) {
+  proved require are_pins_for(listing, resolved.pins, resolved.overlay_numbers)
+
   contradictions.write(listing, resolved, add)
 
   var flagged = 0, divisions = 0

@@ -29,6 +29,7 @@ pub fn resolve(listing: Listing) -> Resolution {
   require every member in listing.members { member.block < listing.blocks.size }
   claim result.outcomes.size == listing.overlays.size
   claim result.solution.places.size == listing.blocks.size + listing.variables.size
+  claim are_pins_for(listing, result.pins, result.overlay_numbers)
 
   // Every member lies where its COMMON statement puts it.
   claim every member in listing.members {
