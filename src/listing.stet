@@ -1,5 +1,5 @@
 // What the routines declare about storage. Records refer to each other by their positions here.
-import ./shape { ByteCount, Shape }
+import ./shape { ByteCount, Shape, element_count }
 
 pub data Listing {
   routines: List<Routine> = [],
@@ -12,7 +12,25 @@ pub data Listing {
 pub data Routine { name: Text, file: Text }
 
 // A variable that's named by COMMON or EQUIVALENCE. `bounds_line` is 0 unless it's an array.
-pub data Variable { routine: Size, name: Text, shape: Shape, size: ByteCount, bounds_line: Int }
+pub type Variable {
+  pub readonly routine: Size,
+  pub readonly name: Text,
+  pub readonly shape: Shape,
+  pub readonly size: ByteCount,
+  pub readonly bounds_line: Int,
+}
+  claim @size == @shape.scalar.size * element_count(@shape.dimensions)
+
+// Returns none if the variable's size doesn't fit in an Int.
+pub fn Variable.of(
+  routine: Size,
+  take name: Text,
+  take shape: Shape,
+  bounds_line: Int,
+) -> Variable? {
+  size = try shape.byte_count()
+  Variable { routine, name, shape, size, bounds_line }
+}
 
 // A variable's place in a block. Its routine began to list that block on `first_line`.
 pub data Member { block: Size, variable: Size, offset: Int, line: Int, first_line: Int }

@@ -115,27 +115,21 @@ pub fn Scope.add_overlay(edit self, take overlay: Overlay) { @overlays.push(over
 // Adds the routine to the listing. `total_bytes` is the size of all the listing's variables, and
 // keeping that within an Int is what stops any offset from overflowing.
 pub fn Scope.finish(self, edit listing: Listing, edit total_bytes: Int) {
+  // Earlier routines are left as they were, and none of this one's statements is dropped.
+  claim (old listing.variables).is_prefix_of(listing.variables)
+  claim (old listing.members).is_prefix_of(listing.members)
+  claim if succeeds {
+    listing.overlays == old listing.overlays + @overlays
+      and is_packed(listing.members[old listing.members.size..], @listed, listing.variables)
+  }
+
   for mention in @stored {
     variable = @variable(mention, listing.routines.size)
     total_bytes = total_bytes.checked_add(variable.size) else fail too_large(mention)
     listing.variables.push(variable)
   }
 
-  // A later COMMON for the same block carries on where the last one stopped.
-  var filled = Map<Size, (Int, Int)>()
-  for Listed { block, number, line } in @listed {
-    edit so_far = filled.get_or_insert(block, (0, line))
-    listing.members.push(Member {
-      block,
-      variable: number,
-      offset: so_far.0,
-      line,
-      first_line: so_far.1,
-    })
-
-    so_far.0 += listing.variables[number].size
-  }
-
+  listing.members.append(pack(@listed, listing.variables))
   for overlay in @overlays {
     check_rank(listing, overlay.first, overlay.line)
     check_rank(listing, overlay.second, overlay.line)
@@ -143,6 +137,39 @@ pub fn Scope.finish(self, edit listing: Listing, edit total_bytes: Int) {
   }
 
   listing.routines.push(@routine)
+}
+
+// A later COMMON for the same block carries on where the last one stopped.
+fn pack(listed: [Listed], variables: [Variable]) -> List<Member> {
+  claim is_packed(result, listed, variables)
+
+  var members = List<Member>(), filled = Map<Size, (Int, Int)>()
+  for at, Listed { block, number, line } in listed {
+    invariant is_packed(members, listed[..at], variables)
+    invariant every other: Size {
+      (filled.get(other)?.0 else 0) == bytes_listed(listed[..at], other, variables)
+    }
+
+    edit so_far = filled.get_or_insert(block, (0, line))
+    members.push(Member { block, variable: number, offset: so_far.0, line, first_line: so_far.1 })
+    so_far.0 += variables[number].size
+  }
+
+  members
+}
+
+// Whether each listed variable is a member that starts right after those listed before it in its
+// block.
+spec fn is_packed(members: [Member], listed: [Listed], variables: [Variable]) -> Bool {
+  members.size == listed.size and every at, member in members {
+    member.block == listed[at].block
+      and member.variable == listed[at].number
+      and member.offset == bytes_listed(listed[..at], member.block, variables)
+  }
+}
+
+spec fn bytes_listed(listed: [Listed], block: Int, variables: [Variable]) -> Int {
+  listed.sum(item => if item.block == block { variables.get(item.number)?.size else 0 } else { 0 })
 }
 
 fn Scope.variable(self, mention: Mention, routine: Size) -> Variable {
@@ -155,8 +182,7 @@ fn Scope.variable(self, mention: Mention, routine: Size) -> Variable {
     dimensions: symbol.dimensions,
   }
 
-  size = shape.byte_count() else fail too_large(mention)
-  Variable { routine, name, shape, size, bounds_line: symbol.bounds_line }
+  Variable.of(routine, name, shape, symbol.bounds_line) else fail too_large(mention)
 }
 
 fn too_large(mention: Mention) -> Mistake {

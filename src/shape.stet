@@ -29,7 +29,7 @@ Bounds is Shown {
 // A variable that isn't an array has no dimensions, and one element.
 pub data Shape { scalar: Scalar, dimensions: List<Bounds> }
 
-spec fn element_count(dimensions: [Bounds]) -> Int {
+pub spec fn element_count(dimensions: [Bounds]) -> Int {
   claim result >= 1
 
   first = dimensions.first() else return 1
