@@ -5,47 +5,146 @@ import ./resolution { Resolution }
 import ./shape { Shape }
 import ./spans { Span, Spans }
 
+// The variables that have one root. It's disputed if a refused overlay names any of them.
+pub data Group { root: Size, variables: List<Size>, is_disputed: Bool }
+
 // Variables of different routines that have the same name, place, type and bounds. `variable` is
 // the first of them.
 pub data View { variable: Size, routines: List<Size> }
 
 pub data Area {
+  root: Size,
   block: Size?,
   size: Int,
   views: List<View>,
-  spans: Spans,       // Each one's owner is a view.
-  is_disputed: Bool,  // whether a refused overlay names one of its variables
+  spans: Spans,  // Each one's owner is a view.
+  is_disputed: Bool,
 }
 
-// Visits the blocks and then the local groups.
-pub fn each_area<E>(listing: Listing, resolved: Resolution, visit: fn(Area) fails E) {
-  var disputed_roots = Set<Size>()
-  for number, overlay in listing.overlays {
-    if resolved.outcomes[number] is :accepted { continue }
-    disputed_roots.add(resolved.place_of(listing, overlay.first.variable).root)
-    disputed_roots.add(resolved.place_of(listing, overlay.second.variable).root)
+// Returns the blocks and then the local groups.
+pub fn groups(listing: Listing, resolved: Resolution) -> List<Group> {
+  proved require resolved.solution.places.size == listing.blocks.size + listing.variables.size
+  claim every group in result { is_group_of(listing, resolved, group) }
+
+  // Only a local variable that's joined to no other goes without a group.
+  claim every number in 0..listing.variables.size {
+    if is_shared(listing, resolved, number) {
+      any group in result { group.root == root_of(listing, resolved, number) }
+    }
   }
+
+  disputed = disputed_roots(listing, resolved)
+  variables = sorted_by_root(listing, resolved)
+  runs = variables.chunks_by(number => Int(resolved.place_of(listing, number).root))
+  prove variables.map(number => Int(resolved.place_of(listing, number).root))
+    == variables.map(number => root_of(listing, resolved, number))
+  prove runs == variables.chunks_by(number => root_of(listing, resolved, number))
+  proof runs_are_whole(variables, number => root_of(listing, resolved, number))
+
+  var found = List<Group>()
+  for at, run in runs {
+    invariant every group in found { is_group_of(listing, resolved, group) }
+    invariant every done in 0..at {
+      every number in runs[done] {
+        if is_shared(listing, resolved, number) {
+          any group in found { group.root == root_of(listing, resolved, number) }
+        }
+      }
+    }
+
+    root = resolved.place_of(listing, run[0]).root
+    prove every number in run { root_of(listing, resolved, number) == root }
+    if root >= listing.blocks.size and run.size == 1 {
+      // A run has every variable with its root, so this one is joined to no other.
+      prove not is_shared(listing, resolved, run[0])
+      continue
+    }
+
+    found.push(Group { root, variables: run, is_disputed: disputed.has(root) })
+  }
+
+  found
+}
+
+fn sorted_by_root(listing: Listing, resolved: Resolution) -> List<Size> {
+  proved require resolved.solution.places.size == listing.blocks.size + listing.variables.size
+  claim every number in 0..listing.variables.size { result.has(number) }
+  claim every number in result { number < listing.variables.size }
+  claim result.sorted((a, b) => root_of(listing, resolved, a) < root_of(listing, resolved, b))
 
   var variables = List.filled_by(listing.variables.size, number => Size(number))
+  spec unsorted = variables
   variables.sort_by_int(number => resolved.place_of(listing, number).root)
-  for group in variables.chunks_by(number => resolved.place_of(listing, number).root) {
-    root = resolved.place_of(listing, group[0]).root
-    is_block = root < listing.blocks.size
-    if not is_block and group.size == 1 { continue }
-    (views, spans) = views_of(listing, resolved, group)
-    visit(Area {
-      block: if is_block { root } else { none },
-      size: spans.max_by(span => span.end)?.end else panic("a group has a variable"),
-      views,
-      spans: Spans(spans),
-      is_disputed: disputed_roots.has(root),
-    })
+  prove every number in 0..listing.variables.size {
+    unsorted[number] == number and variables.has(number)
+  }
+
+  variables
+}
+
+fn disputed_roots(listing: Listing, resolved: Resolution) -> Set<Size> {
+  claim every root: Size {
+    result.has(root) == is_disputed(listing, resolved, root, listing.overlays.size)
+  }
+
+  var roots = Set<Size>()
+  for number, overlay in listing.overlays {
+    invariant every root: Size {
+      roots.has(root) == is_disputed(listing, resolved, root, number)
+    }
+
+    if resolved.outcomes[number] is :accepted { continue }
+    roots.add(resolved.place_of(listing, overlay.first.variable).root)
+    roots.add(resolved.place_of(listing, overlay.second.variable).root)
+  }
+
+  roots
+}
+
+pub fn Area.new(listing: Listing, resolved: Resolution, group: Group) -> Area {
+  proved require is_group_of(listing, resolved, group)
+  claim result.root == group.root and is_area_of(listing, resolved, result)
+
+  (views, spans) = views_of(listing, resolved, group)
+  Area {
+    root: group.root,
+    block: if group.root < listing.blocks.size { group.root } else { none },
+    size: spans.max_by(span => span.end)?.end else panic("a group has a variable"),
+    views,
+    spans: Spans(spans),
+    is_disputed: group.is_disputed,
   }
 }
 
-fn views_of(listing: Listing, resolved: Resolution, group: [Size]) -> (List<View>, List<Span>) {
+fn views_of(listing: Listing, resolved: Resolution, group: Group) -> (List<View>, List<Span>) {
+  proved require every number in group.variables {
+    root_of(listing, resolved, number) == group.root
+  }
+
+  claim every number in group.variables {
+    any span in result.1 { shows(listing, resolved, result.0, span, number) }
+  }
+
+  claim every span in result.1 { is_real(listing, resolved, result.0, span, group.root) }
+
   var views = List<View>(), spans = List<Span>(), known = Map<(Text, Int, Shape), Size>()
-  for number in group {
+  for at, number in group.variables {
+    invariant spans.size == views.size
+    invariant every owner, span in spans { span.owner == owner }
+    invariant every key, owner in known {
+      owner < views.size
+        and listing.variables.get(views[owner].variable) is some(first)
+        and key.0 == first.name
+        and key.1 == spans[owner].start
+        and key.2 == first.shape
+    }
+
+    invariant every done in 0..at {
+      any span in spans { shows(listing, resolved, views, span, group.variables[done]) }
+    }
+
+    invariant every span in spans { is_real(listing, resolved, views, span, group.root) }
+
     variable = listing.variables[number]
     start = resolved.place_of(listing, number).offset
     owner = known.get_or_insert((variable.name, start, variable.shape), views.size)
@@ -60,7 +159,124 @@ fn views_of(listing: Listing, resolved: Resolution, group: [Size]) -> (List<View
     }
 
     views[owner].routines.push(variable.routine)
+    prove shows(listing, resolved, views, spans[owner], number)
   }
 
   (views, spans)
+}
+
+pub spec fn root_of(listing: Listing, resolved: Resolution, variable: Int) -> Int {
+  resolved.solution.places.get(listing.blocks.size + variable)?.root else -1
+}
+
+pub spec fn start_of(listing: Listing, resolved: Resolution, variable: Int) -> Int {
+  resolved.solution.places.get(listing.blocks.size + variable)?.offset else -1
+}
+
+// Whether a variable is in a block, or is joined to another.
+pub spec fn is_shared(listing: Listing, resolved: Resolution, variable: Int) -> Bool {
+  root = root_of(listing, resolved, variable)
+  root < listing.blocks.size or any other in 0..listing.variables.size {
+    other != variable and root_of(listing, resolved, other) == root
+  }
+}
+
+// Whether one of the first `count` overlays is refused, and names a variable that has this root.
+pub spec fn is_disputed(listing: Listing, resolved: Resolution, root: Int, count: Int) -> Bool {
+  any number, overlay in listing.overlays {
+    number < count
+      and resolved.outcomes.get(number) is not some(:accepted)
+      and (root_of(listing, resolved, overlay.first.variable) == root
+        or root_of(listing, resolved, overlay.second.variable) == root)
+  }
+}
+
+// Whether a group has every variable with its root, from every routine, and no other.
+pub spec fn is_group_of(listing: Listing, resolved: Resolution, group: Group) -> Bool {
+  group.is_disputed == is_disputed(listing, resolved, group.root, listing.overlays.size)
+    and (every number in group.variables { root_of(listing, resolved, number) == group.root })
+    and every number in 0..listing.variables.size {
+      if root_of(listing, resolved, number) == group.root {
+        any member in group.variables { member == number }
+      }
+    }
+}
+
+// Whether an area shows every variable with its root, and no other.
+pub spec fn is_area_of(listing: Listing, resolved: Resolution, area: Area) -> Bool {
+  area.is_disputed == is_disputed(listing, resolved, area.root, listing.overlays.size)
+    and area.block == (if area.root < listing.blocks.size { some(area.root) } else { none })
+    and (every number in 0..listing.variables.size {
+      if root_of(listing, resolved, number) == area.root {
+        any span in area.spans.items { shows(listing, resolved, area.views, span, number) }
+      }
+    })
+    and every span in area.spans.items { is_real(listing, resolved, area.views, span, area.root) }
+}
+
+// Whether a span has a variable's solved place and full size, and its view has that variable's
+// name, type, bounds and routine.
+pub spec fn shows(
+  listing: Listing,
+  resolved: Resolution,
+  views: [View],
+  span: Span,
+  number: Int,
+) -> Bool {
+  variable = listing.variables.get(number) else return false
+  view = views.get(span.owner) else return false
+  first = listing.variables.get(view.variable) else return false
+  span.start == start_of(listing, resolved, number)
+    and span.end == span.start + variable.size
+    and span.kind == variable.shape.scalar.kind
+    and first.name == variable.name
+    and first.shape == variable.shape
+    and view.routines.has(variable.routine)
+}
+
+// Whether a span shows a variable with this root for each routine that its view names.
+spec fn is_real(
+  listing: Listing,
+  resolved: Resolution,
+  views: [View],
+  span: Span,
+  root: Int,
+) -> Bool {
+  view = views.get(span.owner) else return false
+  root_of(listing, resolved, view.variable) == root
+    and shows(listing, resolved, views, span, view.variable)
+    and every routine in view.routines {
+      any number, variable in listing.variables {
+        variable.routine == routine
+          and root_of(listing, resolved, number) == root
+          and shows(listing, resolved, views, span, number)
+      }
+    }
+}
+
+// In a sorted list, every item is in a run, and a run has every item with its key.
+proof fn runs_are_whole(items: [Size], key: fn(Size) -> Int) {
+  require items.sorted((a, b) => key(a) < key(b))
+  decreases items.size
+  claim every item in items {
+    any run in items.chunks_by(key) { run.has(item) }
+  }
+
+  claim every run in items.chunks_by(key) {
+    (every item in run { items.has(item) and key(item) == key(run[0]) }) and every item in items {
+      if key(item) == key(run[0]) { run.has(item) }
+    }
+  }
+
+  if items.size > 0 {
+    runs = items.chunks_by(key)
+    end = runs[0].size
+    rest = items[end..]
+    prove runs[0] == items[..end] and runs[1..] == rest.chunks_by(key)
+    prove every at in 0..end { key(items[at]) == key(items[0]) }
+    prove end == items.size or key(items[end]) != key(items[0])
+    prove every at in end..items.size { key(items[at]) > key(items[0]) }
+    runs_are_whole(rest, key)
+    prove every run in runs[1..] { key(run[0]) > key(items[0]) }
+  }
 }

@@ -2,9 +2,8 @@ import ./samples { read }
 
 fn areas_of(lines: Str) -> List<Area> {
   found = read(lines)
-  var all_areas = List<Area>()
-  each_area(found, resolution.resolve(found), area => all_areas.push(area))
-  all_areas
+  resolved = resolution.resolve(found)
+  groups(found, resolved).map(group => Area(found, resolved, group))
 }
 
 test "routines share a view only if the name, place, type and bounds all agree" {

@@ -8,17 +8,19 @@ import ./sweep { Sweep }
 // Passes on a line at a time, since the aliases can be far longer than the input.
 pub fn write<E>(listing: Listing, resolved: Resolution, add: fn([u8]) fails E) {
   proved require are_pins_for(listing, resolved.pins, resolved.overlay_numbers)
+  proved require resolved.solution.places.size == listing.blocks.size + listing.variables.size
 
   contradictions.write(listing, resolved, add)
 
   var flagged = 0, divisions = 0
-  areas.each_area(listing, resolved, area => {
+  for group in areas.groups(listing, resolved) {
+    area = Area(listing, resolved, group)
     add("{title(listing, area)}, {counted(area.size, "byte")}\n")
     write_variables(listing, area, add)
     flagged += write_aliases(listing, area, add)
     if area.block is not none { divisions += write_divisions(area, add) }
     add("\n")
-  })
+  }
 
   refused = resolved.refused_count()
   counts = [
