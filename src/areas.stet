@@ -235,7 +235,7 @@ pub spec fn shows(
 }
 
 // Whether a span shows a variable with this root for each routine that its view names.
-spec fn is_real(
+pub spec fn is_real(
   listing: Listing,
   resolved: Resolution,
   views: [View],

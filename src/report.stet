@@ -1,8 +1,11 @@
 // Writes the whole report: the contradictions, a map of each area, and a summary.
-import ./areas { Area }
+part proofs/report
+
+import ./areas { Area, is_area_of, is_disputed, is_real, is_shared, root_of, shows, start_of }
 import ./contradictions
 import ./listing { Listing, Variable, counted, with_list }
 import ./resolution { Resolution, are_pins_for }
+import ./spans { Span }
 import ./sweep { Sweep }
 
 // Passes on a line at a time, since the aliases can be far longer than the input.
@@ -10,11 +13,74 @@ pub fn write<E>(listing: Listing, resolved: Resolution, add: fn([u8]) fails E) {
   proved require are_pins_for(listing, resolved.pins, resolved.overlay_numbers)
   proved require resolved.solution.places.size == listing.blocks.size + listing.variables.size
 
+  // Only a block with no contradiction is divided, and never through any routine's variable.
+  claim before write_division_row(area, bytes, _) {
+    area.root < listing.blocks.size
+      and not is_disputed(listing, resolved, area.root, listing.overlays.size)
+      and every byte in bytes { not cuts(listing, resolved, area.root, byte) }
+  }
+
+  // There's a division wherever a variable starts inside its block and no other is cut.
+  claim if succeeds {
+    every number in 0..listing.variables.size {
+      if is_boundary(listing, resolved, number) {
+        wrote_division(root_of(listing, resolved, number), start_of(listing, resolved, number))
+      }
+    }
+  }
+
+  // A row of aliases has every variable that's on its bytes, and none that isn't. It's flagged
+  // exactly when an integer and a float are there.
+  claim before write_alias_row(_, area, stretch, is_flagged, _) {
+    every byte in stretch.start..stretch.end {
+      lists_all_on(listing, resolved, area, stretch.covering, byte)
+        and is_flagged == has_integer_and_float(listing, resolved, area.root, byte)
+    }
+  }
+
+  // Every byte that two unlike variables share is in a row. So no integer over a float is missed.
+  claim if succeeds {
+    every root: Size {
+      every byte: Int {
+        if is_aliased(listing, resolved, root, byte) { wrote_alias(root, byte) }
+      }
+    }
+  }
+
   contradictions.write(listing, resolved, add)
 
   var flagged = 0, divisions = 0
-  for group in areas.groups(listing, resolved) {
+  groups = areas.groups(listing, resolved)
+  for at, group in groups {
+    invariant every done in 0..at {
+      every number in 0..listing.variables.size {
+        if is_boundary(listing, resolved, number)
+            and root_of(listing, resolved, number) == groups[done].root {
+          wrote_division(groups[done].root, start_of(listing, resolved, number))
+        }
+      }
+    }
+
+    invariant every done in 0..at {
+      every byte: Int {
+        if is_aliased(listing, resolved, groups[done].root, byte) {
+          wrote_alias(groups[done].root, byte)
+        }
+      }
+    }
+
     area = Area(listing, resolved, group)
+    prove every byte: Int {
+      if is_aliased(listing, resolved, area.root, byte) { has_two_spans(area, byte) }
+    }
+
+    prove every number in 0..listing.variables.size {
+      if is_boundary(listing, resolved, number)
+          and root_of(listing, resolved, number) == area.root {
+        is_clear_start(area, start_of(listing, resolved, number))
+      }
+    }
+
     add("{title(listing, area)}, {counted(area.size, "byte")}\n")
     write_variables(listing, area, add)
     flagged += write_aliases(listing, area, add)
@@ -60,28 +126,50 @@ fn write_variables<E>(listing: Listing, area: Area, add: fn([u8]) fails E) {
 
 // Returns how many rows were flagged.
 fn write_aliases<E>(listing: Listing, area: Area, add: fn([u8]) fails E) -> Int {
+  claim if succeeds {
+    every byte: Int {
+      if has_two_spans(area, byte) { wrote_alias(area.root, byte) }
+    }
+  }
+
   var stretch = Sweep(area.spans), has_heading = false, flagged = 0
   while stretch.advance() {
+    invariant stretch.spans == area.spans
+    invariant every byte: Int {
+      if byte < stretch.end and has_two_spans(area, byte) { wrote_alias(area.root, byte) }
+    }
+
     if stretch.covering.size < 2 { continue }
     if not replace(edit has_heading, true) { add("  Aliases\n") }
-
-    var row = row_start(area, stretch.start, stretch.end)
-    for at, span in stretch.covering {
-      variable = listing.variables[area.views[span.owner].variable]
-      if at > 0 { row.add(" = ") }
-      row.add("{listing.routines[variable.routine].name}.")
-      add_part(edit row, variable, stretch.start - span.start, stretch.end - span.start)
+    is_flagged = stretch.has_integer_over_float()
+    prove every byte in stretch.start..stretch.end {
+      is_row_for(area, stretch.covering, is_flagged, byte)
     }
 
-    if stretch.has_integer_over_float() {
-      row.add("  ** INTEGER OVER FLOAT")
-      flagged += 1
-    }
-
-    add(row + "\n")
+    write_alias_row(listing, area, stretch, is_flagged, add)
+    if is_flagged { flagged += 1 }
   }
 
   flagged
+}
+
+fn write_alias_row<E>(
+  listing: Listing,
+  area: Area,
+  stretch: Sweep,
+  is_flagged: Bool,
+  add: fn([u8]) fails E,
+) {
+  var row = row_start(area, stretch.start, stretch.end)
+  for at, span in stretch.covering {
+    variable = listing.variables[area.views[span.owner].variable]
+    if at > 0 { row.add(" = ") }
+    row.add("{listing.routines[variable.routine].name}.")
+    add_part(edit row, variable, stretch.start - span.start, stretch.end - span.start)
+  }
+
+  if is_flagged { row.add("  ** INTEGER OVER FLOAT") }
+  add(row + "\n")
 }
 
 // Names some of a variable's bytes, as X, X(2) or X(2)..X(5). An element that's only partly
@@ -107,18 +195,111 @@ fn add_element(edit row: Text, variable: Variable, offset: Int, first_byte: Int,
 
 // Returns how many divisions were proposed.
 fn write_divisions<E>(area: Area, add: fn([u8]) fails E) -> Int {
+  claim if succeeds and not area.is_disputed {
+    every byte: Int {
+      if is_clear_start(area, byte) { wrote_division(area.root, byte) }
+    }
+  }
+
   if area.is_disputed {
     add("  No division is proposed until its contradictions are mended\n")
     return 0
   }
 
   bytes = area.spans.divisions()
+  write_division_row(area, bytes, add)
+  bytes.size
+}
+
+// The area is passed so that `write` can claim what the row is about.
+fn write_division_row<E>(_area: Area, bytes: [Int], add: fn([u8]) fails E) {
   if bytes.is_empty() {
     add("  Can't be divided\n")
   } else {
     noun = if bytes.size == 1 { "byte" } else { "bytes" }
     add("  Can be divided before {noun} {bytes.map(byte => "{byte}").join(", ")}\n")
   }
+}
 
-  bytes.size
+spec fn wrote_division(root: Int, byte: Int) -> Bool {
+  any write_division_row(area, bytes, _) returned _ {
+    area.root == root and any each in bytes { each == byte }
+  }
+}
+
+spec fn wrote_alias(root: Int, byte: Int) -> Bool {
+  any write_alias_row(_, area, stretch, _, _) returned _ {
+    area.root == root and stretch.start <= byte < stretch.end
+  }
+}
+
+// Whether a variable takes up a byte of the area that has this root.
+spec fn is_on(listing: Listing, resolved: Resolution, number: Int, root: Int, byte: Int) -> Bool {
+  variable = listing.variables.get(number) else return false
+  start = start_of(listing, resolved, number)
+  root_of(listing, resolved, number) == root and start <= byte < start + variable.size
+}
+
+// Whether a division before this byte would leave part of a variable on each side.
+spec fn cuts(listing: Listing, resolved: Resolution, root: Int, byte: Int) -> Bool {
+  any number in 0..listing.variables.size {
+    is_on(listing, resolved, number, root, byte - 1)
+      and is_on(listing, resolved, number, root, byte)
+  }
+}
+
+// Whether a variable starts inside a block that has no contradiction, and no other is cut there.
+spec fn is_boundary(listing: Listing, resolved: Resolution, number: Int) -> Bool {
+  root = root_of(listing, resolved, number)
+  start = start_of(listing, resolved, number)
+  root < listing.blocks.size
+    and not is_disputed(listing, resolved, root, listing.overlays.size)
+    and start > 0
+    and not cuts(listing, resolved, root, start)
+}
+
+// Whether two variables that differ in name, place, type or bounds share a byte.
+spec fn is_aliased(listing: Listing, resolved: Resolution, root: Int, byte: Int) -> Bool {
+  any first, one in listing.variables {
+    any second, other in listing.variables {
+      is_on(listing, resolved, first, root, byte)
+        and is_on(listing, resolved, second, root, byte)
+        and (one.name != other.name
+          or one.shape != other.shape
+          or start_of(listing, resolved, first) != start_of(listing, resolved, second))
+    }
+  }
+}
+
+spec fn has_integer_and_float(
+  listing: Listing,
+  resolved: Resolution,
+  root: Int,
+  byte: Int,
+) -> Bool {
+  (any number, variable in listing.variables {
+    variable.shape.scalar.kind is :integer and is_on(listing, resolved, number, root, byte)
+  })
+    and any number, variable in listing.variables {
+      variable.shape.scalar.kind is :real | :complex
+        and is_on(listing, resolved, number, root, byte)
+    }
+}
+
+// Whether a stretch's spans show every variable that's on a byte, and no other.
+spec fn lists_all_on(
+  listing: Listing,
+  resolved: Resolution,
+  area: Area,
+  covering: [Span],
+  byte: Int,
+) -> Bool {
+  (every number in 0..listing.variables.size {
+    if is_on(listing, resolved, number, area.root, byte) {
+      any span in covering { shows(listing, resolved, area.views, span, number) }
+    }
+  })
+    and every span in covering {
+      span.start <= byte < span.end and is_real(listing, resolved, area.views, span, area.root)
+    }
 }

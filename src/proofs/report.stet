@@ -1,0 +1,42 @@
+// The report's rules in terms of one area's spans, which is how its loops keep them.
+part of report
+
+spec fn is_clear_start(area: Area, byte: Int) -> Bool {
+  byte > 0
+    and (any span in area.spans.items { span.start == byte })
+    and every span in area.spans.items { span.end <= byte or byte <= span.start }
+}
+
+spec fn has_two_spans(area: Area, byte: Int) -> Bool {
+  any one in area.spans.items {
+    any other in area.spans.items {
+      one != other and one.start <= byte < one.end and other.start <= byte < other.end
+    }
+  }
+}
+
+spec fn is_row_for(area: Area, covering: [Span], is_flagged: Bool, byte: Int) -> Bool {
+  (every span in area.spans.items {
+    if span.start <= byte < span.end { covering.has(span) }
+  })
+    and (every span in covering { area.spans.items.has(span) and span.start <= byte < span.end })
+    and is_flagged
+      == ((any span in covering { span.kind is :integer })
+        and (any span in covering { span.kind is :real | :complex }))
+}
+
+proof fn row_is_right(
+  listing: Listing,
+  resolved: Resolution,
+  area: Area,
+  covering: [Span],
+  is_flagged: Bool,
+  byte: Int,
+) {
+  about is_area_of(listing, resolved, area), is_row_for(area, covering, is_flagged, byte)
+
+  require is_area_of(listing, resolved, area) and is_row_for(area, covering, is_flagged, byte)
+
+  claim lists_all_on(listing, resolved, area, covering, byte)
+  claim is_flagged == has_integer_and_float(listing, resolved, area.root, byte)
+}
