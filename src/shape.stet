@@ -85,13 +85,36 @@ pub fn Shape.offset_of(self, subscripts: [Int]) -> Int? {
 // Returns the subscripts of the element that holds one of the variable's bytes.
 pub fn Shape.subscripts_at(self, offset: Int) -> List<Int> {
   require offset >= 0
+  claim result.size == @dimensions.size
+  claim every at, bounds in @dimensions { bounds.low <= result[at] <= bounds.high }
+  claim if offset < @scalar.size * element_count(@dimensions) {
+    elements_before(@dimensions, result) == offset / @scalar.size
+  }
 
   var subscripts = List<Int>(), index = offset / @scalar.size
-  for bounds in @dimensions {
+  for at, bounds in @dimensions {
+    invariant index >= 0 and subscripts.size == at
+    invariant every done in 0..at {
+      @dimensions[done].low <= subscripts[done] <= @dimensions[done].high
+    }
+
+    invariant subscripts + subscripts_of(@dimensions[at..], index)
+      == subscripts_of(@dimensions, offset / @scalar.size)
+
     extent = bounds.high - bounds.low + 1
     subscripts.push(bounds.low + index % extent)
     index /= extent
   }
 
   subscripts
+}
+
+// The subscripts of the element that has `index` others before it.
+spec fn subscripts_of(dimensions: [Bounds], index: Int) -> [Int] {
+  claim result.size == dimensions.size
+  claim if 0 <= index < element_count(dimensions) { elements_before(dimensions, result) == index }
+
+  first = dimensions.first() else return []
+  extent = first.high - first.low + 1
+  [first.low + index % extent] + subscripts_of(dimensions[1..], index / extent)
 }
