@@ -5,7 +5,7 @@ import ./listing { Element, Listing, Member, Overlay, counted }
 import ./resolution { Resolution, are_pins_for, keeps_member, keeps_overlay }
 import ./solver { Reason, is_anchored, lies_after }
 
-type Statement = member(Member) | overlay(Overlay)
+type Statement = member(read Member) | overlay(read Overlay)
 
 // Passes on one contradiction at a time, since together the chains can be far longer than the
 // input.
