@@ -2,7 +2,9 @@
 import ./forest { Place, TruePlace }
 import ./listing { Element, Listing, Member, Overlay }
 import ./shape { elements_before }
-import ./solver { Conflict, Pin, Solution, Spot, is_anchored, keeps_accepted, lies_after }
+import ./solver {
+  Conflict, Pin, Solution, Spot, has_places, is_anchored, keeps_accepted, lies_after,
+}
 
 pub type Outcome = accepted | out_of_bounds(Element) | refused(pin: Size, Conflict)
 
@@ -75,6 +77,14 @@ pub fn resolve(listing: Listing) -> Resolution {
     }
   }
 
+  // The places are the only ones that COMMON and the accepted overlays allow, so no alias is made
+  // up.
+  claim every layout: List<TruePlace> {
+    if keeps_earlier(listing, layout, result.outcomes, listing.overlays.size) {
+      has_places(layout, result.solution.places)
+    }
+  }
+
   (pins, overlay_numbers, pin_numbers) = pins_for(listing)
   solution = solver.solve(listing.blocks.size + listing.variables.size, listing.blocks.size, pins)
   if not solution.verdicts[..listing.members.size].all(verdict => verdict is :joined) {
@@ -91,6 +101,12 @@ pub fn resolve(listing: Listing) -> Resolution {
       if own is some(pin) and keeps_earlier(listing, layout, outcomes, number) {
         keeps_accepted(layout, pins, solution.verdicts, pin)
       }
+    }
+  }
+
+  prove every layout: List<TruePlace> {
+    if keeps_earlier(listing, layout, outcomes, listing.overlays.size) {
+      keeps_accepted(layout, pins, solution.verdicts, pins.size)
     }
   }
 

@@ -55,6 +55,13 @@ pub fn solve(node_count: Size, block_count: Size, pins: [Pin]) -> Solution {
     }
   }
 
+  // Nothing is joined or placed except as the accepted pins force it to be.
+  claim every layout: List<TruePlace> {
+    if keeps_accepted(layout, pins, result.verdicts, pins.size) {
+      has_places(layout, result.places)
+    }
+  }
+
   var areas = Forest(node_count), verdicts = List<Verdict>()
   for at, pin in pins {
     invariant areas.places.size == node_count and verdicts.size == at
@@ -124,6 +131,14 @@ pub spec fn lies_after(layout: [TruePlace], from: Int, to: Int, distance: Int) -
   first.root == last.root and last.offset == first.offset + distance
 }
 
+// Whether a layout has each node as far from its root as a solution does.
+pub spec fn has_places(layout: [TruePlace], places: [Place]) -> Bool {
+  every node, place in places {
+    place.root == node or lies_after(layout, place.root, node, place.offset)
+  }
+}
+
+// The same, for a forest that's still being built.
 spec fn has_distances_of(layout: [TruePlace], places: [TruePlace]) -> Bool {
   every node, place in places {
     place.root == node or lies_after(layout, place.root, node, place.offset)
