@@ -6,6 +6,7 @@ fn with_tool(scene: fn()) {
   files = [
     ("a.f", "subroutine a\ncommon /b/ x, y\nend\n"),
     ("b.f", "subroutine b\ncommon /b/ p, q\nequivalence (p, q)\nend\n"),
+    ("c.f", "subroutine c\ncommon /b/ i, j\nequivalence (i, j)\nend\n"),
     ("cards.f", "C old\n      PROGRAM P\n      COMMON X,\n     1 Y\n      END\n"),
   ]
   scenarios.run(main, autostart: false, files: files.map(x => (x.0, x.1.bytes)), scene)
@@ -18,6 +19,18 @@ test "files are read together, and a contradiction exits with 1" with scenarios 
     expect both.exit_code == 1 and both.stderr == ""
     expect both.stdout.starts_with("b.f:3: contradiction in B:")
     expect both.stdout.contains("0-3  A.X = B.P\n")
+  })
+}
+
+test "every file is read, and each contradiction names its own" with scenarios {
+  with_tool(() => {
+    all_three = run_command("a.f b.f c.f")
+    expect all_three.exit_code == 1
+    expect all_three.stdout.lines()
+        .filter(line => line.contains(": contradiction"))
+        .map(line => line.cut(' ').0)
+      == ["b.f:3:", "c.f:3:"]
+    expect all_three.stdout.contains("4-7  A.Y = B.Q = C.J  ** INTEGER OVER FLOAT\n")
   })
 }
 
