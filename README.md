@@ -97,19 +97,41 @@ on its bytes, so if many routines lay a block out differently, the map grows wit
 their number: 1,000 unlike layouts of 50 arrays print 37 MB.
 
 ## What's proved, and what's only tested
-Proved, for runs that finish:
-- Every accepted overlay puts its two elements at exactly the same byte, given the types and bounds
-  that were read. No block is moved into another, and nothing lies before the start of its block.
-- An element gets an offset exactly when its subscripts are in bounds, and it's inside its array.
-- Given the bytes that a block's variables take up, no division cuts through one, and there's a
-  division wherever one starts inside the block and no other is cut.
-- Given the same, every byte that a variable takes up is in a stretch, each stretch lists exactly the
-  variables that are on it, and it's flagged exactly when it has both an integer and a float.
+The proofs start from the declarations as they were read, and end where a row or a chain is turned
+into text. They're about runs that finish.
 
-Checked on every call: before a chain is printed, its distances are added up, and the program stops
-if they don't conflict. It's proved that no layout satisfies every link of a chain that passes.
+Proved:
+- A variable's size is that of all its elements. When a routine ends, each of its COMMON members is
+  put right after those that it listed earlier in that block, and earlier routines' are left alone.
+- Every accepted overlay puts its two elements at exactly the same byte. No block is moved into
+  another, and nothing lies before the start of its block.
+- Variables are joined and placed only as COMMON and the accepted overlays force them to be.
+- An overlay is called out of bounds exactly when one of its subscripts is. Any other is refused
+  only if no layout could keep it along with COMMON and the overlays accepted before it.
+- The distance that goes with each statement of a chain is the one that the statement gives.
+- A block's map is made from all of its variables, from every routine, at their solved places and
+  full sizes, and from no others. So is the map of local variables that are joined.
+- No division cuts through any routine's variable, and a block that has a contradiction gets none.
+  In any other, there's one wherever a variable starts inside the block and no other is cut.
+- Every byte that's shared by variables that differ in name, place, type or bounds is in a row of
+  aliases. A row is made from every variable that's on its bytes and no other, and it's flagged
+  exactly when an integer and a float are among them.
+- The subscripts that are worked out for a byte of an array are those of the element that holds it.
 
-Only tested: reading the declarations, packing COMMON's members, gathering each block's variables
-from all the routines, withholding divisions, the printed text, and that nothing overflows or
-panics. The places, aliases, flags, divisions and refusals in the printed report are compared with a
-slow model's, on generated programs.
+Checked on every call, so that the program stops before it would print anything else:
+- A chain's distances add up to a conflict. It's proved that no layout keeps all the statements that
+  are shown for a chain that passes.
+- The solver accepts every COMMON member. It's proved that each then lies where it was packed.
+
+Only tested:
+- Reading the declarations, which includes giving each name its type and bounds, and stopping at a
+  statement that isn't understood.
+- That a chain is always found, has the refused overlay, and blames no other that was refused or
+  comes later.
+- That a block has no unused bytes, and so no safe place but where a variable starts.
+- The printed text, with its line numbers, headings, names, byte ranges, sizes and counts.
+- The exit codes, and that nothing overflows or panics.
+
+On generated programs, every row of the map and the summary are compared with a slow model's, and
+each line of a chain is checked against the statement that it cites. The same programs are read in
+both forms, and with unsupported statements put in. Nothing is compared with a Fortran compiler.
