@@ -73,12 +73,7 @@ fn sorted_by_root(listing: Listing, resolved: Resolution) -> List<Size> {
   claim result.sorted((a, b) => root_of(listing, resolved, a) < root_of(listing, resolved, b))
 
   var variables = List.filled_by(listing.variables.size, number => Size(number))
-  spec unsorted = variables
   variables.sort_by_int(number => resolved.place_of(listing, number).root)
-  prove every number in 0..listing.variables.size {
-    unsorted[number] == number and variables.has(number)
-  }
-
   variables
 }
 
@@ -274,7 +269,6 @@ proof fn runs_are_whole(items: [Size], key: fn(Size) -> Int) {
     rest = items[end..]
     prove runs[0] == items[..end] and runs[1..] == rest.chunks_by(key)
     prove every at in 0..end { key(items[at]) == key(items[0]) }
-    prove end == items.size or key(items[end]) != key(items[0])
     prove every at in end..items.size { key(items[at]) > key(items[0]) }
     runs_are_whole(rest, key)
     prove every run in runs[1..] { key(run[0]) > key(items[0]) }

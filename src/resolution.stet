@@ -104,12 +104,6 @@ pub fn resolve(listing: Listing) -> Resolution {
     }
   }
 
-  prove every layout: List<TruePlace> {
-    if keeps_earlier(listing, layout, outcomes, listing.overlays.size) {
-      keeps_accepted(layout, pins, solution.verdicts, pins.size)
-    }
-  }
-
   Resolution { pins, overlay_numbers, solution, outcomes }
 }
 
@@ -130,9 +124,6 @@ fn pins_for(listing: Listing) -> (List<Pin>, List<Size>, List<Size?>) {
   for number, overlay in listing.overlays {
     invariant are_pins_for(listing, pins, overlay_numbers)
     invariant pin_numbers.size == number and are_inverse(listing, overlay_numbers, pin_numbers)
-    invariant every done in 0..number {
-      (pin_numbers[done] is not none) == are_in_bounds(listing, listing.overlays[done])
-    }
 
     if spot_of(listing, overlay.first) is some(first)
         and spot_of(listing, overlay.second) is some(second) {

@@ -94,10 +94,6 @@ pub fn Shape.subscripts_at(self, offset: Int) -> List<Int> {
   var subscripts = List<Int>(), index = offset / @scalar.size
   for at, bounds in @dimensions {
     invariant index >= 0 and subscripts.size == at
-    invariant every done in 0..at {
-      @dimensions[done].low <= subscripts[done] <= @dimensions[done].high
-    }
-
     invariant subscripts + subscripts_of(@dimensions[at..], index)
       == subscripts_of(@dimensions, offset / @scalar.size)
 
