@@ -33,6 +33,16 @@ test "fixed form drops a card's sequence number, but not the end of a long state
   expect statements(card + "PK 000100", :fixed) fails Mistake { line: 1, .. }
 }
 
+test "a name or a number that crosses column 72 isn't cut short" {
+  for card in [
+    "      COMMON /PK/ N, M,".pad_end(70) + "CONC",
+    "      CHARACTER".pad_end(66) + "NAME*16",
+    "      COMMON /PK/".pad_end(70) + "N, M",
+  ] {
+    expect statements(card, :fixed) fails Mistake { line: 1, .. }
+  }
+}
+
 test "lines that end at CR alone aren't taken for one long comment" {
   expect statements("! top\r      end\r", each(Form.all)) fails Mistake { line: 1, .. }
 }
