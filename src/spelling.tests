@@ -64,6 +64,41 @@ test "form, case, comments, continuations and files don't change a map" (seed: u
   expect maps_for(files, form) == maps_for([lines.join("\n")], :free)
 }
 
+// Writes a program on cards. One statement's last two words have a card of their own, and end at
+// `column`, or else start at column 72. `field` follows them, from column 73 on.
+fn cards_with(lines: [Text], at: Size, column: Int, field: Str, edit rng: Rng) -> Text {
+  words = lines[at].words().list()
+  split = max(words.size - 2, 0)
+  (head, tail) = (words[..split].join(" "), words[split..].join(" "))
+  mark = if head.is_empty() { "      " } else { "     1" }
+  card = mark.pad_end(min(column - tail.size, 71)) + tail
+
+  var text = ""
+  for line in lines[..at] + [head] { text.add(respelled(line, :fixed, edit rng)) }
+  text.add("{card.pad_end(72)}{field}\n")
+  for line in lines[at + 1..] { text.add(respelled(line, :fixed, edit rng)) }
+  text
+}
+
+test "a statement that crosses column 72 is never read in part" (seed: u64, place: Size) {
+  lines = programs.generate(seed).lines
+  var rng = random.new(seed)
+  for column in 73..=82 {
+    cards = cards_with(lines, place % lines.size, column, "", edit rng)
+    expect maps_for([cards], :fixed) fails Mistake { .. }
+  }
+}
+
+test "a sequence number changes no map, even on a full card" (seed: u64, place: Size) {
+  lines = programs.generate(seed).lines
+  var rng = random.new(seed)
+  expected = maps_for([lines.join("\n")], :free)
+  for (column, field) in [(72, ""), (72, "PK000010"), (72, "MAIN   7"), (70, "A  10"), (70, "PK")] {
+    cards = cards_with(lines, place % lines.size, column, field, edit rng)
+    expect maps_for([cards], :fixed) == expected
+  }
+}
+
 // Most of these could change where a variable lies.
 const unsupported: List<Text> = [
   "include 'b.inc'",
