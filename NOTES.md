@@ -32,6 +32,7 @@
 - An argument's bounds and the value of a PARAMETER that isn't an integer are passed over.
 - A continued statement is reported by its first line. Spaces separate words, even in fixed form.
 - In fixed form, letters and digits in columns 73 to 80 are a sequence number, and are dropped.
-  Any other code past column 72 stops the run, and so does a tab in columns 1 to 5.
+  If they come within a space of the code, they have to end with a digit in column 80. Any other
+  code past column 72 stops the run, and so does a tab in columns 1 to 5.
 - All routines' variables together must take under 2^63 bytes, and an expression nests at most
   1,000 deep.

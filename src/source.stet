@@ -74,13 +74,22 @@ fn fixed_line(text: [u8], number: Int) -> Line? {
   code = rest.first_items(sequence_start - continuation_mark - 1)
 
   // Some compilers read longer lines. Dropping part of a list would give a wrong map.
-  if continuation_mark + 1 + rest.size > sequence_end
-      or not rest[code.size..].all(byte => byte == ' ' or byte.is_digit() or byte.is_letter()) {
+  if rest.size > code.size and not is_sequence_number(rest[code.size..], code) {
     fail Mistake { line: number, message: "the statement runs past column 72" }
   }
 
   if not continues and code.trim().is_empty() { return none }
   Line { code, continues }
+}
+
+// Whether a card's text from column 73 on is a sequence number, and not the end of its code. Within
+// a space of the code, it has to be numbered right up to column 80 to be taken for one.
+fn is_sequence_number(field: [u8], code: [u8]) -> Bool {
+  width = sequence_end - sequence_start
+  gap = (code.size - code.trim_end().size) + (field.size - field.trim_start().size)
+  field.size <= width
+    and field.all(byte => byte == ' ' or byte.is_digit() or byte.is_letter())
+    and (gap > 1 or (field.size == width and field[width - 1].is_digit()))
 }
 
 fn without_comment(text: [u8]) -> [u8] {
