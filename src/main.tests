@@ -3,10 +3,12 @@ import tasks
 import server/scenarios { CommandResult, run_command, start_command }
 
 fn with_tool(scene: fn()) {
+  cards = ["C dose", "      SUBROUTINE D", "      REAL*8 W", "      COMMON W", "      END"]
   files = [
     ("a.f", "subroutine a\ncommon /b/ x, y\nend\n"),
     ("b.f", "subroutine b\ncommon /b/ p, q\nequivalence (p, q)\nend\n"),
     ("c.f", "subroutine c\ncommon /b/ i, j\nequivalence (i, j)\nend\n"),
+    ("deck.f", cards.map(card => card.pad_end(80)).join("")),
     ("cards.f", "C old\n      PROGRAM P\n      COMMON X,\n     1 Y\n      END\n"),
   ]
   scenarios.run(main, autostart: false, files: files.map(x => (x.0, x.1.bytes)), scene)
@@ -47,6 +49,15 @@ test "fixed form has to be asked for" with scenarios {
   with_tool(() => {
     expect run_command("--fixed-form cards.f").stdout.contains("Can be divided before byte 4\n")
     expect run_command("cards.f").exit_code == 2
+  })
+}
+
+test "a deck with no line ends isn't taken for one long comment" with scenarios {
+  with_tool(() => {
+    expect run_command("--fixed-form deck.f cards.f") == CommandResult {
+      exit_code: 2,
+      stderr: "overlay: deck.f:1: the whole file reads as comments, so check its line ends and form\n",
+    }
   })
 }
 
