@@ -99,6 +99,17 @@ test "a sequence number changes no map, even on a full card" (seed: u64, place: 
   }
 }
 
+// Whatever stands between the cards, a file's routines are either all mapped or refused.
+test "a file's line ends never hide its routines" (seed: u64, form: Form, other_end: Text) {
+  lines = programs.generate(seed).lines
+  expected = maps_for([lines.join("\n")], :free)
+  cards = (["! top"] + lines.map(line => "      {line}")).map(card => card.pad_end(80))
+  for line_end in ["", "\r", "\u{85}", "\u{2028}", "\u{c}", "\u{0}", other_end[..]] {
+    found = maps_for([cards.join(line_end)], form) catch _ { continue }
+    expect found == expected
+  }
+}
+
 // Most of these could change where a variable lies.
 const unsupported: List<Text> = [
   "include 'b.inc'",
