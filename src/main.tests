@@ -56,7 +56,7 @@ test "a deck with no line ends isn't taken for one long comment" with scenarios 
   with_tool(() => {
     expect run_command("--fixed-form deck.f cards.f") == CommandResult {
       exit_code: 2,
-      stderr: "overlay: deck.f:1: the whole file reads as comments, so check its line ends and form\n",
+      stderr: "overlay: deck.f:1: this comment is over 240 bytes long, so check the line ends\n",
     }
   })
 }

@@ -43,6 +43,13 @@ test "a name or a number that crosses column 72 isn't cut short" {
   }
 }
 
-test "lines that end at CR alone aren't taken for one long comment" {
-  expect statements("! top\r      end\r", each(Form.all)) fails Mistake { line: 1, .. }
+test "lines that end at CR alone or at NEL aren't taken for one long comment" {
+  source = "! top|      end|".replace("|", each("\r", "\u{85}"))
+  expect statements(source, each(Form.all)) fails Mistake { line: 1, .. }
+}
+
+test "a file may be all comments, but none may be long enough to hide a routine's cards" {
+  form = each(Form.all)
+  expect statements("! Å\n{"!".repeat(240)}\n", form).is_empty()
+  expect statements("      end\n{"!".repeat(241)}\n", form) fails Mistake { line: 2, .. }
 }

@@ -99,14 +99,34 @@ test "a sequence number changes no map, even on a full card" (seed: u64, place: 
   }
 }
 
-// Whatever stands between the cards, a file's routines are either all mapped or refused.
+// Whatever stands between its cards, a deck's routines are either all mapped or refused, even if
+// it's joined to a sound file.
 test "a file's line ends never hide its routines" (seed: u64, form: Form, other_end: Text) {
   lines = programs.generate(seed).lines
-  expected = maps_for([lines.join("\n")], :free)
-  cards = (["! top"] + lines.map(line => "      {line}")).map(card => card.pad_end(80))
-  for line_end in ["", "\r", "\u{85}", "\u{2028}", "\u{c}", "\u{0}", other_end[..]] {
-    found = maps_for([cards.join(line_end)], form) catch _ { continue }
-    expect found == expected
+  var rng = random.new(seed), cards: List<Text> = ["! top".pad_end(80)]
+  for line in lines {
+    for card in respelled(line, form, edit rng).lines() { cards.push(card.pad_end(80)) }
+  }
+
+  // Text that has an LF could make real comments of the cards.
+  wrong_ends: List<Text> = [
+    "",
+    "\r",
+    "\u{85}",
+    "\u{2028}",
+    "\u{c}",
+    other_end.replace("\n", "\u{0}"),
+  ]
+  for before in ["", "      program p\n      end\n"] {
+    expected = maps_for([before + lines.join("\n")], :free)
+    for line_end in ["\n", "\r\n"] {
+      expect maps_for([before + cards.join(line_end)], form) == expected
+    }
+
+    for line_end in wrong_ends {
+      found = maps_for([before + cards.join(line_end)], form) catch _ { continue }
+      expect found == expected
+    }
   }
 }
 
