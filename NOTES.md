@@ -30,6 +30,8 @@
 - A block goes without divisions if a refused overlay names any variable that's in it.
 - Routines need different names, across all files. An unnamed BLOCK DATA is called BLOCKDATA.
 - An argument's bounds and the value of a PARAMETER that isn't an integer are passed over.
+- Lines end with LF or CR LF. A CR or a NEL inside a line stops the run, and so does a comment line
+  of over 240 bytes, since that's how a deck with no line ends looks.
 - A continued statement is reported by its first line. Spaces separate words, even in fixed form.
 - In fixed form, letters and digits in columns 73 to 80 are a sequence number, and are dropped.
   If they come within a space of the code, they have to end with a digit in column 80. Any other

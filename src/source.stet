@@ -9,6 +9,10 @@ const continuation_mark = 5
 const sequence_start = 72
 const sequence_end = 80
 
+// A deck with no line ends is one line. To hide a routine, it needs more than three cards: the
+// comment, a header, a declaration and END.
+const longest_comment = 3 * sequence_end
+
 // Calls `handle` with each statement's first line number and its text, in capitals.
 pub fn each_statement<E>(source: [u8], form: Form, handle: fn(Int, Str) fails E) {
   var statement = "", first_line = 0, number = 0, expects_more = false
@@ -16,8 +20,8 @@ pub fn each_statement<E>(source: [u8], form: Form, handle: fn(Int, Str) fails E)
     number += 1
     text = ended.trim_end()
 
-    // If lines end at CR alone, one comment would hide the rest of the file.
-    if text.has('\r') {
+    // If lines end at CR alone or at NEL, one comment would hide the rest of the file.
+    if text.has('\r') or text.contains("\u{85}") {
       fail Mistake { line: number, message: "lines have to end with LF or CR LF" }
     }
 
@@ -26,7 +30,11 @@ pub fn each_statement<E>(source: [u8], form: Form, handle: fn(Int, Str) fails E)
       :fixed => fixed_line(text, number)
     }
 
-    line = found else continue
+    line = found else {
+      if text.size <= longest_comment { continue }
+      message = "this comment is over {longest_comment} bytes long, so check the line ends"
+      fail Mistake { line: number, message }
+    }
 
     if not line.continues {
       if first_line > 0 { handle(first_line, statement) }
