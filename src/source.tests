@@ -43,6 +43,10 @@ test "a name or a number that crosses column 72 isn't cut short" {
   }
 }
 
+test "a continuation mark in column 5 doesn't make a mark of a name's first letter" {
+  expect statements("      COMMON /PK/ X,\n    1DOSE, Y\n", :fixed) fails Mistake { line: 2, .. }
+}
+
 test "lines that end at CR alone or at NEL aren't taken for one long comment" {
   source = "! top|      end|".replace("|", each("\r", "\u{85}"))
   expect statements(source, each(Form.all)) fails Mistake { line: 1, .. }
