@@ -37,7 +37,8 @@ pub data Program {
 }
 
 // There are few names, so that routines reuse them. H, I, N and O are at the I to N rule's edges.
-const names: List<Text> = ["A", "H", "I", "K2", "N", "O", "X_1"]
+// XI_1 is still a name if it loses its first letter.
+const names: List<Text> = ["A", "H", "I", "K2", "N", "O", "XI_1"]
 const blocks: List<Text> = ["B", "C", ""]
 
 // What a routine's IMPLICIT statement says. `letters` stands for A-H and N.

@@ -99,6 +99,27 @@ test "a sequence number changes no map, even on a full card" (seed: u64, place: 
   }
 }
 
+type Indent = Int where 0 <= it <= 7
+
+// Each word has a card of its own here, and starts right after the mark.
+test "a card that's typed in the wrong columns is never misread" (seed: u64, indent: Indent) {
+  lines = programs.generate(seed).lines
+  expected = maps_for([lines.join("\n")], :free)
+  var cards = List<Text>()
+  for line in lines {
+    for at, word in line.words().list() { cards.push("     {min(at, 9)}{word}") }
+  }
+
+  expect maps_for([cards.join("\n")], :fixed) == expected
+
+  for at in 0..cards.size {
+    var moved = copy cards
+    moved[at] = " ".repeat(indent) + cards[at].trim()
+    found = maps_for([moved.join("\n")], :fixed) catch _ { continue }
+    expect found == expected
+  }
+}
+
 // Whatever stands between its cards, a deck's routines are either all mapped or refused, even if
 // it's joined to a sound file.
 test "a file's line ends never hide its routines" (seed: u64, form: Form, other_end: Text) {
