@@ -35,6 +35,7 @@
 - A continued statement is reported by its first line. Spaces separate words, even in fixed form.
 - In fixed form, letters and digits in columns 73 to 80 are a sequence number, and are dropped.
   If they come within a space of the code, they have to end with a digit in column 80. Any other
-  code past column 72 stops the run, and so does a tab in columns 1 to 5.
+  code past column 72 stops the run, and so does a tab in columns 1 to 5, or a label on a line that
+  continues a statement.
 - All routines' variables together must take under 2^63 bytes, and an expression nests at most
   1,000 deep.

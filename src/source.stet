@@ -78,6 +78,10 @@ fn fixed_line(text: [u8], number: Int) -> Line? {
 
   mark = text.get(continuation_mark) else return none
   continues = mark is not ' ' | '0' | '\t'
+  if continues and not label.trim().is_empty() {
+    fail Mistake { line: number, message: "a line that's marked in column 6 can't have a label" }
+  }
+
   rest = without_comment(text[continuation_mark + 1..]).trim_end()
   code = rest.first_items(sequence_start - continuation_mark - 1)
 
