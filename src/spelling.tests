@@ -120,8 +120,8 @@ test "a card that's typed in the wrong columns is never misread" (seed: u64, ind
   }
 }
 
-// Whatever stands between its cards, a deck's routines are either all mapped or refused, even if
-// it's joined to a sound file.
+// A deck is mapped in full if its lines end with LF or CR LF. With anything else between its cards
+// it's refused, even if it's joined to a sound file.
 test "a file's line ends never hide its routines" (seed: u64, form: Form, other_end: Text) {
   lines = programs.generate(seed).lines
   var rng = random.new(seed), cards: List<Text> = ["! top".pad_end(80)]
@@ -145,8 +145,7 @@ test "a file's line ends never hide its routines" (seed: u64, form: Form, other_
     }
 
     for line_end in wrong_ends {
-      found = maps_for([before + cards.join(line_end)], form) catch _ { continue }
-      expect found == expected
+      expect maps_for([before + cards.join(line_end)], form) fails Mistake { .. }
     }
   }
 }
