@@ -25,6 +25,11 @@ test "fixed form has comments in column 1 and continues by column 6" {
   expect statements("\nreal a", :fixed) fails Mistake { line: 2, .. }
 }
 
+test "a string may go on to the next line, where a comment may follow it" {
+  expect statements("s = 'in &\n&mg' ! dose\n", :free) == ["1: S = 'IN MG'"]
+  expect statements("      s = 'too\n     1much!'\n", :fixed) == ["1: S = 'TOO MUCH!'"]
+}
+
 test "fixed form drops a card's sequence number, but not the end of a long statement" {
   card = "      REAL A".pad_end(71) + "B"
   expect statements(card + "PK 00010", :fixed) == ["1: REAL A B"]
