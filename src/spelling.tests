@@ -64,6 +64,37 @@ test "form, case, comments, continuations and files don't change a map" (seed: u
   expect maps_for(files, form) == maps_for([lines.join("\n")], :free)
 }
 
+// Its pieces look like comments, quotes and the end of a list. It may be broken after any of them,
+// with a comment line in the gap.
+fn any_string(form: Form, edit rng: Rng) -> Text {
+  (own, other) = [("'", "\""), ("\"", "'")][rng.below(2)]
+  pieces: List<Text> = ["mg", "!", "{own}{own}", other, "),", "(", ";"]
+  var text = "{own}"
+  for _ in 0..rng.below(8) {
+    text.add(pieces[rng.below(pieces.size)])
+    if rng.below(2) == 0 { continue }
+    comment = ["", "! it's\n"][rng.below(2)]
+    text.add(if form is :free { "&\n{comment}&" } else { "\n{comment}     1" })
+  }
+
+  text + own
+}
+
+test "no string changes a map, wherever it's broken" (seed: u64, form: Form) {
+  lines = programs.generate(seed).lines
+  var rng = random.new(seed), text = ""
+  for line in lines {
+    if line.strip_prefix("parameter (") is some(rest) {
+      text.add("      character*20 s\n")
+      text.add("      parameter (s = {any_string(form, edit rng)}, {rest} ! it's\n")
+    } else {
+      text.add(respelled(line, form, edit rng))
+    }
+  }
+
+  expect maps_for([text], form) == maps_for([lines.join("\n")], :free)
+}
+
 // Writes a program on cards. One statement's last two words have a card of their own, and end at
 // `column`, or else start at column 72. `field` follows them, from column 73 on.
 fn cards_with(lines: [Text], at: Size, column: Int, field: Str, edit rng: Rng) -> Text {
