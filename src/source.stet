@@ -16,6 +16,7 @@ const longest_comment = 3 * sequence_end
 // Calls `handle` with each statement's first line number and its text, in capitals.
 pub fn each_statement<E>(source: [u8], form: Form, handle: fn(Int, Str) fails E) {
   var statement = "", first_line = 0, number = 0, expects_more = false
+  var quote: u8? = none  // the one that opened a string which the statement hasn't closed yet
   for ended in (source.strip_prefix("\u{feff}") else source).split('\n') {
     number += 1
     text = ended.trim_end()
@@ -26,8 +27,8 @@ pub fn each_statement<E>(source: [u8], form: Form, handle: fn(Int, Str) fails E)
     }
 
     found = match form {
-      :free => free_line(text, expects_more)
-      :fixed => fixed_line(text, number)
+      :free => free_line(text, expects_more, quote)
+      :fixed => fixed_line(text, number, quote)
     }
 
     line = found else {
@@ -40,6 +41,7 @@ pub fn each_statement<E>(source: [u8], form: Form, handle: fn(Int, Str) fails E)
       if first_line > 0 { handle(first_line, statement) }
       statement.clear()
       first_line = number
+      quote = none
     } else if first_line == 0 {
       fail Mistake { line: number, message: "there's no statement for this line to continue" }
     }
@@ -48,6 +50,7 @@ pub fn each_statement<E>(source: [u8], form: Form, handle: fn(Int, Str) fails E)
     statement.add(line.code.utf8_lossy().upper_ascii())
     statement.push(' ')
     expects_more = line.expects_more
+    for byte in line.code { quote = quote_after(quote, byte) }
   }
 
   if expects_more {
@@ -60,15 +63,16 @@ pub fn each_statement<E>(source: [u8], form: Form, handle: fn(Int, Str) fails E)
 data Line { code: [u8], continues: Bool, expects_more: Bool = false }
 
 // Returns none for a comment or a blank line.
-fn free_line(text: [u8], continues: Bool) -> Line? {
-  whole = without_comment(text).trim()
+fn free_line(text: [u8], continues: Bool, quote: u8?) -> Line? {
+  if text.trim_start().starts_with("!") { return none }
+  whole = without_comment(text, if continues { quote } else { none }).trim()
   if whole.is_empty() { return none }
   code = if continues { whole.strip_prefix("&") else whole } else { whole }
   Line { code: code.strip_suffix("&") else code, continues, expects_more: code.ends_with("&") }
 }
 
 // Returns none for a comment or a blank line.
-fn fixed_line(text: [u8], number: Int) -> Line? {
+fn fixed_line(text: [u8], number: Int, quote: u8?) -> Line? {
   if text.is_empty() or text[0] is 'C' | 'c' | '*' { return none }
   label = text.first_items(continuation_mark)
   if label.trim_start().starts_with("!") { return none }
@@ -82,7 +86,8 @@ fn fixed_line(text: [u8], number: Int) -> Line? {
     fail Mistake { line: number, message: "a line that's marked in column 6 can't have a label" }
   }
 
-  rest = without_comment(text[continuation_mark + 1..]).trim_end()
+  rest =
+    without_comment(text[continuation_mark + 1..], if continues { quote } else { none }).trim_end()
   code = rest.first_items(sequence_start - continuation_mark - 1)
 
   // Some compilers read longer lines. Dropping part of a list would give a wrong map.
@@ -104,18 +109,20 @@ fn is_sequence_number(field: [u8], code: [u8]) -> Bool {
     and (gap > 1 or (field.size == width and field[width - 1].is_digit()))
 }
 
-fn without_comment(text: [u8]) -> [u8] {
+// `opened` is the quote of a string that carries on from the line before.
+fn without_comment(text: [u8], opened: u8?) -> [u8] {
   if not text.has('!') { return text }
-  var quote: u8? = none
+  var quote = opened
   for at, byte in text {
-    if quote is some(open) {
-      if byte == open { quote = none }
-    } else if byte is '\'' | '"' {
-      quote = byte
-    } else if byte == '!' {
-      return text[..at]
-    }
+    if byte == '!' and quote is none { return text[..at] }
+    quote = quote_after(quote, byte)
   }
 
   text
+}
+
+// Returns the quote that's open once a byte has been read.
+fn quote_after(quote: u8?, byte: u8) -> u8? {
+  if quote is none and byte is '\'' | '"' { return byte }
+  if quote == byte { none } else { quote }
 }
