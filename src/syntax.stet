@@ -157,7 +157,7 @@ pub fn with_size(edit input: Scanner, base: Type, constants: Constants) -> Type 
     fail input.error("there's no type {base.kind.keyword}*{size}")
   }
 
-  Type { kind: base.kind, size: ByteCount.of(size) }
+  Type { kind: base.kind, size: ByteCount(size) }
 }
 
 table default_size(kind: Kind) -> ByteCount {
