@@ -1,3 +1,4 @@
+import ./reader { Reader }
 import ./samples { read }
 
 fn shown(lines: Str) -> Text {
@@ -53,4 +54,46 @@ test "only the block that has a contradiction goes without divisions" {
   text = shown("program p; real w(3); common /b/ x, y /c/ p, q, r; equivalence (w(2), x); end")
   expect text.contains("REAL*4 Y in P\n  No division is proposed")
   expect text.contains("REAL*4 R in P\n  Can be divided before bytes 4, 8\n")
+}
+
+// A block written after ODEPACK's solver and its save routine. DSRCOM copies 218 reals and 37
+// integers, so the answer is known from outside this program.
+test "ODEPACK's /DLS001/ divides only between its reals and its integers" {
+  source = """
+    *DECK DSTODE
+          SUBROUTINE DSTODE (NEQ, Y, YH, NYH, YH1, EWT, SAVF, ACOR,
+         1   WM, IWM, F, JAC, PJAC, SLVS)
+    C***BEGIN PROLOGUE  DSTODE
+          INTEGER NEQ, NYH, IWM
+          DOUBLE PRECISION Y, YH, YH1, EWT, SAVF, ACOR, WM
+          DIMENSION NEQ(*), Y(*), YH(NYH,*), YH1(*), EWT(*), SAVF(*),
+         1   ACOR(*), WM(*), IWM(*)
+          DOUBLE PRECISION CONIT, CRATE, EL, ELCO, HOLD, RMAX, TESCO,
+         2   CCMAX, EL0, H, HMIN, HMXI, HU, RC, TN, UROUND
+          COMMON /DLS001/ CONIT, CRATE, EL(13), ELCO(13,12),
+         1   HOLD, RMAX, TESCO(3,12),
+         2   CCMAX, EL0, H, HMIN, HMXI, HU, RC, TN, UROUND,
+         3   IOWND(6), IALTH, IPUP, LMAX, MEO, NQNYH, NSLP,
+         3   ICF, IERPJ, IERSL, JCUR, JSTART, KFLAG, L,
+         4   LYH, LEWT, LACOR, LSAVF, LWM, LIWM, METH, MITER,
+         5   MAXORD, MAXCOR, MSBP, MXNCF, N, NQ, NST, NFE, NJE, NQU
+    C----------------------- END OF SUBROUTINE DSTODE ----------------------
+          END
+    *DECK DSRCOM
+          SUBROUTINE DSRCOM (RSAV, ISAV, JOB)
+          INTEGER ISAV, JOB
+          INTEGER ILS
+          DOUBLE PRECISION RSAV,   RLS
+          DIMENSION RSAV(*), ISAV(*)
+          COMMON /DLS001/ RLS(218), ILS(37)
+          END
+    """
+  var reader = Reader(), text = ""
+  reader.add_file("f", source, :fixed)
+  found = reader.finish()
+  write(found, resolution.resolve(found), bytes => text.add(bytes.utf8_lossy()))
+  expect text.starts_with("COMMON /DLS001/, {218 * 8 + 37 * 4} bytes\n")
+  expect text.contains("DSRCOM.RLS(16)..RLS(171) = DSTODE.ELCO(1,1)..ELCO(13,12)\n")
+  expect text.contains("DSRCOM.ILS(37) = DSTODE.NQU\n  Can be divided before byte {218 * 8}\n")
+  expect text.ends_with("0 integer/float overlaps, 1 safe division\n")
 }
