@@ -76,7 +76,8 @@ COMMON /PLAN/, 64 bytes
 ```
 
 ## What to list
-List each routine's declarations, and leave out its other statements, which stop the run.
+List each routine's declarations, and leave out its other statements, which stop the run. Put
+the text of an INCLUDE file in place of its line, since its declarations count too.
 
 | Statement | Example |
 |-|-|
@@ -94,7 +95,7 @@ punched-card layout instead.
 
 A million COMMON members take about half a second and 250 MB. Each row of aliases names all that's
 on its bytes, so if many routines lay a block out differently, the map grows with the square of
-their number: 1,000 unlike layouts of 50 arrays print 37 MB.
+their number: 1,000 layouts of 50 arrays with random sizes print 600 MB in 4 seconds.
 
 ## What's proved, and what's only tested
 The proofs start from the declarations as they were read, and end where a row or a chain is turned
@@ -128,8 +129,11 @@ Only tested:
   statement that isn't understood.
 - That a chain is always found, has the refused overlay, and blames no other that was refused or
   comes later.
-- That a block has no unused bytes, and so no safe place but where a variable starts.
-- The printed text, with its line numbers, headings, names, byte ranges, sizes and counts.
+- That every contradiction and every row of variables gets printed.
+- That a block has no unused bytes, and so no safe place but where a variable starts, and that no
+  division is proposed at either end of a block.
+- The printed text, with its line numbers, headings, names, byte ranges, sizes and counts. That
+  includes writing out the flags and the divisions that were proved.
 - The exit codes, and that nothing overflows or panics.
 
 On generated programs, every row of the map and the summary are compared with a slow model's, and
