@@ -5,9 +5,19 @@
   COMMON for the blocks and EQUIVALENCE for the pins, with arrays stored column by column.
 - **Does the group's compiler pad its blocks?** Members are packed with no padding, as the standard
   says. A compiler that aligns them, as gfortran does by default, puts a REAL*8 that follows one
-  INTEGER at byte 8, and not at byte 4. For such a build, list the padding as a variable.
+  INTEGER at byte 8, and not at byte 4. For such a build, list the padding as a variable, or
+  **a division may be unsafe, with no warning**: `COMMON /B/ N, D, M` with a REAL*8 D is divided
+  before byte 12, which is inside D there. The alternative is an option to pad, or a warning.
 - **Can a block with a contradiction be divided?** No division is proposed for it. Where its
   variables lie depends on which statement is mended, so no place is known to be safe.
+- **Should the rest of a group hold if its first element is refused?** If A(9) is out of bounds,
+  `EQUIVALENCE (A(9), I, X)` gives two contradictions, and I over X isn't flagged until it's mended.
+  The alternative is to pin X onto I.
+- **Is any fixed-form code compiled with lines of over 72 columns?** It's taken not to be. Most such
+  lines stop the run, but a name that ends with a digit in column 80 looks like a sequence number,
+  and is cut short. The alternative is an option for the width.
+- **Is the map wanted in full for a block with hundreds of layouts?** It's printed in full, and
+  README.md has its size. The alternative is an option to print only the flags and the divisions.
 
 ## Rules that must always hold
 1. Every overlay that's accepted puts my two elements at exactly the same byte.
