@@ -82,6 +82,43 @@ test "a reader that goes away ends the tool with 141" with scenarios {
   })
 }
 
+fn expect_map(args: Str, input: Str, map: Str, exit_code: u8 = 0) {
+  with_tool(() => {
+    expect run_command(args, input: "{input}\n") == CommandResult { exit_code, stdout: "{map}\n" }
+  })
+}
+
+test "a block that isn't aligned gets one warning, for its first such row" with scenarios {
+  input = """
+    subroutine s
+    real*8 d, e
+    common /b/ n, d, e
+    end
+    subroutine t
+    real*8 d, e
+    common /b/ n, d /c/ e, m
+    end
+    """
+  map = """
+    COMMON /B/, 20 bytes
+      Variables
+         0-3   INTEGER*4 N in S, T
+         4-11  REAL*8 D in S, T
+        12-19  REAL*8 E in S
+      Warning: S.D at byte 4 isn't aligned, so a compiler that pads may change this map
+      Can be divided before bytes 4, 12
+
+    COMMON /C/, 12 bytes
+      Variables
+         0-7   REAL*8 E in T
+         8-11  INTEGER*4 M in T
+      Can be divided before byte 8
+
+    2 blocks, 0 accepted overlays, 0 contradictions, 0 integer/float overlaps, 3 safe divisions
+    """
+  expect_map("", input, map)
+}
+
 const every_statement = """
         real*8 function f(v, *) ! note
         implicit integer*2 (a-c, z), real (d)
