@@ -1,6 +1,6 @@
 // Compares the printed report with a slow model that works a byte at a time. The model calls none
 // of the program's code, and has no union-find.
-import ./programs { Declared, Named, Pinned, Program, bracketed }
+import ./programs { Declared, Named, Pinned, Program, alignment_of, bracketed }
 import ./report
 import ./resolution
 import ./samples
@@ -44,11 +44,12 @@ type Storage = block(Text) | local(Size)
 data Placed { storage: Storage, start: Int, end: Int }
 
 // There's a place for each variable, and a verdict for each overlay.
-type Model { program: Program, places: List<Placed>, is_accepted: List<Bool> = [] }
+type Model { program: Program, is_padded: Bool, places: List<Placed>, is_accepted: List<Bool> = [] }
 
-fn Model.new(program: Program) -> Model {
+fn Model.new(program: Program, is_padded: Bool) -> Model {
   var model = Model {
     program,
+    is_padded,
     places: List.filled_by(program.variables.size, number => {
       Placed { storage: :local(number), start: 0, end: size_of(program.variables[number]) }
     }),
@@ -56,7 +57,9 @@ fn Model.new(program: Program) -> Model {
 
   var filled = Map<(Int, Text), Int>()
   for member in program.members {
-    edit end = filled.get_or_insert((program.variables[member.variable].routine, member.block), 0)
+    variable = program.variables[member.variable]
+    edit end = filled.get_or_insert((variable.routine, member.block), 0)
+    while is_padded and end % alignment_of(variable.sort) != 0 { end += 1 }
     model.move(:local(member.variable), :block(member.block), end)
     end = model.places[member.variable].end
   }
@@ -174,10 +177,18 @@ fn Model.section(self, storage: Storage) -> Section {
   }
 
   if storage is :local(_) { return section }
+  if rows.first_where(row => row.start % alignment_of(row.variable.sort) != 0) is some(first) {
+    section.lines.push(
+      "Warning: {first.routines[0]}.{first.variable.name} at byte {first.start} isn't aligned, "
+        + "so a compiler that pads may change this map"
+    )
+  }
+
   named = @refused()
     .map(number => @program.overlays[number])
     .flat_map(overlay => [overlay.first.variable, overlay.second.variable])
-  safe = bytes[1..].filter(byte => not rows.any(row => row.start < byte < row.end))
+  var safe = bytes[1..].filter(byte => not rows.any(row => row.start < byte < row.end))
+  if @is_padded { safe.retain(byte => rows.any(row => row.start == byte)) }
   if named.any(number => @places[number].storage == storage) {
     section.lines.push("No division is proposed until its contradictions are mended")
   } else if safe.is_empty() {
@@ -306,27 +317,39 @@ fn sections_of(text: Str) -> List<List<Text>> {
   text.split_text("\n\n").map(section => section.lines().map(line => line.words().list().join(" ")))
 }
 
+fn Model.check_report(self, text: Str) {
+  sections = sections_of(text)
+  refused = @refused()
+  for at, number in refused { @check_contradiction(number, sections[at]) }
+  expect sections[refused.size..].sorted() == @maps()
+}
+
 // Returns the report.
 fn compare(seed: u64) -> Text {
-  model = Model(programs.generate(seed))
+  model = Model(programs.generate(seed), is_padded: false)
   text = report_for(model.program)
-  sections = sections_of(text)
-  refused = model.refused()
-  for at, number in refused { model.check_contradiction(number, sections[at]) }
-  expect sections[refused.size..].sorted() == model.maps()
+  model.check_report(text)
   text
 }
 
 test "the report agrees with the model" (seed: u64) { _ = compare(seed) }
 
+test "a map with no warning is right for a compiler that pads" (seed: u64) {
+  padded = Model(programs.generate(seed), is_padded: true)
+  text = report_for(padded.program)
+  if not text.contains("Warning") { padded.check_report(text) }
+}
+
 test "the model's programs reach every kind of finding" {
   reports = List.filled_by(300, seed => compare(u64(seed)))
   for finding in [
     "itself", "share storage", "before /B", "out of bounds", "FLOAT", "Can be", "Local",
-    "Can't be", "No division", "COMMON //", "carrying on", " in R0, R1", "]..", " A in ",
+    "Can't be", "No division", "COMMON //", "carrying on", " in R0, R1", "]..", " A in ", "Warning",
   ] {
     expect reports.count(text => text.contains(finding)) >= 10
   }
+
+  expect reports.count(text => text.contains("Can be") and not text.contains("Warning")) >= 10
 
   // An overlay that's out of bounds has no pin, so those after it are numbered differently.
   after_bounds = reports.filter_map(text => text.cut_text("out of bounds").1)

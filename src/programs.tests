@@ -13,6 +13,13 @@ pub table Sort | keyword: Str       | shown: Str    | size: Int | is_integer: Bo
   word         | "character*3"      | "CHARACTER*3" | 3         | false            | false
 }
 
+pub table alignment_of(sort: Sort) -> Int {
+  :tiny or :word                     => 1
+  :short                             => 2
+  :long or :single or :pair or :flag => 4
+  :double                            => 8
+}
+
 pub data Dimension { low: Int, high: Int }
 
 pub data Declared {
