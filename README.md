@@ -75,6 +75,17 @@ COMMON /PLAN/, 64 bytes
 1 block, 1 accepted overlay, 1 contradiction, 0 integer/float overlaps, 0 safe divisions
 ```
 
+## Padding
+Blocks are packed with no padding, but many compilers pad theirs so that each member is aligned.
+A variable's **alignment** is its element's size, or half of that for COMPLEX, or 1 for CHARACTER.
+Your compiler's own rule may differ, so check it.
+
+If any variable in a block starts off a multiple of its alignment, the block gets one line, just
+before its divisions. It names the first such row, and changes no division, count or exit code.
+Local storage never gets it.
+
+      Warning: S.D at byte 4 isn't aligned, so a compiler that pads may change this map
+
 ## What to list
 List each routine's declarations, and leave out its other statements, which stop the run. Put
 the text of an INCLUDE file in place of its line, since its declarations count too.

@@ -84,7 +84,11 @@ pub fn write<E>(listing: Listing, resolved: Resolution, add: fn([u8]) fails E) {
     add("{title(listing, area)}, {counted(area.size, "byte")}\n")
     write_variables(listing, area, add)
     flagged += write_aliases(listing, area, add)
-    if area.block is not none { divisions += write_divisions(area, add) }
+    if area.block is not none {
+      if first_misaligned(listing, area) is some(span) { write_warning(listing, area, span, add) }
+      divisions += write_divisions(area, add)
+    }
+
     add("\n")
   }
 
@@ -191,6 +195,21 @@ fn add_element(edit row: Text, variable: Variable, offset: Int, first_byte: Int,
   if last_byte - first_byte + 1 < variable.shape.scalar.size {
     row.add("[{first_byte}-{last_byte}]")
   }
+}
+
+fn first_misaligned(listing: Listing, area: Area) -> Span? {
+  area.spans.items.first_where(span => {
+    variable = listing.variables[area.views[span.owner].variable]
+    span.start % variable.shape.scalar.alignment() != 0
+  })
+}
+
+fn write_warning<E>(listing: Listing, area: Area, span: Span, add: fn([u8]) fails E) {
+  variable = listing.variables[area.views[span.owner].variable]
+  add(
+    "  Warning: {listing.routines[variable.routine].name}.{variable.name} at byte {span.start} "
+      + "isn't aligned, so a compiler that pads may change this map\n"
+  )
 }
 
 // Returns how many divisions were proposed.

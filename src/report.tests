@@ -56,6 +56,17 @@ test "only the block that has a contradiction goes without divisions" {
   expect text.contains("REAL*4 R in P\n  Can be divided before bytes 4, 8\n")
 }
 
+test "the warning goes by the order of the rows, and a contradiction doesn't hide it" {
+  lines = """
+    subroutine a; real*8 d; common /b/ x(3), d; equivalence (x, d); end
+    subroutine b; byte u; common /b/ u, n; end
+    """
+  expect shown(lines).contains(
+    "\n  Warning: B.N at byte 1 isn't aligned, so a compiler that pads may change this map\n"
+      + "  No division is proposed"
+  )
+}
+
 // A block written after ODEPACK's solver and its save routine. DSRCOM copies 218 reals and 37
 // integers, so the answer is known from outside this program.
 test "ODEPACK's /DLS001/ divides only between its reals and its integers" {

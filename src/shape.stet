@@ -10,8 +10,17 @@ pub table Kind | keyword: Str | is_float: Bool {
 
 pub type ByteCount = Int where it >= 1
 
-// The type of one element, such as REAL*8.
-pub data Scalar { kind: Kind, size: ByteCount }
+// The type of one element, such as REAL*8. A COMPLEX is two REALs.
+pub data Scalar { kind: Kind, size: ByteCount } where kind is not :complex or size % 2 == 0
+
+// A variable is aligned if it starts at a multiple of this.
+pub fn Scalar.alignment(self) -> ByteCount {
+  match @kind {
+    :integer | :real | :logical => @size
+    :complex => @size / 2
+    :character => 1
+  }
+}
 
 Scalar is Shown {
   fn text(self) -> Text { "{@kind.keyword}*{@size}" }

@@ -40,3 +40,10 @@ test "a size that doesn't fit in an Int is refused" {
   expect doubles([(Int.min_value(), Int.max_value())]).byte_count() is none
   expect doubles([(1, 1 << 32), (1, 1 << 32)]).byte_count() is none
 }
+
+test "an alignment is the element's size, or half of it for COMPLEX, or 1 for CHARACTER" {
+  size = each(1, 2, 4, 8, 16)
+  expect Scalar { kind: each(Kind.integer, Kind.real, Kind.logical), size }.alignment() == size
+  expect Scalar { kind: :complex, size: 2 * size }.alignment() == size
+  expect Scalar { kind: :character, size }.alignment() == 1
+}
