@@ -3,11 +3,6 @@
 ## Open questions about the spec
 - **What do the declarations look like?** The spec doesn't say. They're taken to be Fortran 77's:
   COMMON for the blocks and EQUIVALENCE for the pins, with arrays stored column by column.
-- **Does the group's compiler pad its blocks?** Members are packed with no padding, as the standard
-  says. A compiler that aligns them, as gfortran does by default, puts a REAL*8 that follows one
-  INTEGER at byte 8, and not at byte 4. For such a build, list the padding as a variable, or
-  **a division may be unsafe, with no warning**: `COMMON /B/ N, D, M` with a REAL*8 D is divided
-  before byte 12, which is inside D there. The alternative is an option to pad, or a warning.
 - **Can a block with a contradiction be divided?** No division is proposed for it. Where its
   variables lie depends on which statement is mended, so no place is known to be safe.
 - **Should the rest of a group hold if its first element is refused?** If A(9) is out of bounds,
@@ -20,13 +15,17 @@
   README.md has its size. The alternative is an option to print only the flags and the divisions.
 
 ## Rules that must always hold
+Rules 1 to 6 hold whether blocks are packed or padded.
+
 1. Every overlay that's accepted puts my two elements at exactly the same byte.
 2. An overlay is only refused if it can't hold, and the statements that I'm shown really conflict.
-3. A proposed division never cuts through any routine's variable, and no safe place is left out
-   in a block that's free of contradictions.
+3. A proposed division never cuts through any routine's variable. In a block that's free of
+   contradictions no safe place is left out, except in padding where no variable starts.
 4. Wherever an integer and a float share a byte, it's flagged.
 5. The map shows every variable that's on a shared byte, and none that isn't.
 6. A statement that isn't understood stops the run. It's never skipped to give a wrong map.
+7. With `--align`, every COMMON member is aligned, with the least padding that does it.
+8. A map that's printed with no warning anywhere and without `--align` is the same with it.
 
 ## Other rules that a user would notice
 - COMMON is always believed. Overlays are taken in the order written, so the later one is refused.
@@ -47,5 +46,6 @@
   If they come within a space of the code, they have to end with a digit in column 80. Any other
   code past column 72 stops the run, and so does a tab in columns 1 to 5, or a label on a line that
   continues a statement.
-- All routines' variables together must take under 2^63 bytes, and an expression nests at most
-  1,000 deep.
+- All routines' variables together must take under 2^63 bytes. With `--align` each routine's
+  padding counts too, even where another variable lies on it.
+- An expression nests at most 1,000 deep.

@@ -4,7 +4,7 @@ share bytes, which statements contradict each other, and where each block can sa
 
 Build it with `stet build -o tmp/overlay`, put that on your PATH, and run
 
-    overlay [--fixed-form] [FILE...]
+    overlay [--fixed-form] [--align] [FILE...]
 
 With no file it reads standard input. It exits with 0 if there's no contradiction, 1 if there is
 one, 2 for input that can't be read or understood, and 3 if output was lost.
@@ -76,7 +76,7 @@ COMMON /PLAN/, 64 bytes
 ```
 
 ## Padding
-Blocks are packed with no padding, but many compilers pad theirs so that each member is aligned.
+**Blocks are packed by default,** but many compilers pad theirs so that each member is aligned.
 A variable's **alignment** is its element's size, or half of that for COMPLEX, or 1 for CHARACTER.
 Your compiler's own rule may differ, so check it.
 
@@ -85,6 +85,17 @@ before its divisions. It names the first such row, and changes no division, coun
 Local storage never gets it.
 
       Warning: S.D at byte 4 isn't aligned, so a compiler that pads may change this map
+
+With `--align`, each COMMON member starts at the first multiple of its alignment that's clear of
+the members that its routine listed earlier in that block, and the whole report goes by those places.
+- EQUIVALENCE never moves a member, so an overlay can still cause the warning. Local storage isn't
+  padded.
+- Padding has no row, and none follows the last member. An overlay, or another routine's variable,
+  may lie on it. A division is only proposed where a variable starts.
+- A map that has no warning anywhere without `--align` is the same with it.
+
+**Dividing a padded block can change its padding,** as each part starts again at byte 0. So map the
+parts again once you've divided it.
 
 ## What to list
 List each routine's declarations, and leave out its other statements, which stop the run. Put
@@ -100,9 +111,8 @@ the text of an INCLUDE file in place of its line, since its declarations count t
 | `COMMON` | `COMMON /PK/ A, B(3) // C` |
 | `EQUIVALENCE` | `EQUIVALENCE (A(2), B, C(1, 3))`, where a bare array is its first element |
 
-INTEGER, REAL and LOGICAL take 4 bytes unless a size is given, and **blocks are packed with no
-padding**. Case is ignored, `!` starts a comment, and `&` continues a line. `--fixed-form` reads the
-punched-card layout instead.
+INTEGER, REAL and LOGICAL take 4 bytes unless a size is given. Case is ignored, `!` starts a
+comment, and `&` continues a line. `--fixed-form` reads the punched-card layout instead.
 
 A million COMMON members take about half a second and 250 MB. Each row of aliases names all that's
 on its bytes, so if many routines lay a block out differently, the map grows with the square of

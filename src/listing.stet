@@ -32,6 +32,10 @@ pub fn Variable.of(
   Variable { routine, name, shape, size, bounds_line }
 }
 
+pub spec fn is_aligned(variable: Variable, start: Int) -> Bool {
+  start % variable.shape.scalar.alignment() == 0
+}
+
 // A variable's place in a block. Its routine began to list that block on `first_line`.
 pub data Member { block: Size, variable: Size, offset: Int, line: Int, first_line: Int }
 

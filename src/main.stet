@@ -1,4 +1,4 @@
-// overlay [--fixed-form] [FILE...]
+// overlay [--fixed-form] [--align] [FILE...]
 //
 // Reads declarations, and prints the report. README.md describes both.
 import cli
@@ -16,6 +16,7 @@ import ./source { Form }
 data Options {
   files: List<cli.File>,
   fixed_form: Bool,  // read punched-card layout: comments in column 1, continuations in column 6
+  align: Bool,       // pad each block so that its members are aligned, as many compilers do
 }
 
 Options is cli.Cli { files as "FILE" }
@@ -35,7 +36,7 @@ fn add_input(edit reader: Reader, file: cli.File?, form: Form) fails BadInput {
 
 fn read_listing(options: Options) -> Listing fails BadInput {
   form: Form = if options.fixed_form { :fixed } else { :free }
-  var reader = Reader()
+  var reader = Reader(if options.align { :padded } else { :packed })
   if options.files.is_empty() { add_input(edit reader, none, form) }
   for file in options.files { add_input(edit reader, file, form) }
   reader.finish()

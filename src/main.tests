@@ -1,6 +1,7 @@
 // These tests run the real main on a simulated machine.
 import tasks
 import server/scenarios { CommandResult, run_command, start_command }
+import ./scope { Spacing }
 
 fn with_tool(scene: fn()) {
   cards = ["C dose", "      SUBROUTINE D", "      REAL*8 W", "      COMMON W", "      END"]
@@ -119,6 +120,149 @@ test "a block that isn't aligned gets one warning, for its first such row" with 
   expect_map("", input, map)
 }
 
+test "--align pads a block, in fixed form too" with scenarios {
+  input = """
+          SUBROUTINE S
+          REAL*8 D
+          COMMON /B/ N, D, M
+          END
+    """
+  map = """
+    COMMON /B/, 20 bytes
+      Variables
+         0-3   INTEGER*4 N in S
+         8-15  REAL*8 D in S
+        16-19  INTEGER*4 M in S
+      Can be divided before bytes 8, 16
+
+    1 block, 0 accepted overlays, 0 contradictions, 0 integer/float overlaps, 2 safe divisions
+    """
+  expect_map("--align --fixed-form", input, map)
+}
+
+test "another routine's variable may lie on padding, and flags go by the padded places"
+    with scenarios {
+  input = """
+    subroutine s
+    real*8 d
+    common /b/ n, d
+    end
+    subroutine t
+    common /b/ n, x, y, k
+    end
+    """
+  map = """
+    COMMON /B/, 16 bytes
+      Variables
+         0-3   INTEGER*4 N in S, T
+         4-7   REAL*4 X in T
+         8-15  REAL*8 D in S
+         8-11  REAL*4 Y in T
+        12-15  INTEGER*4 K in T
+      Aliases
+         8-11  S.D[0-3] = T.Y
+        12-15  S.D[4-7] = T.K  ** INTEGER OVER FLOAT
+      Can be divided before bytes 4, 8
+
+    1 block, 0 accepted overlays, 0 contradictions, 1 integer/float overlap, 2 safe divisions
+    """
+  expect_map("--align", input, map)
+}
+
+test "each type has its alignment, and no padding follows the last member" with scenarios {
+  input = """
+    subroutine s
+    logical*1 f
+    character*8 tag
+    integer*2 h
+    complex z
+    double complex w
+    real*16 q
+    byte u(3)
+    common /b/ f, tag, h, z
+    common /b/ w, q, u
+    end
+    """
+  map = """
+    COMMON /B/, 67 bytes
+      Variables
+         0-0   LOGICAL*1 F in S
+         1-8   CHARACTER*8 TAG in S
+        10-11  INTEGER*2 H in S
+        12-19  COMPLEX*8 Z in S
+        24-39  COMPLEX*16 W in S
+        48-63  REAL*16 Q in S
+        64-66  INTEGER*1 U(3) in S
+      Can be divided before bytes 1, 10, 12, 24, 48, 64
+
+    1 block, 0 accepted overlays, 0 contradictions, 0 integer/float overlaps, 6 safe divisions
+    """
+  expect_map("--align", input, map)
+}
+
+test "a chain goes by the padded places" with scenarios {
+  input = """
+    subroutine s
+    real*8 d
+    dimension iw(2)
+    common /b/ n, d
+    equivalence (iw(1), n)
+    equivalence (iw(2), d)
+    end
+    """
+  map = """
+    stdin:6: contradiction in S: D would start 4 bytes before itself
+      line 4: COMMON /B/ starts D at byte 8
+      line 4: COMMON /B/ starts N at byte 0
+      line 5: EQUIVALENCE (IW(1), N) starts IW at the same byte as N
+      line 6: EQUIVALENCE (IW(2), D) starts D 4 bytes after IW  (refused)
+
+    COMMON /B/, 16 bytes
+      Variables
+         0-3   INTEGER*4 N in S
+         0-7   INTEGER*4 IW(2) in S
+         8-15  REAL*8 D in S
+      Aliases
+         0-3   S.N = S.IW(1)
+      No division is proposed until its contradictions are mended
+
+    1 block, 1 accepted overlay, 1 contradiction, 0 integer/float overlaps, 0 safe divisions
+    """
+  expect_map("--align", input, map, exit_code: 1)
+}
+
+test "with --align an overlay can cause a warning, but not in local storage" with scenarios {
+  input = """
+    subroutine s
+    real*8 d, e
+    dimension r(3)
+    common /b/ x, y
+    equivalence (d, y), (r(2), e)
+    end
+    """
+  map = """
+    COMMON /B/, 12 bytes
+      Variables
+         0-3   REAL*4 X in S
+         4-7   REAL*4 Y in S
+         4-11  REAL*8 D in S
+      Aliases
+         4-7   S.Y = S.D[0-3]
+      Warning: S.D at byte 4 isn't aligned, so a compiler that pads may change this map
+      Can be divided before byte 4
+
+    Local storage in S, 12 bytes
+      Variables
+         0-11  REAL*4 R(3) in S
+         4-11  REAL*8 E in S
+      Aliases
+         4-11  S.R(2)..R(3) = S.E
+
+    1 block, 2 accepted overlays, 0 contradictions, 0 integer/float overlaps, 1 safe division
+    """
+  expect_map("--align", input, map)
+}
+
 const every_statement = """
         real*8 function f(v, *) ! note
         implicit integer*2 (a-c, z), real (d)
@@ -130,7 +274,11 @@ const every_statement = """
         end function f
   """
 
-test "damaged input never causes a panic or a hang" (changes: List<(u16, u8?)>, form: Form) {
+test "damaged input never causes a panic or a hang" (
+  changes: List<(u16, u8?)>,
+  form: Form,
+  spacing: Spacing,
+) {
   var input = copy every_statement.bytes
   for (position, replacement) in changes.first_items(3) {
     at = Int(position) % input.size
@@ -138,7 +286,7 @@ test "damaged input never causes a panic or a hang" (changes: List<(u16, u8?)>, 
   }
 
   tasks.isolated(limits: tasks.Limits { cpu: :total(1s), memory: 1 << 28 }, () => {
-    var reader = Reader()
+    var reader = Reader(spacing)
     reader.add_file("f", input, form) catch e {
       expect not changes.is_empty() and e.line >= 1
       return

@@ -305,8 +305,8 @@ fn Model.check_contradiction(self, refused: Size, lines: [Text]) {
   expect Set.of(lines).size == lines.size
 }
 
-fn report_for(program: Program) -> Text {
-  found = samples.read(program.lines.join(";"))
+fn report_for(program: Program, is_padded: Bool) -> Text {
+  found = samples.read(program.lines.join(";"), if is_padded { :padded } else { :packed })
   var text = ""
   report.write(found, resolution.resolve(found), bytes => text.add(bytes.utf8_lossy()))
   text
@@ -325,23 +325,28 @@ fn Model.check_report(self, text: Str) {
 }
 
 // Returns the report.
-fn compare(seed: u64) -> Text {
-  model = Model(programs.generate(seed), is_padded: false)
-  text = report_for(model.program)
+fn compare(seed: u64, is_padded: Bool) -> Text {
+  model = Model(programs.generate(seed), is_padded)
+  text = report_for(model.program, is_padded)
   model.check_report(text)
   text
 }
 
-test "the report agrees with the model" (seed: u64) { _ = compare(seed) }
+test "the report agrees with the model" (seed: u64) {
+  _ = compare(seed, is_padded: each(false, true))
+}
 
 test "a map with no warning is right for a compiler that pads" (seed: u64) {
   padded = Model(programs.generate(seed), is_padded: true)
-  text = report_for(padded.program)
-  if not text.contains("Warning") { padded.check_report(text) }
+  text = report_for(padded.program, is_padded: false)
+  if text.contains("Warning") { return }
+  padded.check_report(text)
+  expect report_for(padded.program, is_padded: true) == text
 }
 
 test "the model's programs reach every kind of finding" {
-  reports = List.filled_by(300, seed => compare(u64(seed)))
+  is_padded = each(false, true)
+  reports = List.filled_by(300, seed => compare(u64(seed), is_padded))
   for finding in [
     "itself", "share storage", "before /B", "out of bounds", "FLOAT", "Can be", "Local",
     "Can't be", "No division", "COMMON //", "carrying on", " in R0, R1", "]..", " A in ", "Warning",

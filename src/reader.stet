@@ -2,18 +2,19 @@
 import scan { Scanner }
 import ./declarations { BlockNumbers }
 import ./listing { Listing, Routine }
-import ./scope { Scope }
+import ./scope { Scope, Spacing }
 import ./source { Form, Mistake }
 import ./syntax { eat_keyword, eat_keywords }
 
 pub type Reader {
+  spacing: Spacing,
   listing: Listing = Listing {},
   blocks: BlockNumbers = Map(),
   routine_names: Set<Text> = Set(),
   total_bytes: Int = 0,
 }
 
-pub fn Reader.new() -> Reader { Reader {} }
+pub fn Reader.new(spacing: Spacing = :packed) -> Reader { Reader { spacing } }
 
 pub fn Reader.add_file(edit self, file: Str, contents: [u8], form: Form) fails Mistake {
   var open: Scope? = none
@@ -39,7 +40,7 @@ fn Reader.add_statement(edit self, edit open: Scope?, file: Str, line: Int, text
   if edit open is some(current) {
     if eat_end(edit input) {
       expect_end(edit input)  // END DO mustn't finish a routine whose declarations go on.
-      current.finish(edit @listing, edit @total_bytes)
+      current.finish(@spacing, edit @listing, edit @total_bytes)
       open = none
     } else {
       declarations.read_declaration(edit input, line, edit current, edit @blocks)

@@ -9,8 +9,8 @@ fn members(lines: Str) -> List<Text> {
   })
 }
 
-fn refusal(lines: Str) -> Text {
-  _ = read(lines) catch e { return "{e.line}: {e.message}" }
+fn refusal(lines: Str, spacing: Spacing = :packed) -> Text {
+  _ = read(lines, spacing) catch e { return "{e.line}: {e.message}" }
   "accepted"
 }
 
@@ -100,4 +100,15 @@ test "the variables of all routines together have to fit in an Int" {
     == "7: with B, the variables take 2**63 bytes or more"
   expect refusal("program p; real a(2**61); common a; end")
     == "3: with A, the variables take 2**63 bytes or more"
+}
+
+test "padding counts toward that limit, in every routine" {
+  // This has 9 bytes of variables, and 7 of padding.
+  padded = "program p; byte u; real*8 d; common u, d; end"
+  fits = "subroutine s; byte b({Int.max_value() - 16}); common b; end"
+  over = "subroutine s; byte b({Int.max_value() - 15}); common b; end"
+  expect refusal(each("{padded}; {fits}", "{fits}; {padded}"), :padded) == "accepted"
+  expect refusal("{padded}; {over}", :packed) == "accepted"
+  expect refusal("{padded}; {over}", :padded) == "8: with B, the variables take 2**63 bytes or more"
+  expect refusal("{over}; {padded}", :padded) == "8: with D, the variables take 2**63 bytes or more"
 }

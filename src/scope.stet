@@ -1,12 +1,15 @@
 // Collects what one routine says about its names. A type or bounds may come after the COMMON that
 // lists a variable, so no size is known until the routine ends.
-import ./listing { Element, Listing, Member, Overlay, Routine, Variable }
+import ./listing { Element, Listing, Member, Overlay, Routine, Variable, is_aligned }
 import ./shape { Bounds, Scalar, Shape }
 import ./source { Mistake }
 import ./syntax { Constants, Type }
 
 // Only a variable can share storage. A function's result counts as an argument.
 pub type Role = variable | argument | constant
+
+// Whether padding is put before a COMMON member that wouldn't be aligned without it.
+pub type Spacing = packed | padded
 
 type Symbol {
   role: Role = :variable,
@@ -112,15 +115,20 @@ pub fn Scope.add_member(edit self, block: Size, name: Str, line: Int) {
 
 pub fn Scope.add_overlay(edit self, take overlay: Overlay) { @overlays.push(overlay) }
 
-// Adds the routine to the listing. `total_bytes` is the size of all the listing's variables, and
-// keeping that within an Int is what stops any offset from overflowing.
-pub fn Scope.finish(self, edit listing: Listing, edit total_bytes: Int) {
+// Adds the routine to the listing. `total_bytes` is the size of all the listing's variables and
+// their padding, and keeping that within an Int is what stops any offset from overflowing.
+pub fn Scope.finish(self, spacing: Spacing, edit listing: Listing, edit total_bytes: Int) {
   // Earlier routines are left as they were, and none of this one's statements is dropped.
   claim (old listing.variables).is_prefix_of(listing.variables)
   claim (old listing.members).is_prefix_of(listing.members)
   claim if succeeds {
     listing.overlays == old listing.overlays + @overlays
-      and is_packed(listing.members[old listing.members.size..], @listed, listing.variables)
+      and is_laid_out(
+        listing.members[old listing.members.size..],
+        @listed,
+        listing.variables,
+        spacing,
+      )
   }
 
   for mention in @stored {
@@ -129,7 +137,7 @@ pub fn Scope.finish(self, edit listing: Listing, edit total_bytes: Int) {
     listing.variables.push(variable)
   }
 
-  listing.members.append(pack(@listed, listing.variables))
+  listing.members.append(lay_out(@listed, listing.variables, spacing, edit total_bytes))
   for overlay in @overlays {
     check_rank(listing, overlay.first, overlay.line)
     check_rank(listing, overlay.second, overlay.line)
@@ -140,22 +148,54 @@ pub fn Scope.finish(self, edit listing: Listing, edit total_bytes: Int) {
 }
 
 // A later COMMON for the same block carries on where the last one stopped.
-fn pack(listed: [Listed], variables: [Variable]) -> List<Member> {
-  claim is_packed(result, listed, variables)
+fn lay_out(
+  listed: [Listed],
+  variables: [Variable],
+  spacing: Spacing,
+  edit total_bytes: Int,
+) -> List<Member> {
+  claim if succeeds { is_laid_out(result, listed, variables, spacing) }
 
   var members = List<Member>(), filled = Map<Size, (Int, Int)>()
   for at, Listed { block, number, line } in listed {
-    invariant is_packed(members, listed[..at], variables)
-    invariant every other: Size {
-      (filled.get(other)?.0 else 0) == bytes_listed(listed[..at], other, variables)
+    invariant members.size == at
+    invariant if spacing is :packed or needs_no_padding(listed, variables) {
+      is_packed(members, listed[..at], variables) and every other: Size {
+        (filled.get(other)?.0 else 0) == bytes_listed(listed[..at], other, variables)
+      }
     }
 
+    invariant if spacing is :padded { is_padded(members, listed[..at], variables) }
+    invariant every other: Size {
+      (filled.get(other)?.0 else 0) == end_of(members, other, variables)
+    }
+
+    variable = variables[number]
     edit so_far = filled.get_or_insert(block, (0, line))
+    if spacing is :padded {
+      padding = (-so_far.0).floor_mod(variable.shape.scalar.alignment())
+      total_bytes =
+        total_bytes.checked_add(padding) else fail too_large(Mention { name: variable.name, line })
+      so_far.0 += padding
+    }
+
     members.push(Member { block, variable: number, offset: so_far.0, line, first_line: so_far.1 })
-    so_far.0 += variables[number].size
+    so_far.0 += variable.size
   }
 
   members
+}
+
+spec fn is_laid_out(
+  members: [Member],
+  listed: [Listed],
+  variables: [Variable],
+  spacing: Spacing,
+) -> Bool {
+  (if spacing is :padded { is_padded(members, listed, variables) })
+    and if spacing is :packed or needs_no_padding(listed, variables) {
+      is_packed(members, listed, variables)
+    }
 }
 
 // Whether each listed variable is a member that starts right after those listed before it in its
@@ -170,6 +210,35 @@ spec fn is_packed(members: [Member], listed: [Listed], variables: [Variable]) ->
 
 spec fn bytes_listed(listed: [Listed], block: Int, variables: [Variable]) -> Int {
   listed.sum(item => if item.block == block { variables.get(item.number)?.size else 0 } else { 0 })
+}
+
+// Whether each listed variable is a member that starts at the first multiple of its alignment
+// that's clear of the earlier members of its block.
+spec fn is_padded(members: [Member], listed: [Listed], variables: [Variable]) -> Bool {
+  members.size == listed.size and every at, member in members {
+    padding = member.offset - end_of(members[..at], member.block, variables)
+    member.block == listed[at].block
+      and member.variable == listed[at].number
+      and variables.get(member.variable) is some(variable)
+      and is_aligned(variable, member.offset)
+      and 0 <= padding < variable.shape.scalar.alignment()
+  }
+}
+
+// The byte that follows all of a block's members.
+spec fn end_of(members: [Member], block: Int, variables: [Variable]) -> Int {
+  last = members.last() else return 0
+  before = end_of(members[..members.size - 1], block, variables)
+  if last.block != block { return before }
+  max(before, last.offset + (variables.get(last.variable)?.size else 0))
+}
+
+// Whether every listed variable would be aligned if they were packed.
+spec fn needs_no_padding(listed: [Listed], variables: [Variable]) -> Bool {
+  every at, item in listed {
+    variables.get(item.number) is some(variable)
+      and is_aligned(variable, bytes_listed(listed[..at], item.block, variables))
+  }
 }
 
 fn Scope.variable(self, mention: Mention, routine: Size) -> Variable {

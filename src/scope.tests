@@ -2,7 +2,7 @@ fn new_scope() -> Scope { Scope(Routine { name: "R", file: "f" }, 1, Listing {})
 
 fn finished(scope: Scope) -> Listing {
   var listing = Listing {}, total_bytes = 0
-  scope.finish(edit listing, edit total_bytes)
+  scope.finish(:packed, edit listing, edit total_bytes)
   listing
 }
 
