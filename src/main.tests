@@ -263,6 +263,37 @@ test "with --align an overlay can cause a warning, but not in local storage" wit
   expect_map("--align", input, map)
 }
 
+test "a comma may follow the length of a CHARACTER statement" with scenarios {
+  input = """
+    subroutine s(arg)
+    parameter (l = 2)
+    character*(*), arg
+    character*8, c, e*2
+    character*(l), g
+    common /b/ c, e, g, n
+    end
+    """
+  map = """
+    COMMON /B/, 16 bytes
+      Variables
+         0-7   CHARACTER*8 C in S
+         8-9   CHARACTER*2 E in S
+        10-11  CHARACTER*2 G in S
+        12-15  INTEGER*4 N in S
+      Can be divided before bytes 8, 10, 12
+
+    1 block, 0 accepted overlays, 0 contradictions, 0 integer/float overlaps, 3 safe divisions
+    """
+  expect_map("", input, map)
+}
+
+test "a comma can't follow REAL*8" with scenarios {
+  with_tool(() => {
+    expect run_command("", input: "subroutine s\nreal*8, x\ncommon /b/ x\nend\n")
+      == CommandResult { exit_code: 2, stderr: "overlay: stdin:2: expected a name\n" }
+  })
+}
+
 const every_statement = """
         real*8 function f(v, *) ! note
         implicit integer*2 (a-c, z), real (d)
