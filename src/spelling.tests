@@ -64,6 +64,37 @@ test "form, case, comments, continuations and files don't change a map" (seed: u
   expect maps_for(files, form) == maps_for([lines.join("\n")], :free)
 }
 
+// Fortran 77's declarations have two: after a CHARACTER statement's length, and before a block's
+// name.
+test "a comma that's optional changes no map" (seed: u64, form: Form) {
+  lines = programs.generate(seed).lines
+  lengths: List<Text> = ["*3,", " * 3 , ", "*(3), ", "*(3 + shift - shift) ,"]
+  var rng = random.new(seed), text = ""
+  for line in lines {
+    var changed = if rng.below(2) == 0 { line.replace(", /", " /") } else { line }
+    if line.strip_prefix("character*3 ") is some(rest) {
+      changed = "character{lengths[rng.below(lengths.size)]}{rest}"
+    }
+
+    if line == "end" { text.add(respelled("character*(*), s", form, edit rng)) }
+    text.add(respelled(changed, form, edit rng))
+  }
+
+  expect maps_for([text], form) == maps_for([lines.join("\n")], :free)
+}
+
+test "any other comma before a statement's first bracket stops the run" (seed: u64) {
+  lines = programs.generate(seed).lines + ["character*8 function f()", "character c", "end"]
+  for at, statement in lines {
+    for gap, byte in statement.cut('(').0.bytes {
+      if byte != ' ' or statement[..gap] == "character*3" { continue }
+      var changed = copy lines
+      changed[at].insert(gap, ",")
+      expect maps_for([changed.join("\n")], :free) fails Mistake { line, .. } and line == at + 1
+    }
+  }
+}
+
 // Its pieces look like comments, quotes and the end of a list. It may be broken after any of them,
 // with a comment line in the gap.
 fn any_string(form: Form, edit rng: Rng) -> Text {
@@ -196,6 +227,9 @@ const unsupported: List<Text> = [
   "real, dimension(2) :: z",
   "real z(2) /1, 2/",
   "real*3 z",
+  "character*8,",
+  "character*8,, z",
+  "character*8, dimension(2) :: z",
   "double z",
   "common /z/",
   "common /b/ z; common /b/ y",
