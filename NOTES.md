@@ -38,6 +38,8 @@ Rules 1 to 6 hold whether blocks are packed or padded.
 - Two variables with the same name are shown as aliases if their types, bounds or places differ.
 - A block goes without divisions if a refused overlay names any variable that's in it.
 - Routines need different names, across all files. An unnamed BLOCK DATA is called BLOCKDATA.
+- A comma may follow the length in a CHARACTER type statement, but not in IMPLICIT or before
+  FUNCTION. `CHARACTER, C` and `REAL*8, X` stop the run.
 - An argument's bounds and the value of a PARAMETER that isn't an integer are passed over.
 - Lines end with LF or CR LF. A CR or a NEL inside a line stops the run, and so does a comment line
   of over 240 bytes, since that's how a deck with no line ends looks.

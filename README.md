@@ -111,8 +111,9 @@ the text of an INCLUDE file in place of its line, since its declarations count t
 | `COMMON` | `COMMON /PK/ A, B(3) // C` |
 | `EQUIVALENCE` | `EQUIVALENCE (A(2), B, C(1, 3))`, where a bare array is its first element |
 
-INTEGER, REAL and LOGICAL take 4 bytes unless a size is given. Case is ignored, `!` starts a
-comment, and `&` continues a line. `--fixed-form` reads the punched-card layout instead.
+INTEGER, REAL and LOGICAL take 4 bytes unless a size is given. `CHARACTER*8, C` means
+`CHARACTER*8 C`. Case is ignored, `!` starts a comment, and `&` continues a line. `--fixed-form`
+reads the punched-card layout instead.
 
 A million COMMON members take about half a second and 250 MB. Each row of aliases names all that's
 on its bytes, so if many routines lay a block out differently, the map grows with the square of

@@ -18,7 +18,7 @@ pub fn read_declaration(
     read_common(edit input, line, edit scope, edit blocks)
   } else if eat_keyword(edit input, "EQUIVALENCE") {
     each_item(edit input, (edit item) => read_group(edit item, line, edit scope))
-  } else if syntax.eat_type(edit input, scope.constants) is some(declared) {
+  } else if syntax.eat_statement_type(edit input, scope.constants) is some(declared) {
     each_item(edit input, (edit item) => {
       name = syntax.name(edit item)
       _ = eat_bounds(edit item, name, line, edit scope)

@@ -142,6 +142,14 @@ pub fn eat_type(edit input: Scanner, constants: Constants) -> Type? {
   none
 }
 
+// Reads the type that begins a type statement. Only there may a comma follow a CHARACTER's length.
+pub fn eat_statement_type(edit input: Scanner, constants: Constants) -> Type? {
+  var start = copy input
+  declared = try eat_type(edit input, constants)
+  if eat_keyword(edit start, "CHARACTER") and start.eat_token("*") { _ = input.eat_token(",") }
+  declared
+}
+
 // Applies a size such as `*8`, `*(N)` or `*(*)`, if one comes next.
 pub fn with_size(edit input: Scanner, base: Type, constants: Constants) -> Type {
   if not input.eat_token("*") { return base }
