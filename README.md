@@ -121,11 +121,13 @@ their number: 1,000 layouts of 50 arrays with random sizes print 600 MB in 4 sec
 
 ## What's proved, and what's only tested
 The proofs start from the declarations as they were read, and end where a row or a chain is turned
-into text. They're about runs that finish.
+into text. They're about runs that finish, with blocks that are packed or padded.
 
 Proved:
 - A variable's size is that of all its elements. When a routine ends, each of its COMMON members is
-  put right after those that it listed earlier in that block, and earlier routines' are left alone.
+  put right after those that it listed earlier in that block if blocks are packed. If they're
+  padded, it's aligned with the least padding that does it, so a routine whose members would all be
+  aligned anyway gets the same places. Earlier routines' members are left alone.
 - Every accepted overlay puts its two elements at exactly the same byte. No block is moved into
   another, and nothing lies before the start of its block.
 - Variables are joined and placed only as COMMON and the accepted overlays force them to be.
@@ -139,12 +141,14 @@ Proved:
 - Every byte that's shared by variables that differ in name, place, type or bounds is in a row of
   aliases. A row is made from every variable that's on its bytes and no other, and it's flagged
   exactly when an integer and a float are among them.
+- A block gets a warning exactly when one of its variables isn't aligned, and the warning is made
+  from such a variable. Local storage gets none.
 - The subscripts that are worked out for a byte of an array are those of the element that holds it.
 
 Checked on every call, so that the program stops before it would print anything else:
 - A chain's distances add up to a conflict. It's proved that no layout keeps all the statements that
   are shown for a chain that passes.
-- The solver accepts every COMMON member. It's proved that each then lies where it was packed.
+- The solver accepts every COMMON member. It's proved that each then lies where it was put.
 
 Only tested:
 - Reading the declarations, which includes giving each name its type and bounds, and stopping at a
@@ -152,12 +156,17 @@ Only tested:
 - That a chain is always found, has the refused overlay, and blames no other that was refused or
   comes later.
 - That every contradiction and every row of variables gets printed.
-- That a block has no unused bytes, and so no safe place but where a variable starts, and that no
-  division is proposed at either end of a block.
+- That a packed block has no unused bytes, and so no safe place but where a variable starts. That no
+  division is proposed at either end of a block, or in padding where no variable starts.
+- Each type's alignment, that `--align` turns padding on, and that padding counts toward the limit of
+  2^63 bytes.
+- That a block has at most one warning, and that it names the first row that isn't aligned.
+- That a packed map with no warning is the same, in full, with `--align`.
 - The printed text, with its line numbers, headings, names, byte ranges, sizes and counts. That
-  includes writing out the flags and the divisions that were proved.
+  includes writing out the flags, warnings and divisions that were proved.
 - The exit codes, and that nothing overflows or panics.
 
-On generated programs, every row of the map and the summary are compared with a slow model's, and
-each line of a chain is checked against the statement that it cites. The same programs are read in
-both forms, and with unsupported statements put in. Nothing is compared with a Fortran compiler.
+On generated programs, packed and padded, every row of the map and the summary are compared with a
+slow model's, and each line of a chain is checked against the statement that it cites. The same
+programs are read in both forms, and with unsupported statements put in. Nothing is compared with a
+Fortran compiler.

@@ -3,7 +3,7 @@ part proofs/report
 
 import ./areas { Area, is_area_of, is_disputed, is_real, is_shared, root_of, shows, start_of }
 import ./contradictions
-import ./listing { Listing, Variable, counted, with_list }
+import ./listing { Listing, Variable, counted, is_aligned, with_list }
 import ./resolution { Resolution, are_pins_for }
 import ./spans { Span }
 import ./sweep { Sweep }
@@ -47,6 +47,23 @@ pub fn write<E>(listing: Listing, resolved: Resolution, add: fn([u8]) fails E) {
     }
   }
 
+  // A block in which any variable isn't aligned gets a warning.
+  claim if succeeds {
+    every number in 0..listing.variables.size {
+      if needs_warning(listing, resolved, number) {
+        wrote_warning(root_of(listing, resolved, number))
+      }
+    }
+  }
+
+  // A warning is about such a variable of its own block, so local storage gets none.
+  claim before write_warning(_, area, span, _) {
+    area.views.get(span.owner) is some(view)
+      and needs_warning(listing, resolved, view.variable)
+      and root_of(listing, resolved, view.variable) == area.root
+      and start_of(listing, resolved, view.variable) == span.start
+  }
+
   contradictions.write(listing, resolved, add)
 
   var flagged = 0, divisions = 0
@@ -65,6 +82,15 @@ pub fn write<E>(listing: Listing, resolved: Resolution, add: fn([u8]) fails E) {
       every byte: Int {
         if is_aliased(listing, resolved, groups[done].root, byte) {
           wrote_alias(groups[done].root, byte)
+        }
+      }
+    }
+
+    invariant every done in 0..at {
+      every number in 0..listing.variables.size {
+        if needs_warning(listing, resolved, number)
+            and root_of(listing, resolved, number) == groups[done].root {
+          wrote_warning(groups[done].root)
         }
       }
     }
@@ -250,6 +276,17 @@ spec fn wrote_alias(root: Int, byte: Int) -> Bool {
   any write_alias_row(_, area, stretch, _, _) returned _ {
     area.root == root and stretch.start <= byte < stretch.end
   }
+}
+
+spec fn wrote_warning(root: Int) -> Bool {
+  any write_warning(_, area, _, _) returned _ { area.root == root }
+}
+
+// Whether a variable is in a block, and starts off a multiple of its alignment.
+spec fn needs_warning(listing: Listing, resolved: Resolution, number: Int) -> Bool {
+  variable = listing.variables.get(number) else return false
+  root_of(listing, resolved, number) < listing.blocks.size
+    and not is_aligned(variable, start_of(listing, resolved, number))
 }
 
 // Whether a variable takes up a byte of the area that has this root.
