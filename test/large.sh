@@ -2,10 +2,10 @@
 # Runs the built program, $PROGRAM, on inputs that would be too slow if any step were quadratic.
 set -e
 
-# Checks the exit code and the summary for the file `in`.
+# Checks the exit code and the summary for the file `in`. A third argument is an option.
 check() {
   code=0
-  "$PROGRAM" in > out || code=$?
+  "$PROGRAM" $3 in > out || code=$?
   summary=$(tail -n 1 out)
   if [ "$code" != "$1" ] || [ "$summary" != "$2" ]; then
     echo "expected $1 and '$2', but got $code and '$summary'"
@@ -50,3 +50,24 @@ check 1 "1 block, 0 accepted overlays, 200000 contradictions, 0 integer/float ov
 printf 'program p\nbyte b(2**62)\nreal x(2**60 - 1)\ncommon b\nequivalence (b(2**62), x)\nend\n' > in
 check 0 "1 block, 1 accepted overlay, 0 contradictions, 1 integer/float overlap, 0 safe divisions"
 grep -q '^COMMON //, 9223372036854775803 bytes$' out
+
+# A million members, of which every second one needs padding.
+awk 'BEGIN {
+  for (r = 0; r < 20000; r++) {
+    print "subroutine r" r
+    print "implicit real*8 (d)"
+    for (v = 0; v < 25; v++) print "common /b" int(r / 200) "/ n" v ", d" v
+    print "end"
+  }
+}' > in
+counts="100 blocks, 0 accepted overlays, 0 contradictions, 0 integer/float overlaps, 4900 safe divisions"
+check 0 "$counts"
+[ "$(grep -c '^  Warning' out)" = 100 ]
+check 0 "$counts" --align
+[ "$(grep -c '^  Warning' out)" = 0 ]
+[ "$(grep -c '^COMMON .*, 400 bytes$' out)" = 100 ]
+
+# Padding brings this block right up to the limit.
+printf 'program p\nbyte a, z(7)\nreal*8 d(2**60 - 2)\ncommon a, d, z\nend\n' > in
+check 0 "1 block, 0 accepted overlays, 0 contradictions, 0 integer/float overlaps, 2 safe divisions" --align
+grep -q '^COMMON //, 9223372036854775807 bytes$' out
