@@ -1,18 +1,7 @@
 # Notes
 
 ## Open questions about the spec
-- **What do the declarations look like?** The spec doesn't say. They're taken to be Fortran 77's:
-  COMMON for the blocks and EQUIVALENCE for the pins, with arrays stored column by column.
-- **Can a block with a contradiction be divided?** No division is proposed for it. Where its
-  variables lie depends on which statement is mended, so no place is known to be safe.
-- **Should the rest of a group hold if its first element is refused?** If A(9) is out of bounds,
-  `EQUIVALENCE (A(9), I, X)` gives two contradictions, and I over X isn't flagged until it's mended.
-  The alternative is to pin X onto I.
-- **Is any fixed-form code compiled with lines of over 72 columns?** It's taken not to be. Most such
-  lines stop the run, but a name that ends with a digit in column 80 looks like a sequence number,
-  and is cut short. The alternative is an option for the width.
-- **Is the map wanted in full for a block with hundreds of layouts?** It's printed in full, and
-  README.md has its size. The alternative is an option to print only the flags and the divisions.
+None.
 
 ## Rules that must always hold
 Rules 1 to 6 hold whether blocks are packed or padded.
@@ -28,15 +17,20 @@ Rules 1 to 6 hold whether blocks are packed or padded.
 8. A map that's printed with no warning anywhere and without `--align` is the same with it.
 
 ## Other rules that a user would notice
+- The declarations are Fortran 77's: COMMON for the blocks and EQUIVALENCE for the pins, with arrays
+  stored column by column.
 - COMMON is always believed. Overlays are taken in the order written, so the later one is refused.
 - In `EQUIVALENCE (A, B, C)`, B and C are each pinned onto A, and accepted or refused separately.
+  So a group whose first element is out of bounds pins nothing.
 - An overlay may lengthen a block past its last member, and routines may give it different lengths.
 - Each subscript has to be within its own bounds, even if the byte that it names is in the array.
   The wrong number of subscripts, or a substring, stops the run.
 - REAL and COMPLEX are floats, and INTEGER and BYTE are integers. LOGICAL and CHARACTER are neither.
 - A flagged overlap doesn't change the exit code. The summary counts flagged rows.
 - Two variables with the same name are shown as aliases if their types, bounds or places differ.
-- A block goes without divisions if a refused overlay names any variable that's in it.
+- A block with a contradiction gets no divisions. It has one if a refused overlay names any variable
+  that's in it.
+- The map is printed in full, however many layouts a block has.
 - Routines need different names, across all files. An unnamed BLOCK DATA is called BLOCKDATA.
 - A comma may follow the length in a CHARACTER type statement, but not in IMPLICIT or before
   FUNCTION. `CHARACTER, C` and `REAL*8, X` stop the run.
@@ -44,10 +38,10 @@ Rules 1 to 6 hold whether blocks are packed or padded.
 - Lines end with LF or CR LF. A CR or a NEL inside a line stops the run, and so does a comment line
   of over 240 bytes, since that's how a deck with no line ends looks.
 - A continued statement is reported by its first line. Spaces separate words, even in fixed form.
-- In fixed form, letters and digits in columns 73 to 80 are a sequence number, and are dropped.
-  If they come within a space of the code, they have to end with a digit in column 80. Any other
-  code past column 72 stops the run, and so does a tab in columns 1 to 5, or a label on a line that
-  continues a statement.
+- Fixed form has 72 columns. Letters and digits in columns 73 to 80 are a sequence number, and are
+  dropped. If they come within a space of the code, they have to end with a digit in column 80. Any
+  other code past column 72 stops the run, and so does a tab in columns 1 to 5, or a label on a line
+  that continues a statement.
 - All routines' variables together must take under 2^63 bytes. With `--align` each routine's
   padding counts too, even where another variable lies on it.
 - An expression nests at most 1,000 deep.

@@ -115,6 +115,13 @@ INTEGER, REAL and LOGICAL take 4 bytes unless a size is given. `CHARACTER*8, C` 
 `CHARACTER*8 C`. Case is ignored, `!` starts a comment, and `&` continues a line. `--fixed-form`
 reads the punched-card layout instead.
 
+## Limits
+The input can't show what was meant in these cases, so each can give a wrong map with no message:
+- In fixed form, a name that runs past column 72 and ends with a digit in column 80 is cut, since
+  its end looks like a sequence number.
+- In fixed form, COMMON in column 1 is a comment, like any line that starts with C.
+- Without `--fixed-form`, a continuation line that's marked by `!` is a comment.
+
 A million COMMON members take about half a second and 250 MB. Each row of aliases names all that's
 on its bytes, so if many routines lay a block out differently, the map grows with the square of
 their number: 1,000 layouts of 50 arrays with random sizes print 600 MB in 4 seconds.

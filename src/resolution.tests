@@ -31,3 +31,8 @@ test "an overlay that's out of bounds is left out, and the others are still solv
   ]
   expect starts(lines) == ["A 0", "B 4"]
 }
+
+test "a group whose first element is out of bounds pins nothing" {
+  outcomes = resolve(read("program p; real a(2); equivalence (a(9), i, x); end")).outcomes
+  expect outcomes is [:out_of_bounds(_), :out_of_bounds(_)]
+}
