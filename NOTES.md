@@ -15,6 +15,10 @@ Rules 1 to 6 hold whether blocks are packed or padded.
 6. A statement that isn't understood stops the run. It's never skipped to give a wrong map.
 7. With `--align`, every COMMON member is aligned, with the least padding that does it.
 8. A map that's printed with no warning anywhere and without `--align` is the same with it.
+9. No declaration is ever passed over. Apart from the places cited, a source gives the same report
+   as its declarations alone, with the includes pasted in, packed or padded.
+10. Every place that's cited is the true file and line of that statement.
+11. Any input that gave a report before whole source files were read gives the same one.
 
 ## Other rules that a user would notice
 - The declarations are Fortran 77's: COMMON for the blocks and EQUIVALENCE for the pins, with arrays
@@ -32,16 +36,32 @@ Rules 1 to 6 hold whether blocks are packed or padded.
   that's in it.
 - The map is printed in full, however many layouts a block has.
 - Routines need different names, across all files. An unnamed BLOCK DATA is called BLOCKDATA.
+- Outside a routine, any understood statement but a header or an INCLUDE starts MAIN, even END or
+  ENTRY. A routine may begin or end in an included file, but can't go on into the next FILE.
+- An ENTRY's name and arguments are its routine's arguments throughout, so they can't share storage.
+  Its name needn't differ from those of other routines.
 - A comma may follow the length in a CHARACTER type statement, but not in IMPLICIT or before
   FUNCTION. `CHARACTER, C` and `REAL*8, X` stop the run.
 - An argument's bounds and the value of a PARAMETER that isn't an integer are passed over.
-- Lines end with LF or CR LF. A CR or a NEL inside a line stops the run, and so does a comment line
-  of over 240 bytes, since that's how a deck with no line ends looks.
+- A statement that's passed over stops the run if it could hide a declaration: if it has a `;` or an
+  INCLUDE in it, or a string or a Hollerith constant that doesn't end, or is an IF that governs one.
+- A Hollerith constant is counted in bytes, and in fixed form a short line counts as if it had
+  spaces up to column 72. It's known in IF too, which may govern a CALL.
+- A routine's declarations are read at its END. So a mistake in its layout, in an INCLUDE, in an
+  ENTRY or in a statement that's passed over is reported before an earlier one in a declaration.
+- The search for an included file ends at the first thing of that name, even if it can't be read.
+  An absolute name isn't searched for. A file includes itself whatever name or link leads back to it.
+- Lines end with LF or CR LF. A CR or a NEL inside a line stops the run, unless it's in a string or
+  a Hollerith constant. So does a comment line of over 240 bytes, since that's how a deck with no
+  line ends looks.
+- In free form, a label has one to five digits, and then a space.
 - A continued statement is reported by its first line. Spaces separate words, even in fixed form.
 - Fixed form has 72 columns. Letters and digits in columns 73 to 80 are a sequence number, and are
   dropped. If they come within a space of the code, they have to end with a digit in column 80. Any
-  other code past column 72 stops the run, and so does a tab in columns 1 to 5, or a label on a line
-  that continues a statement.
+  other code past column 72 stops the run, and so does a label on a line that continues a statement.
+  A tab after column 6 takes one column.
+- A card that has only a label, or a 0 in column 6, is skipped. If the next card would then continue
+  a statement that's passed over, the run stops, since a compiler starts a new statement there.
 - All routines' variables together must take under 2^63 bytes. With `--align` each routine's
   padding counts too, even where another variable lies on it.
 - An expression nests at most 1,000 deep.
