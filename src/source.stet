@@ -1,4 +1,4 @@
-// Splits a file into statements: drops comments, joins continued lines and folds case.
+// Splits a file into statements: drops comments and labels, joins continued lines and folds case.
 
 pub type Form = free | fixed
 
@@ -8,6 +8,9 @@ pub data Mistake { line: Int, message: Text }
 const continuation_mark = 5
 const sequence_start = 72
 const sequence_end = 80
+
+const longest_label = 5
+const digits = ascii_set("0123456789")
 
 // A deck with no line ends is one line. To hide a routine, it needs more than three cards: the
 // comment, a header, a declaration and END.
@@ -67,27 +70,31 @@ fn free_line(text: [u8], continues: Bool, quote: u8?) -> Line? {
   if text.trim_start().starts_with("!") { return none }
   whole = without_comment(text, if continues { quote } else { none }).trim()
   if whole.is_empty() { return none }
-  code = if continues { whole.strip_prefix("&") else whole } else { whole }
+  code = if continues { whole.strip_prefix("&") else whole } else { without_label(whole) }
   Line { code: code.strip_suffix("&") else code, continues, expects_more: code.ends_with("&") }
+}
+
+fn without_label(code: [u8]) -> [u8] {
+  size = code.skip(0, digits)
+  has_label = size <= longest_label and code.get(size) is some(' ' | '\t')
+  if has_label { code[size..] } else { code }
 }
 
 // Returns none for a comment or a blank line.
 fn fixed_line(text: [u8], number: Int, quote: u8?) -> Line? {
   if text.is_empty() or text[0] is 'C' | 'c' | '*' { return none }
-  label = text.first_items(continuation_mark)
-  if label.trim_start().starts_with("!") { return none }
+  if text.first_items(continuation_mark).trim_start().starts_with("!") { return none }
+  Card { label, mark, body } = card_of(text)
   if not label.all(byte => byte == ' ' or byte.is_digit()) {
     fail Mistake { line: number, message: "columns 1 to 5 may hold only spaces and a label" }
   }
 
-  mark = text.get(continuation_mark) else return none
-  continues = mark is not ' ' | '0' | '\t'
+  continues = mark is not ' ' | '0'
   if continues and not label.trim().is_empty() {
     fail Mistake { line: number, message: "a line that's marked in column 6 can't have a label" }
   }
 
-  rest =
-    without_comment(text[continuation_mark + 1..], if continues { quote } else { none }).trim_end()
+  rest = without_comment(body, if continues { quote } else { none }).trim_end()
   code = rest.first_items(sequence_start - continuation_mark - 1)
 
   // Some compilers read longer lines. Dropping part of a list would give a wrong map.
@@ -97,6 +104,20 @@ fn fixed_line(text: [u8], number: Int, quote: u8?) -> Line? {
 
   if not continues and code.trim().is_empty() { return none }
   Line { code, continues }
+}
+
+// What a line has in columns 1 to 5, in column 6, and from column 7 on.
+data Card { label: [u8], mark: u8, body: [u8] }
+
+fn card_of(text: [u8]) -> Card {
+  if text.first_items(continuation_mark + 1).find('\t') is some(tab) {
+    (label, rest) = (text[..tab], text[tab + 1..])
+    if rest.first() is some('1'..='9') { return Card { label, mark: rest[0], body: rest[1..] } }
+    return Card { label, mark: ' ', body: rest }
+  }
+
+  mark = text.get(continuation_mark) else return Card { label: text, mark: ' ', body: [] }
+  Card { label: text[..continuation_mark], mark, body: text[continuation_mark + 1..] }
 }
 
 // Whether a card's text from column 73 on is a sequence number, and not the end of its code. Within

@@ -25,6 +25,25 @@ test "fixed form has comments in column 1 and continues by column 6" {
   expect statements("\nreal a", :fixed) fails Mistake { line: 2, .. }
 }
 
+test "a statement may have a label in free form, but a line that continues one has none" {
+  expect statements("10 real a(&\n20 )\n  99999\tend", :free) == ["1: REAL A( 20 )", "3: END"]
+  expect statements("10end\n123456 end\n10", :free) == ["1: 10END", "2: 123456 END", "3: 10"]
+}
+
+test "a tab moves to column 7, or to column 6 before a digit from 1 to 9" {
+  source = "\treal a,\n\t1b,\n\t! why\n     \t9 c\n10\tend\n12345\tend\n\t0end"
+  expect statements(source, :fixed) == ["1: REAL A, B, C", "5: END", "6: END", "7: 0END"]
+  expect statements("\treal a,\n10\t1b", :fixed) fails Mistake { line: 2, .. }
+  expect statements("x\treal a", :fixed) fails Mistake { line: 1, .. }
+}
+
+test "columns count on from a tab" {
+  start = each("\t", "10\t", "     \t", "\tend\n\t1")
+  full = start + "A".pad_start(66)
+  expect statements(full + "PK000010", :fixed)[0].ends_with(" A")
+  expect statements(full + "B", :fixed) fails Mistake { .. }
+}
+
 test "a string may go on to the next line, where a comment may follow it" {
   expect statements("s = 'in &\n&mg' ! dose\n", :free) == ["1: S = 'IN MG'"]
   expect statements("      s = 'too\n     1much!'\n", :fixed) == ["1: S = 'TOO MUCH!'"]

@@ -38,13 +38,19 @@ fn respelled(statement: Str, form: Form, edit rng: Rng) -> Text {
     is_last = at == pieces.size - 1
     match form {
       :free => {
+        if at == 0 and rng.below(4) == 0 { text.add("20") }
         text.add("{if at > 0 and rng.below(2) == 0 { " &" } else { "" }}{piece}")
         if not is_last { text.add(" &") }
         text.add(["\n", "\r\n", "! , z &\n", "\n\n! common z\n"][rng.below(4)])
       }
       :fixed => {
-        label = if at == 0 { ["      ", "  10 0"] } else { ["     1", "     !"] }
-        text.add((label[rng.below(2)] + piece).pad_end(72))
+        margins: List<Str> = if at == 0 {
+          ["      ", "  10 0", "\t", "10\t"]
+        } else {
+          ["     1", "     !", "\t2"]
+        }
+
+        text.add(margins[rng.below(margins.size)] + piece.pad_end(66))
         text.add(["\n", "PK000010\r\n", "! , z\n", "\n   12\nc     common z\n"][rng.below(4)])
       }
     }
@@ -53,7 +59,10 @@ fn respelled(statement: Str, form: Form, edit rng: Rng) -> Text {
   text
 }
 
-test "form, case, comments, continuations and files don't change a map" (seed: u64, form: Form) {
+test "form, case, comments, labels, continuations and files don't change a map" (
+  seed: u64,
+  form: Form,
+) {
   lines = programs.generate(seed).lines
   var rng = random.new(seed), files: List<Text> = [""]
   for line in lines {
