@@ -1,4 +1,4 @@
-// Reads the statements that may stand inside a routine.
+// Reads a routine's declarations.
 import scan { Scanner }
 import ./listing { Element, Overlay }
 import ./scope { Scope }
@@ -38,7 +38,7 @@ pub fn read_declaration(
   } else if eat_keyword(edit input, "IMPLICIT") {
     each_item(edit input, (edit item) => read_implicit(edit item, line, edit scope))
   } else {
-    fail input.error("expected a type, DIMENSION, COMMON, EQUIVALENCE, PARAMETER, IMPLICIT or END")
+    fail input.error("expected a declaration, a statement that can be passed over, or END")
   }
 }
 

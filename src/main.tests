@@ -294,6 +294,16 @@ test "a comma can't follow REAL*8" with scenarios {
   })
 }
 
+test "statements that are joined by ; stop the run" with scenarios {
+  with_tool(() => {
+    expect run_command("", input: "subroutine s\ncommon /b/ x\nx = 1\nx = 2; common /b/ y\nend\n")
+      == CommandResult {
+        exit_code: 2,
+        stderr: "overlay: stdin:4: statements can't be joined by ;\n",
+      }
+  })
+}
+
 const every_statement = """
         real*8 function f(v, *) ! note
         implicit integer*2 (a-c, z), real (d)
@@ -302,6 +312,8 @@ const every_statement = """
         dimension d(-1:n, 2)
         common /b/ a, d // t, z
         equivalence (d(0, 2), w, k), (t(2), u), (w, z)
+        if (s(1) .eq. ';') goto 10
+        do10i=1,2
         end function f
   """
 

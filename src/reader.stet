@@ -4,6 +4,7 @@ import ./declarations { BlockNumbers }
 import ./listing { Listing, Routine }
 import ./scope { Scope, Spacing }
 import ./source { Form, Mistake }
+import ./statements
 import ./syntax { eat_keyword, eat_keywords }
 
 pub type Reader {
@@ -38,8 +39,9 @@ pub fn Reader.finish(take self) -> Listing { Listing { ..@listing, blocks: @bloc
 fn Reader.add_statement(edit self, edit open: Scope?, file: Str, line: Int, text: Str) {
   var input = scan.new(text)
   if edit open is some(current) {
+    if statements.is_passed_over(text) { return }
     if eat_end(edit input) {
-      expect_end(edit input)  // END DO mustn't finish a routine whose declarations go on.
+      expect_end(edit input)  // END SELECT mustn't finish a routine whose declarations go on.
       current.finish(@spacing, edit @listing, edit @total_bytes)
       open = none
     } else {

@@ -51,14 +51,21 @@ test "each later element of a group is pinned onto the first" {
   ]
 }
 
+test "a declaration counts after other statements, and they don't end its routine" {
+  ending = each("end if", "enddo", "end file 7", "end = 0")
+  expect members("program p; common /b/ x; x = 1; {ending}; common /b/ y; real*8 x; end")
+    == ["/B/ 0 REAL*8 X", "/B/ 8 REAL*4 Y"]
+}
+
 test "a statement that isn't understood is refused, and never skipped" {
-  unknown = "2: expected a type, DIMENSION, COMMON, EQUIVALENCE, PARAMETER, IMPLICIT or END"
-  expect refusal("program p; {each("include 'b.inc'", "x = 1", "endif")}; end") == unknown
+  unknown = "2: expected a declaration, a statement that can be passed over, or END"
+  expect refusal("program p; {each("include 'b.inc'", "use state", "subroutine s")}; end")
+    == unknown
   expect refusal("common a") == "1: expected SUBROUTINE, FUNCTION, PROGRAM or BLOCK DATA"
   expect refusal("program p; common a b; end") == "2: unexpected text: B"
-  expect refusal("program p; end if") == "2: unexpected text: IF"
-  expect refusal("program p; equivalence (a(2), b); end do; real a(2); end")
-    == "3: unexpected text: DO"
+  expect refusal("program p; end select") == "2: unexpected text: SELECT"
+  expect refusal("program p; equivalence (a(2), b); end type; real a(2); end")
+    == "3: unexpected text: TYPE"
   expect refusal("program p; real(8) x; end") == "2: expected a name"
   expect refusal("program p; common /b/ a,; end") == "2: expected a name"
   expect refusal("program p; equivalence (a); end").starts_with("2: expected")

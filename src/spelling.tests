@@ -5,6 +5,7 @@ import ./programs
 import ./reader { Reader }
 import ./report
 import ./resolution
+import ./samples
 import ./source { Form, Mistake }
 
 // Leaves out the contradictions, whose file names and line numbers do depend on the spelling.
@@ -221,6 +222,22 @@ test "a file's line ends never hide its routines" (seed: u64, form: Form, other_
   }
 }
 
+test "a statement that's passed over changes no map, wherever it is in a routine" (
+  seed: u64,
+  form: Form,
+) {
+  lines = programs.generate(seed).lines
+  var rng = random.new(seed), text = ""
+  for line in lines {
+    text.add(respelled(line, form, edit rng))
+    while line != "end" and rng.below(2) == 0 {
+      text.add(respelled(samples.passed_over[rng.below(samples.passed_over.size)], form, edit rng))
+    }
+  }
+
+  expect maps_for([text], form) == maps_for([lines.join("\n")], :free)
+}
+
 // Most of these could change where a variable lies.
 const unsupported: List<Text> = [
   "include 'b.inc'",
@@ -245,18 +262,12 @@ const unsupported: List<Text> = [
   "equivalence (y(1:2), z)",
   "implicit undefined (a-z)",
   "dimension z(*)",
-  "parameter m = 1",
-  "real = 1",
-  "common(1) = 2",
-  "end do",
-  "save",
-  "z = 1",
 ]
 
 test "a statement that isn't understood stops the run, wherever it is" (seed: u64, place: Size) {
   lines = programs.generate(seed).lines
   at = place % (lines.size + 1)
-  for statement in unsupported {
+  for statement in unsupported + samples.unknown + samples.hiding {
     var changed = copy lines
     changed.insert(at, statement)
     expect maps_for([changed.join("\n")], :free) fails Mistake { line, .. } and line == at + 1

@@ -27,9 +27,25 @@ pub fn is_at_name(edit input: Scanner) -> Bool {
   input.skip_to_token() is some(byte) and byte.is_letter()
 }
 
+pub fn eat_name(edit input: Scanner) -> Str? {
+  if is_at_name(edit input) { input.eat_word(name_bytes) } else { none }
+}
+
 pub fn name(edit input: Scanner) -> Text {
-  if not is_at_name(edit input) { fail input.error("expected a name") }
-  input.eat_word(name_bytes)
+  eat_name(edit input) else fail input.error("expected a name")
+}
+
+// Returns what a string holds, or none if there isn't one or it isn't closed.
+pub fn eat_string(edit input: Scanner) -> Text? {
+  quote = if input.skip_to_token() == '"' { "\"" } else { "'" }
+  if not input.eat(quote) { return none }
+  var contents = ""
+  loop {
+    contents.add(input.eat_until_text(quote))
+    if not input.eat(quote) { return none }
+    if not input.eat(quote) { return contents }
+    contents.add(quote)  // A quote that's doubled stands for itself.
+  }
 }
 
 // Passes over an expression whose value doesn't matter, up to the comma or bracket that ends it.
