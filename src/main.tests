@@ -294,6 +294,40 @@ test "a comma can't follow REAL*8" with scenarios {
   })
 }
 
+test "a whole routine is read, and no word in it is reserved" with scenarios {
+  input = """
+    subroutine s
+    dimension real(2)
+    common /b/ x
+    save /other/
+    common = 1
+    real(2) = x
+    end = 0
+    if (x .gt. 0) then
+      print *, 'end; common /b/ z ! it''s text'
+    elseif (x .lt. 0) then
+      goto10
+    endif
+    do10i=1,2
+      call note(5hdon't, 3ha;b) ! a comment &
+    10 continue
+    end file 7
+    20 common /b/ n, y
+    end
+    """
+  map = """
+    COMMON /B/, 12 bytes
+      Variables
+         0-3   REAL*4 X in S
+         4-7   INTEGER*4 N in S
+         8-11  REAL*4 Y in S
+      Can be divided before bytes 4, 8
+
+    1 block, 0 accepted overlays, 0 contradictions, 0 integer/float overlaps, 2 safe divisions
+    """
+  expect_map("", input, map)
+}
+
 test "statements that are joined by ; stop the run" with scenarios {
   with_tool(() => {
     expect run_command("", input: "subroutine s\ncommon /b/ x\nx = 1\nx = 2; common /b/ y\nend\n")
@@ -314,6 +348,7 @@ const every_statement = """
         equivalence (d(0, 2), w, k), (t(2), u), (w, z)
         if (s(1) .eq. ';') goto 10
         do10i=1,2
+     10 call g(2h'!, 1h;)
         end function f
   """
 

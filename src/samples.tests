@@ -75,6 +75,9 @@ pub const passed_over: List<Text> = [
   "format (1x, 'it''s', i3)",
   "data z, y /2*0.0/",
   "data (z(i), i = 1, 2) /1, 2/",
+  "data z /4ha'!;/",
+  "format (5hdon't, 1x2h!()",
+  "if (l) call f(3h);\", 1h&)",
   "save",
   "save /other/, z",
   "external f",

@@ -1,4 +1,5 @@
 // Splits a file into statements: drops comments and labels, joins continued lines and folds case.
+import ./draft { Draft }
 
 pub type Form = free | fixed
 
@@ -8,6 +9,7 @@ pub data Mistake { line: Int, message: Text }
 const continuation_mark = 5
 const sequence_start = 72
 const sequence_end = 80
+const code_width = sequence_start - continuation_mark - 1
 
 const longest_label = 5
 const digits = ascii_set("0123456789")
@@ -16,10 +18,9 @@ const digits = ascii_set("0123456789")
 // comment, a header, a declaration and END.
 const longest_comment = 3 * sequence_end
 
-// Calls `handle` with each statement's first line number and its text, in capitals.
+// Calls `handle` with each statement's first line number and its text.
 pub fn each_statement<E>(source: [u8], form: Form, handle: fn(Int, Str) fails E) {
-  var statement = "", first_line = 0, number = 0, expects_more = false
-  var quote: u8? = none  // the one that opened a string which the statement hasn't closed yet
+  var draft = Draft(), first_line = 0, number = 0, expects_more = false
   for ended in (source.strip_prefix("\u{feff}") else source).split('\n') {
     number += 1
     text = ended.trim_end()
@@ -30,8 +31,8 @@ pub fn each_statement<E>(source: [u8], form: Form, handle: fn(Int, Str) fails E)
     }
 
     found = match form {
-      :free => free_line(text, expects_more, quote)
-      :fixed => fixed_line(text, number, quote)
+      :free => free_line(text, expects_more)
+      :fixed => fixed_line(text, number)
     }
 
     line = found else {
@@ -41,37 +42,52 @@ pub fn each_statement<E>(source: [u8], form: Form, handle: fn(Int, Str) fails E)
     }
 
     if not line.continues {
-      if first_line > 0 { handle(first_line, statement) }
-      statement.clear()
+      if first_line > 0 { handle(first_line, finished(edit draft, first_line)) }
       first_line = number
-      quote = none
     } else if first_line == 0 {
       fail Mistake { line: number, message: "there's no statement for this line to continue" }
     }
 
-    // The space keeps two words from being run together, so a word that's split is an error.
-    statement.add(line.code.utf8_lossy().upper_ascii())
-    statement.push(' ')
-    expects_more = line.expects_more
-    for byte in line.code { quote = quote_after(quote, byte) }
+    match form {
+      :free => expects_more = add_free(edit draft, line.body)
+      :fixed => add_fixed(edit draft, line.body, number)
+    }
+
+    draft.end_line()
   }
 
   if expects_more {
     fail Mistake { line: first_line, message: "the file ends after an &" }
   }
 
-  if first_line > 0 { handle(first_line, statement) }
+  if first_line > 0 { handle(first_line, finished(edit draft, first_line)) }
 }
 
-data Line { code: [u8], continues: Bool, expects_more: Bool = false }
+fn finished(edit draft: Draft, line: Int) -> Text {
+  if draft.is_in_hollerith() {
+    fail Mistake { line, message: "a Hollerith constant is shorter than its count" }
+  }
+
+  draft.finish()
+}
+
+// The body follows any label or continuation mark, and may end with a comment.
+data Line { body: [u8], continues: Bool }
 
 // Returns none for a comment or a blank line.
-fn free_line(text: [u8], continues: Bool, quote: u8?) -> Line? {
-  if text.trim_start().starts_with("!") { return none }
-  whole = without_comment(text, if continues { quote } else { none }).trim()
-  if whole.is_empty() { return none }
-  code = if continues { whole.strip_prefix("&") else whole } else { without_label(whole) }
-  Line { code: code.strip_suffix("&") else code, continues, expects_more: code.ends_with("&") }
+fn free_line(text: [u8], continues: Bool) -> Line? {
+  whole = text.trim_start()
+  if has_no_code(whole) { return none }
+  body = if continues { whole.strip_prefix("&") else text } else { without_label(whole) }
+  Line { body, continues }
+}
+
+// Returns whether the next line continues this one.
+fn add_free(edit draft: Draft, body: [u8]) -> Bool {
+  // No statement ends with a Hollerith constant, so a last & is never part of one.
+  code = body.strip_suffix("&") else body
+  has_comment = draft.add(code) < code.size
+  if has_comment { draft.drop_ampersand() } else { code.size < body.size }
 }
 
 fn without_label(code: [u8]) -> [u8] {
@@ -81,7 +97,7 @@ fn without_label(code: [u8]) -> [u8] {
 }
 
 // Returns none for a comment or a blank line.
-fn fixed_line(text: [u8], number: Int, quote: u8?) -> Line? {
+fn fixed_line(text: [u8], number: Int) -> Line? {
   if text.is_empty() or text[0] is 'C' | 'c' | '*' { return none }
   if text.first_items(continuation_mark).trim_start().starts_with("!") { return none }
   Card { label, mark, body } = card_of(text)
@@ -94,17 +110,29 @@ fn fixed_line(text: [u8], number: Int, quote: u8?) -> Line? {
     fail Mistake { line: number, message: "a line that's marked in column 6 can't have a label" }
   }
 
-  rest = without_comment(body, if continues { quote } else { none }).trim_end()
-  code = rest.first_items(sequence_start - continuation_mark - 1)
+  if continues or not has_no_code(body.first_items(code_width)) { return Line { body, continues } }
+
+  // This card adds nothing, but its code might be all past column 72.
+  var unused = Draft()
+  add_fixed(edit unused, body, number)
+  none
+}
+
+fn add_fixed(edit draft: Draft, body: [u8], number: Int) {
+  code = body.first_items(code_width)
+  has_comment = draft.add(code) < code.size
+  if has_comment { return }
+  draft.add_spaces(code_width - code.size)
 
   // Some compilers read longer lines. Dropping part of a list would give a wrong map.
-  if rest.size > code.size and not is_sequence_number(rest[code.size..], code) {
+  rest = body[code.size..]
+  field = if draft.is_quoting() { rest } else { rest.cut('!').0.trim_end() }
+  if not field.is_empty() and not is_sequence_number(field, code) {
     fail Mistake { line: number, message: "the statement runs past column 72" }
   }
-
-  if not continues and code.trim().is_empty() { return none }
-  Line { code, continues }
 }
+
+fn has_no_code(text: [u8]) -> Bool { text.trim_start().first() is none | some('!') }
 
 // What a line has in columns 1 to 5, in column 6, and from column 7 on.
 data Card { label: [u8], mark: u8, body: [u8] }
@@ -128,22 +156,4 @@ fn is_sequence_number(field: [u8], code: [u8]) -> Bool {
   field.size <= width
     and field.all(byte => byte == ' ' or byte.is_digit() or byte.is_letter())
     and (gap > 1 or (field.size == width and field[width - 1].is_digit()))
-}
-
-// `opened` is the quote of a string that carries on from the line before.
-fn without_comment(text: [u8], opened: u8?) -> [u8] {
-  if not text.has('!') { return text }
-  var quote = opened
-  for at, byte in text {
-    if byte == '!' and quote is none { return text[..at] }
-    quote = quote_after(quote, byte)
-  }
-
-  text
-}
-
-// Returns the quote that's open once a byte has been read.
-fn quote_after(quote: u8?, byte: u8) -> u8? {
-  if quote is none and byte is '\'' | '"' { return byte }
-  if quote == byte { none } else { quote }
 }

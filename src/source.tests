@@ -11,7 +11,7 @@ fn statements(source: [u8], form: Form) -> List<Text> {
 test "free form has comments after ! and continues after &" {
   source = "\u{feff}! top\r\nreal a, & ! first\r\n\r\n  ! between\n  & b, &\n c\nend"
   expect statements(source, :free) == ["2: REAL A, B, C", "7: END"]
-  expect statements("x = 'a!b' ! it's\n", :free) == ["1: X = 'A!B'"]
+  expect statements("x = 'a!b' ! it's\n", :free) == ["1: X = 'a!b'"]
   expect statements(concat(["end !", [u8(0xe9)]]), :free) == ["1: END"]
   expect statements("", :free).is_empty()
   expect statements("end\nreal a, &\n", :free) fails Mistake { line: 2, .. }
@@ -45,8 +45,39 @@ test "columns count on from a tab" {
 }
 
 test "a string may go on to the next line, where a comment may follow it" {
-  expect statements("s = 'in &\n&mg' ! dose\n", :free) == ["1: S = 'IN MG'"]
-  expect statements("      s = 'too\n     1much!'\n", :fixed) == ["1: S = 'TOO MUCH!'"]
+  expect statements("s = 'in &\n&mg' ! dose\n", :free) == ["1: S = 'in mg'"]
+  expect statements("      s = 'too\n     1much!'\n", :fixed) == ["1: S = 'toomuch!'"]
+}
+
+test "a Hollerith constant may hold any characters" {
+  form = each(Form.all)
+  for (written, kept) in [
+    ("format (5hdon't, 1x3h!;(/2h\"&1h )", "FORMAT (5H, 1X3H/2H1H)"),
+    ("data z /2*4ha'!;, 2 hÅ/", "DATA Z /2*4H, 2 H/"),
+    ("if (l) call note(5hdon't, '1h', 3ha;b)", "IF (L) CALL NOTE(5H, '1h', 3H)"),
+  ] {
+    expect statements("   10 {written} ! it's &\n      end", form) == ["1: {kept}", "2: END"]
+  }
+}
+
+test "digits before an H aren't always a count" {
+  code = each("REAL*8H", "CHARACTER*2 HI", "DO 10 H = 1, 2", "CALL F2H(A1X2H)", "FORMAT(K2H) = 1")
+  expect statements("   10 {code} ! it's", each(Form.all)) == ["1: {code}"]
+}
+
+test "a Hollerith constant, or its count, may go on to the next line" {
+  expect statements("call f(4h'&&\n  &!;) ! it's", :free) == ["1: CALL F(4H)"]
+  expect statements("call f(1& ! why\n&0h'!'!'!'!'!)", :free) == ["1: CALL F(1 0H)"]
+  expect statements("      call f(1\n     10h'!'!'!'!'!)", :fixed) == ["1: CALL F(1 0H)"]
+
+  // The first card holds 56 of these, however short it is.
+  card = each("      call f(58h'", "\tcall f(58h'", "      call f(58h'".pad_end(72) + "PK000010")
+  expect statements("{card}\n     1'!)", :fixed) == ["1: CALL F(58H)"]
+}
+
+test "a Hollerith constant that's shorter than its count is refused" {
+  source = "      end\n      call f({each("70", "9".repeat(30))}hab)\n      end"
+  expect statements(source, each(Form.all)) fails Mistake { line: 2, .. }
 }
 
 test "fixed form drops a card's sequence number, but not the end of a long statement" {

@@ -136,6 +136,44 @@ test "no string changes a map, wherever it's broken" (seed: u64, form: Form) {
   expect maps_for([text], form) == maps_for([lines.join("\n")], :free)
 }
 
+// Its characters look like comments, quotes, continuations and other statements. It starts after
+// `column`, and may be broken before any of them. It then holds the spaces that fill out a card.
+fn any_hollerith(column: Int, form: Form, edit rng: Rng) -> Text {
+  pieces: List<Text> = ["'", "\"", "!", ";", "&", ")", "/", "2h", " ", "Å"]
+  var text = "", count = 0, used = column + "000h".size
+  for _ in 0..1 + rng.below(8) {
+    if rng.below(3) == 0 {
+      text.add(if form is :free { "&\n! it's\n  &" } else { "\n! it's\n     1" })
+      if form is :fixed { count += 72 - used }
+      used = 6
+    }
+
+    piece = pieces[rng.below(pieces.size)]
+    text.add(piece)
+    count += piece.size
+    used += piece.size
+  }
+
+  "{count.zero_pad(3)}h{text}"
+}
+
+test "no Hollerith constant changes a map, or hides what follows it" (seed: u64, form: Form) {
+  lines = programs.generate(seed).lines
+  holders = [("   10 format (1x", ")"), ("      data z /2*", "/"), ("      if (l) call f(", ")")]
+  var rng = random.new(seed), text = ""
+  for line in lines {
+    text.add(respelled(line, form, edit rng))
+    if line == "end" { continue }
+    (opening, closing) = holders[rng.below(holders.size)]
+    statement = "{opening}{any_hollerith(opening.size, form, edit rng)}{closing}"
+    joined = "      program p\n{statement}; common z\n      end"
+    expect maps_for([joined], form) fails Mistake { line: 2, .. }
+    text.add("{statement} ! it's &\n")
+  }
+
+  expect maps_for([text], form) == maps_for([lines.join("\n")], :free)
+}
+
 // Writes a program on cards. One statement's last two words have a card of their own, and end at
 // `column`, or else start at column 72. `field` follows them, from column 73 on.
 fn cards_with(lines: [Text], at: Size, column: Int, field: Str, edit rng: Rng) -> Text {

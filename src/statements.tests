@@ -1,7 +1,10 @@
 import ./samples { hiding, passed_over, unknown }
+import ./source
 
 test "each statement that says nothing about storage is passed over" {
-  for statement in passed_over { expect is_passed_over(statement.upper_ascii()) }
+  for statement in passed_over {
+    source.each_statement(statement, :free, (_, text) => { expect is_passed_over(text) })
+  }
 }
 
 test "no word is reserved" {
