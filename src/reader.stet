@@ -7,6 +7,9 @@ import ./source { Form, Mistake }
 import ./statements
 import ./syntax { eat_keyword, eat_keywords }
 
+// The name of a main program that has no header.
+const main_name = "MAIN"
+
 pub type Reader {
   spacing: Spacing,
   listing: Listing = Listing {},
@@ -38,31 +41,45 @@ pub fn Reader.finish(take self) -> Listing { Listing { ..@listing, blocks: @bloc
 
 fn Reader.add_statement(edit self, edit open: Scope?, file: Str, line: Int, text: Str) {
   var input = scan.new(text)
-  if edit open is some(current) {
-    if statements.is_passed_over(text) { return }
-    if eat_end(edit input) {
-      expect_end(edit input)  // END SELECT mustn't finish a routine whose declarations go on.
-      current.finish(@spacing, edit @listing, edit @total_bytes)
-      open = none
-    } else {
-      declarations.read_declaration(edit input, line, edit current, edit @blocks)
+  is_passed_over = statements.is_passed_over(text)
+  if open is none {
+    header = if is_passed_over { none } else { eat_header(edit input, file, line, @listing) }
+    if header is some(started) {
+      name = started.routine.name
+      if @routine_names.has(name) { fail input.error("there's already a routine called {name}") }
+      @routine_names.add(name)
+      open = started
+      return expect_end(edit input)
     }
-  } else {
-    started = read_header(edit input, file, line, @listing)
-    name = started.routine.name
-    if @routine_names.has(name) { fail input.error("there's already a routine called {name}") }
-    @routine_names.add(name)
-    open = started
+
+    if @routine_names.has(main_name) {
+      fail input.error(
+        "expected SUBROUTINE, FUNCTION, PROGRAM or BLOCK DATA, as there's already a routine called {main_name}"
+      )
+    }
+
+    @routine_names.add(main_name)
+    open = Scope(Routine { name: main_name, file }, line, @listing)
   }
 
-  expect_end(edit input)
+  if is_passed_over { return }
+  edit current = open else panic("a routine has been started")
+  if eat_end(edit input) {
+    expect_end(edit input)  // END SELECT mustn't finish a routine whose declarations go on.
+    current.finish(@spacing, edit @listing, edit @total_bytes)
+    open = none
+  } else {
+    declarations.read_declaration(edit input, line, edit current, edit @blocks)
+    expect_end(edit input)
+  }
 }
 
 fn expect_end(edit input: Scanner) {
   if input.skip_to_token() is not none { fail input.error("unexpected text: {input.rest.trim()}") }
 }
 
-fn read_header(edit input: Scanner, file: Str, line: Int, so_far: Listing) -> Scope {
+// Returns none, and eats nothing, if the statement isn't a header.
+fn eat_header(edit input: Scanner, file: Str, line: Int, so_far: Listing) -> Scope? {
   if eat_keywords(edit input, "BLOCK", "DATA") {
     name = if syntax.is_at_name(edit input) { syntax.name(edit input) } else { "BLOCKDATA" }
     return Scope(Routine { name, file }, line, so_far)
@@ -70,10 +87,12 @@ fn read_header(edit input: Scanner, file: Str, line: Int, so_far: Listing) -> Sc
 
   is_function = not eat_keyword(edit input, "SUBROUTINE") and not eat_keyword(edit input, "PROGRAM")
   if is_function {
-    _ = syntax.eat_type(edit input, Map())
-    if not eat_keyword(edit input, "FUNCTION") {
-      fail input.error("expected SUBROUTINE, FUNCTION, PROGRAM or BLOCK DATA")
-    }
+    var ahead = copy input
+    _ = syntax.eat_type(edit ahead, Map())
+
+    // With no name after it, FUNCTION is a variable of that type.
+    if not (eat_keyword(edit ahead, "FUNCTION") and syntax.is_at_name(edit ahead)) { return none }
+    input = ahead
   }
 
   name = syntax.name(edit input)

@@ -57,11 +57,29 @@ test "a declaration counts after other statements, and they don't end its routin
     == ["/B/ 0 REAL*8 X", "/B/ 8 REAL*4 Y"]
 }
 
+test "outside a routine, a statement that isn't a header starts MAIN" {
+  first = each("real*8 y", "real function", "real function(2)", "subroutine = 1", "save", "end if")
+  found = read("subroutine s; end; {first}; common x; end; block data; end")
+  expect found.routines.map(routine => routine.name) == ["S", "MAIN", "BLOCKDATA"]
+  expect found.variables[0].routine == 1
+  expect members("common a, b; end") == ["// 0 REAL*4 A", "// 4 REAL*4 B"]
+  expect read("end").routines[0].name == "MAIN"
+}
+
+test "MAIN needs its END, and a name of its own" {
+  expect refusal("subroutine s; end; common a; x = 1") == "3: MAIN has no END"
+  expect refusal("x = 1; subroutine s; end").starts_with("2: expected a declaration")
+  expect refusal("x = 1; end; program main; end") == "3: there's already a routine called MAIN"
+  expect refusal("{each("x = 1", "subroutine main")}; end; common a; end")
+    == "3: expected SUBROUTINE, FUNCTION, PROGRAM or BLOCK DATA, as there's already a routine called MAIN"
+}
+
 test "a statement that isn't understood is refused, and never skipped" {
   unknown = "2: expected a declaration, a statement that can be passed over, or END"
   expect refusal("program p; {each("include 'b.inc'", "use state", "subroutine s")}; end")
     == unknown
-  expect refusal("common a") == "1: expected SUBROUTINE, FUNCTION, PROGRAM or BLOCK DATA"
+  expect refusal("program p; end; module m; end") == unknown.replace("2", "3")
+  expect refusal("program p; real function f(x); end") == "2: unexpected text: F(X)"
   expect refusal("program p; common a b; end") == "2: unexpected text: B"
   expect refusal("program p; end select") == "2: unexpected text: SELECT"
   expect refusal("program p; equivalence (a(2), b); end type; real a(2); end")
