@@ -1,7 +1,7 @@
 // Words each refused overlay, with the statements that it conflicts with.
 import ./chain { Chain, Paths, Step }
 import ./forest { TruePlace }
-import ./listing { Element, Listing, Member, Overlay, counted }
+import ./listing { Element, Listing, Member, Origin, Overlay, counted }
 import ./resolution { Resolution, are_pins_for, keeps_member, keeps_overlay }
 import ./solver { Reason, is_anchored, lies_after }
 
@@ -22,7 +22,7 @@ pub fn write<E>(listing: Listing, resolved: Resolution, add: fn([u8]) fails E) {
         chain = paths.explain(resolved.pins, listing.blocks.size, pin, conflict)
         statements = chain.steps.map(step => statement_of(listing, resolved, step.pin))
         add(heading(listing, overlay, conclusion(listing, conflict.reason, chain)))
-        add(chain_text(listing, statements, chain.steps, pin))
+        add(chain_text(listing, statements, chain.steps, pin, overlay.origin.file))
       }
     }
   }
@@ -34,7 +34,13 @@ fn statement_of(listing: Listing, resolved: Resolution, pin: Size) -> Statement 
 }
 
 // Returns a line for each statement, and a blank one.
-fn chain_text(listing: Listing, statements: [Statement], steps: [Step], refused: Size) -> Text {
+fn chain_text(
+  listing: Listing,
+  statements: [Statement],
+  steps: [Step],
+  refused: Size,
+  home: Size,
+) -> Text {
   // The statements that are shown really conflict: every layout breaks one of them.
   proved require every layout: List<TruePlace> {
     if is_anchored(layout, listing.blocks.size) {
@@ -53,7 +59,7 @@ fn chain_text(listing: Listing, statements: [Statement], steps: [Step], refused:
 
   var text = ""
   for at, step in steps {
-    text.add("  {step_text(listing, statements[at], step)}")
+    text.add("  {step_text(listing, statements[at], step, home)}")
     text.add(if step.pin == refused { "  (refused)\n" } else { "\n" })
   }
 
@@ -70,14 +76,23 @@ spec fn keeps(listing: Listing, layout: [TruePlace], statement: Statement) -> Bo
 // A chain never leaves its routine, as the only way out is a block, and no area has two.
 fn heading(listing: Listing, overlay: Overlay, problem: Str) -> Text {
   routine = listing.routines[listing.variables[overlay.first.variable].routine]
-  "{routine.file}:{overlay.line}: contradiction in {routine.name}: {problem}\n"
+  Origin { file, line } = overlay.origin
+  "{listing.files[file]}:{line}: contradiction in {routine.name}: {problem}\n"
+}
+
+// `home` is the file that the heading names, which goes without saying.
+fn cited(listing: Listing, origin: Origin, home: Size) -> Text {
+  if origin.file == home { return "line {origin.line}" }
+  "line {origin.line} of {listing.files[origin.file]}"
 }
 
 fn bounds_text(listing: Listing, overlay: Overlay, element: Element) -> Text {
   variable = listing.variables[element.variable]
+  declared = variable.bounds_origin else panic("only an array can be out of bounds")
+  home = overlay.origin.file
   heading(listing, overlay, "{listing.element_text(element)} is out of bounds")
-    + "  line {variable.bounds_line}: the array is {variable.declaration()}\n"
-    + "  {overlay_text(listing, overlay)}  (refused)\n\n"
+    + "  {cited(listing, declared, home)}: the array is {variable.declaration()}\n"
+    + "  {overlay_text(listing, overlay, home)}  (refused)\n\n"
 }
 
 fn conclusion(listing: Listing, reason: Reason, chain: Chain) -> Text {
@@ -89,25 +104,28 @@ fn conclusion(listing: Listing, reason: Reason, chain: Chain) -> Text {
   }
 }
 
-fn step_text(listing: Listing, statement: Statement, step: Step) -> Text {
+fn step_text(listing: Listing, statement: Statement, step: Step, home: Size) -> Text {
   match statement {
-    :member(member) => member_text(listing, member)
+    :member(member) => member_text(listing, member, home)
     :overlay(overlay) => {
       (from, to) = (node_text(listing, step.from), node_text(listing, step.to))
-      "{overlay_text(listing, overlay)} starts {to} {distance_text(step.distance)} {from}"
+      "{overlay_text(listing, overlay, home)} starts {to} {distance_text(step.distance)} {from}"
     }
   }
 }
 
-fn member_text(listing: Listing, member: Member) -> Text {
-  var text = "line {member.line}: COMMON {listing.block_text(member.block)}"
-  if member.first_line != member.line { text.add(", carrying on from line {member.first_line},") }
+fn member_text(listing: Listing, member: Member, home: Size) -> Text {
+  var text = "{cited(listing, member.origin, home)}: COMMON {listing.block_text(member.block)}"
+  if member.first_origin != member.origin {
+    text.add(", carrying on from {cited(listing, member.first_origin, home)},")
+  }
+
   text + " starts {listing.variables[member.variable].name} at byte {member.offset}"
 }
 
-fn overlay_text(listing: Listing, overlay: Overlay) -> Text {
+fn overlay_text(listing: Listing, overlay: Overlay, home: Size) -> Text {
   (first, second) = (listing.element_text(overlay.first), listing.element_text(overlay.second))
-  "line {overlay.line}: EQUIVALENCE ({first}, {second})"
+  "{cited(listing, overlay.origin, home)}: EQUIVALENCE ({first}, {second})"
 }
 
 fn node_text(listing: Listing, node: Size) -> Text {

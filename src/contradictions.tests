@@ -1,7 +1,8 @@
 import ./samples { read }
 
-fn shown(lines: Str) -> Text {
-  found = read(lines)
+fn shown(lines: Str) -> Text { text_for(read(lines)) }
+
+fn text_for(found: Listing) -> Text {
   var text = ""
   write(found, resolution.resolve(found), bytes => text.add(bytes.utf8_lossy()))
   text.trim()
@@ -18,6 +19,20 @@ test "a cycle through a block" {
       line 3: COMMON /B/ starts X at byte 0
       line 5: EQUIVALENCE (X, W(1)) starts W at the same byte as X
       line 6: EQUIVALENCE (W(3), Y) starts Y 16 bytes after W  (refused)
+    """
+}
+
+test "a line in another file than the heading's is cited with its file" {
+  var found = read("program p; common /b/ x; common /b/ y; equivalence (x, y); end")
+  found.files.push("b.inc")
+  elsewhere = Origin { file: 1, line: 3 }
+  found.members[0].origin = elsewhere
+  for edit member in found.members { member.first_origin = elsewhere }
+  expect text_for(found) == """
+    f:4: contradiction in P: Y would start 4 bytes before itself
+      line 3: COMMON /B/, carrying on from line 3 of b.inc, starts Y at byte 4
+      line 3 of b.inc: COMMON /B/ starts X at byte 0
+      line 4: EQUIVALENCE (X, Y) starts Y at the same byte as X  (refused)
     """
 }
 

@@ -1,6 +1,6 @@
 // Reads a routine's declarations.
 import scan { Scanner }
-import ./listing { Element, Overlay }
+import ./listing { Element, Origin, Overlay }
 import ./scope { Scope }
 import ./shape
 import ./syntax { eat_keyword }
@@ -10,33 +10,33 @@ pub type BlockNumbers = Map<Text, Size>
 
 pub fn read_declaration(
   edit input: Scanner,
-  line: Int,
+  origin: Origin,
   edit scope: Scope,
   edit blocks: BlockNumbers,
 ) {
   if eat_keyword(edit input, "COMMON") {
-    read_common(edit input, line, edit scope, edit blocks)
+    read_common(edit input, origin, edit scope, edit blocks)
   } else if eat_keyword(edit input, "EQUIVALENCE") {
-    each_item(edit input, (edit item) => read_group(edit item, line, edit scope))
+    each_item(edit input, (edit item) => read_group(edit item, origin, edit scope))
   } else if syntax.eat_statement_type(edit input, scope.constants) is some(declared) {
     each_item(edit input, (edit item) => {
       name = syntax.name(edit item)
-      _ = eat_bounds(edit item, name, line, edit scope)
-      scope.set_type(name, syntax.with_size(edit item, declared, scope.constants), line)
+      _ = eat_bounds(edit item, name, origin, edit scope)
+      scope.set_type(name, syntax.with_size(edit item, declared, scope.constants), origin)
     })
   } else if eat_keyword(edit input, "DIMENSION") {
     each_item(edit input, (edit item) => {
       name = syntax.name(edit item)
-      if not eat_bounds(edit item, name, line, edit scope) {
+      if not eat_bounds(edit item, name, origin, edit scope) {
         fail item.error("{name} needs bounds")
       }
     })
   } else if eat_keyword(edit input, "PARAMETER") {
-    each_in_brackets(edit input, (edit item) => read_constant(edit item, line, edit scope))
+    each_in_brackets(edit input, (edit item) => read_constant(edit item, origin, edit scope))
   } else if syntax.eat_keywords(edit input, "IMPLICIT", "NONE") {
     scope.set_implicit_none()
   } else if eat_keyword(edit input, "IMPLICIT") {
-    each_item(edit input, (edit item) => read_implicit(edit item, line, edit scope))
+    each_item(edit input, (edit item) => read_implicit(edit item, origin, edit scope))
   } else {
     fail input.error("expected a declaration, a statement that can be passed over, or END")
   }
@@ -54,7 +54,7 @@ pub fn each_in_brackets<E>(edit input: Scanner, read_item: fn(edit Scanner) fail
 }
 
 // An argument's bounds are passed over. They needn't be constant, and it can't share storage.
-fn eat_bounds(edit input: Scanner, name: Str, line: Int, edit scope: Scope) -> Bool {
+fn eat_bounds(edit input: Scanner, name: Str, origin: Origin, edit scope: Scope) -> Bool {
   if input.skip_to_token() != '(' { return false }
   if scope.is_argument(name) {
     each_in_brackets(edit input, (edit item) => syntax.skip_expression(edit item))
@@ -66,12 +66,12 @@ fn eat_bounds(edit input: Scanner, name: Str, line: Int, edit scope: Scope) -> B
     edit input,
     (edit item) => dimensions.push(syntax.bounds(edit item, scope.constants)),
   )
-  scope.set_bounds(name, dimensions, line)
+  scope.set_bounds(name, dimensions, origin)
   true
 }
 
 // Reads a list such as `A, B(3) /NAME/ C, // D`, where A, B and D are in blank COMMON.
-fn read_common(edit input: Scanner, line: Int, edit scope: Scope, edit blocks: BlockNumbers) {
+fn read_common(edit input: Scanner, origin: Origin, edit scope: Scope, edit blocks: BlockNumbers) {
   loop {
     var block_name = ""
     if input.eat_token("/") {
@@ -83,8 +83,8 @@ fn read_common(edit input: Scanner, line: Int, edit scope: Scope, edit blocks: B
     block = blocks.get_or_insert(block_name, next_number)
     loop {
       name = syntax.name(edit input)
-      _ = eat_bounds(edit input, name, line, edit scope)
-      scope.add_member(block, name, line)
+      _ = eat_bounds(edit input, name, origin, edit scope)
+      scope.add_member(block, name, origin)
       has_comma = input.eat_token(",")
       if input.skip_to_token() == '/' { break }
       if not has_comma { return }
@@ -93,20 +93,20 @@ fn read_common(edit input: Scanner, line: Int, edit scope: Scope, edit blocks: B
 }
 
 // Reads a group such as `(A(1), B, C(2,3))`, which pins each later element onto the first.
-fn read_group(edit input: Scanner, line: Int, edit scope: Scope) {
+fn read_group(edit input: Scanner, origin: Origin, edit scope: Scope) {
   input.expect_token("(")
-  first = read_element(edit input, line, edit scope)
+  first = read_element(edit input, origin, edit scope)
   input.expect_token(",")
   each_item(edit input, (edit item) => {
-    second = read_element(edit item, line, edit scope)
-    scope.add_overlay(Overlay { first, second, line })
+    second = read_element(edit item, origin, edit scope)
+    scope.add_overlay(Overlay { first, second, origin })
   })
 
   input.expect_token(")")
 }
 
-fn read_element(edit input: Scanner, line: Int, edit scope: Scope) -> Element {
-  variable = scope.store(syntax.name(edit input), line)
+fn read_element(edit input: Scanner, origin: Origin, edit scope: Scope) -> Element {
+  variable = scope.store(syntax.name(edit input), origin)
   var subscripts = List<Int>()
   if input.skip_to_token() == '(' {
     each_in_brackets(
@@ -119,11 +119,11 @@ fn read_element(edit input: Scanner, line: Int, edit scope: Scope) -> Element {
 }
 
 // Only an integer can be used in a bound or a subscript, so other values are passed over.
-fn read_constant(edit input: Scanner, line: Int, edit scope: Scope) {
+fn read_constant(edit input: Scanner, origin: Origin, edit scope: Scope) {
   name = syntax.name(edit input)
   input.expect_token("=")
-  scope.set_role(name, :constant, line)
-  if scope.type_of(name, line).kind is :integer {
+  scope.set_role(name, :constant, origin)
+  if scope.type_of(name, origin).kind is :integer {
     value = syntax.integer(edit input, scope.constants)
     scope.set_value(name, value)
   } else {
@@ -132,7 +132,7 @@ fn read_constant(edit input: Scanner, line: Int, edit scope: Scope) {
 }
 
 // Reads a rule such as `REAL*8 (A-H, Z)`.
-fn read_implicit(edit input: Scanner, line: Int, edit scope: Scope) {
+fn read_implicit(edit input: Scanner, origin: Origin, edit scope: Scope) {
   implied = syntax.eat_type(edit input, scope.constants) else fail input.error("expected a type")
   each_in_brackets(edit input, (edit item) => {
     first = read_letter(edit item)
@@ -141,7 +141,7 @@ fn read_implicit(edit input: Scanner, line: Int, edit scope: Scope) {
       fail item.error("the letters {Char(first)}-{Char(last)} are out of order")
     }
 
-    for letter in first..=last { scope.set_implicit(letter, implied, line) }
+    for letter in first..=last { scope.set_implicit(letter, implied, origin) }
   })
 }
 

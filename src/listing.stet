@@ -2,6 +2,7 @@
 import ./shape { ByteCount, Shape, element_count }
 
 pub data Listing {
+  files: List<Text> = [],  // as messages call them
   routines: List<Routine> = [],
   blocks: List<Text> = [],  // Blank COMMON has an empty name.
   variables: List<Variable> = [],
@@ -9,15 +10,18 @@ pub data Listing {
   overlays: List<Overlay> = [],
 }
 
-pub data Routine { name: Text, file: Text }
+// Where a statement starts. A routine's statements may come from several files.
+pub data Origin { file: Size, line: Int }
 
-// A variable that's named by COMMON or EQUIVALENCE. `bounds_line` is 0 unless it's an array.
+pub data Routine { name: Text }
+
+// A variable that's named by COMMON or EQUIVALENCE. `bounds_origin` is none unless it's an array.
 pub type Variable {
   pub readonly routine: Size,
   pub readonly name: Text,
   pub readonly shape: Shape,
   pub readonly size: ByteCount,
-  pub readonly bounds_line: Int,
+  pub readonly bounds_origin: Origin?,
 }
   claim @size == @shape.scalar.size * element_count(@shape.dimensions)
 
@@ -26,24 +30,24 @@ pub fn Variable.of(
   routine: Size,
   take name: Text,
   take shape: Shape,
-  bounds_line: Int,
+  bounds_origin: Origin?,
 ) -> Variable? {
   size = try shape.byte_count()
-  Variable { routine, name, shape, size, bounds_line }
+  Variable { routine, name, shape, size, bounds_origin }
 }
 
 pub spec fn is_aligned(variable: Variable, start: Int) -> Bool {
   start % variable.shape.scalar.alignment() == 0
 }
 
-// A variable's place in a block. Its routine began to list that block on `first_line`.
-pub data Member { block: Size, variable: Size, offset: Int, line: Int, first_line: Int }
+// A variable's place in a block. Its routine began to list that block at `first_origin`.
+pub data Member { block: Size, variable: Size, offset: Int, origin: Origin, first_origin: Origin }
 
 // With no subscripts, it's the variable's first element. They may be out of bounds.
 pub data Element { variable: Size, subscripts: List<Int> }
 
 // Two elements that an EQUIVALENCE puts at the same byte.
-pub data Overlay { first: Element, second: Element, line: Int }
+pub data Overlay { first: Element, second: Element, origin: Origin }
 
 pub fn Listing.block_text(self, block: Size) -> Text { "/{@blocks[block]}/" }
 

@@ -29,9 +29,7 @@ fn add_input(edit reader: Reader, file: cli.File?, form: Form) fails BadInput {
     fail BadInput { message: "{e}" }
   }
 
-  reader.add_file(name, contents, form) catch e {
-    fail BadInput { message: "{name}:{e.line}: {e.message}" }
-  }
+  reader.add_file(name, contents, form) catch e { fail BadInput { message: reader.message_for(e) } }
 }
 
 fn read_listing(options: Options) -> Listing fails BadInput {

@@ -1,9 +1,9 @@
 // Reads files of routines into one listing.
 import scan { Scanner }
 import ./declarations { BlockNumbers }
-import ./listing { Listing, Routine }
+import ./listing { Listing, Origin, Routine }
 import ./scope { Scope, Spacing }
-import ./source { Form, Mistake }
+import ./source { Form, Mistake, mistake }
 import ./statements
 import ./syntax { eat_keyword, eat_keywords }
 
@@ -13,6 +13,7 @@ const main_name = "MAIN"
 pub type Reader {
   spacing: Spacing,
   listing: Listing = Listing {},
+  files: Map<Text, Size> = Map(),
   blocks: BlockNumbers = Map(),
   routine_names: Set<Text> = Set(),
   total_bytes: Int = 0,
@@ -22,28 +23,40 @@ pub fn Reader.new(spacing: Spacing = :packed) -> Reader { Reader { spacing } }
 
 pub fn Reader.add_file(edit self, file: Str, contents: [u8], form: Form) fails Mistake {
   var open: Scope? = none
-  source.each_statement(contents, form, (line, text) => {
-    @add_statement(edit open, file, line, text) catch e {
+  source.each_statement(@number_of(file), contents, form, (origin, text) => {
+    @add_statement(edit open, origin, text) catch e {
       match e {
-        Mistake(mistake) => fail mistake
-        scan.ParseError(error) => fail Mistake { line, message: error.message }
-        TooDeep(_) => fail Mistake { line, message: "an expression is nested too deeply" }
+        Mistake(known) => fail known
+        scan.ParseError(error) => fail mistake(origin, error.message)
+        TooDeep(_) => fail mistake(origin, "an expression is nested too deeply")
       }
     }
   })
 
   if open is some(unfinished) {
-    fail Mistake { line: unfinished.line, message: "{unfinished.routine.name} has no END" }
+    fail mistake(unfinished.origin, "{unfinished.routine.name} has no END")
   }
 }
 
-pub fn Reader.finish(take self) -> Listing { Listing { ..@listing, blocks: @blocks.keys() } }
+pub fn Reader.finish(take self) -> Listing {
+  Listing { ..@listing, files: @files.keys(), blocks: @blocks.keys() }
+}
 
-fn Reader.add_statement(edit self, edit open: Scope?, file: Str, line: Int, text: Str) {
+// Words a mistake that `add_file` failed with.
+pub fn Reader.message_for(self, found: Mistake) -> Text {
+  "{@files.keys()[found.file]}:{found.line}: {found.message}"
+}
+
+fn Reader.number_of(edit self, file: Str) -> Size {
+  next_number = @files.size
+  @files.get_or_insert(file, next_number)
+}
+
+fn Reader.add_statement(edit self, edit open: Scope?, origin: Origin, text: Str) {
   var input = scan.new(text)
   is_passed_over = statements.is_passed_over(text)
   if open is none {
-    header = if is_passed_over { none } else { eat_header(edit input, file, line, @listing) }
+    header = if is_passed_over { none } else { eat_header(edit input, origin, @listing) }
     if header is some(started) {
       name = started.routine.name
       if @routine_names.has(name) { fail input.error("there's already a routine called {name}") }
@@ -59,7 +72,7 @@ fn Reader.add_statement(edit self, edit open: Scope?, file: Str, line: Int, text
     }
 
     @routine_names.add(main_name)
-    open = Scope(Routine { name: main_name, file }, line, @listing)
+    open = Scope(Routine { name: main_name }, origin, @listing)
   }
 
   if is_passed_over { return }
@@ -69,7 +82,7 @@ fn Reader.add_statement(edit self, edit open: Scope?, file: Str, line: Int, text
     current.finish(@spacing, edit @listing, edit @total_bytes)
     open = none
   } else {
-    declarations.read_declaration(edit input, line, edit current, edit @blocks)
+    declarations.read_declaration(edit input, origin, edit current, edit @blocks)
     expect_end(edit input)
   }
 }
@@ -79,10 +92,10 @@ fn expect_end(edit input: Scanner) {
 }
 
 // Returns none, and eats nothing, if the statement isn't a header.
-fn eat_header(edit input: Scanner, file: Str, line: Int, so_far: Listing) -> Scope? {
+fn eat_header(edit input: Scanner, origin: Origin, so_far: Listing) -> Scope? {
   if eat_keywords(edit input, "BLOCK", "DATA") {
     name = if syntax.is_at_name(edit input) { syntax.name(edit input) } else { "BLOCKDATA" }
-    return Scope(Routine { name, file }, line, so_far)
+    return Scope(Routine { name }, origin, so_far)
   }
 
   is_function = not eat_keyword(edit input, "SUBROUTINE") and not eat_keyword(edit input, "PROGRAM")
@@ -96,13 +109,13 @@ fn eat_header(edit input: Scanner, file: Str, line: Int, so_far: Listing) -> Sco
   }
 
   name = syntax.name(edit input)
-  var started = Scope(Routine { name, file }, line, so_far)
-  if is_function { started.set_role(name, :argument, line) }
+  var started = Scope(Routine { name }, origin, so_far)
+  if is_function { started.set_role(name, :argument, origin) }
   if input.skip_to_token() == '(' {
     declarations.each_in_brackets(edit input, (edit item) => {
       // A * is an alternate return, and a function may have no arguments.
       if item.eat_token("*") or item.skip_to_token() == ')' { return }
-      started.set_role(syntax.name(edit item), :argument, line)
+      started.set_role(syntax.name(edit item), :argument, origin)
     })
   }
 

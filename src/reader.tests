@@ -42,12 +42,13 @@ test "routines share blocks, but not names, types or constants" {
 }
 
 test "each later element of a group is pinned onto the first" {
+  origin = Origin { file: 0, line: 2 }
   first = Element { variable: 0, subscripts: [2, -1] }
   [b, c] = [1, 2].map(variable => Element { variable, subscripts: [] }) else panic("two elements")
   expect read("program p; equivalence (a(2, -1), b, c), (c, b); real a(2, 2); end").overlays == [
-    Overlay { first, second: b, line: 2 },
-    Overlay { first, second: c, line: 2 },
-    Overlay { first: c, second: b, line: 2 },
+    Overlay { first, second: b, origin },
+    Overlay { first, second: c, origin },
+    Overlay { first: c, second: b, origin },
   ]
 }
 

@@ -1,8 +1,8 @@
 // Collects what one routine says about its names. A type or bounds may come after the COMMON that
 // lists a variable, so no size is known until the routine ends.
-import ./listing { Element, Listing, Member, Overlay, Routine, Variable, is_aligned }
+import ./listing { Element, Listing, Member, Origin, Overlay, Routine, Variable, is_aligned }
 import ./shape { Bounds, Scalar, Shape }
-import ./source { Mistake }
+import ./source { Mistake, mistake }
 import ./syntax { Constants, Type }
 
 // Only a variable can share storage. A function's result counts as an argument.
@@ -15,17 +15,17 @@ type Symbol {
   role: Role = :variable,
   declared: Type? = none,
   dimensions: List<Bounds> = [],
-  bounds_line: Int = 0,
+  bounds_origin: Origin? = none,
   number: Size? = none,  // its position in `stored`
   is_in_block: Bool = false,
 }
 
-data Mention { name: Text, line: Int }
-data Listed { block: Size, number: Size, line: Int }
+data Mention { name: Text, origin: Origin }
+data Listed { block: Size, number: Size, origin: Origin }
 
 pub type Scope {
   pub readonly routine: Routine,
-  pub readonly line: Int,
+  pub readonly origin: Origin,
   pub readonly constants: Constants = Map(),
   first_variable: Size,
   symbols: Map<Text, Symbol> = Map(),
@@ -37,20 +37,18 @@ pub type Scope {
 }
 
 // The routine's variables will follow those that the listing has.
-pub fn Scope.new(take routine: Routine, line: Int, listing: Listing) -> Scope {
-  Scope { routine, line, first_variable: listing.variables.size }
+pub fn Scope.new(take routine: Routine, origin: Origin, listing: Listing) -> Scope {
+  Scope { routine, origin, first_variable: listing.variables.size }
 }
-
-fn mistake(line: Int, take message: Text) -> Mistake { Mistake { line, message } }
 
 fn Scope.symbol(edit self, name: Str) -> edit Symbol { @symbols.get_or_insert(name, Symbol {}) }
 
 pub fn Scope.is_argument(self, name: Str) -> Bool { @symbols.get(name)?.role == :argument }
 
-pub fn Scope.set_role(edit self, name: Str, role: Role, line: Int) {
+pub fn Scope.set_role(edit self, name: Str, role: Role, origin: Origin) {
   edit symbol = @symbol(name)
   if symbol.role != :variable or symbol.number is not none {
-    fail mistake(line, "{name} is already in use")
+    fail mistake(origin, "{name} is already in use")
   }
 
   symbol.role = role
@@ -58,22 +56,22 @@ pub fn Scope.set_role(edit self, name: Str, role: Role, line: Int) {
 
 pub fn Scope.set_value(edit self, name: Str, value: Int) { @constants[name] = value }
 
-pub fn Scope.set_type(edit self, name: Str, declared: Type, line: Int) {
+pub fn Scope.set_type(edit self, name: Str, declared: Type, origin: Origin) {
   edit symbol = @symbol(name)
-  if symbol.declared is not none { fail mistake(line, "{name} already has a type") }
+  if symbol.declared is not none { fail mistake(origin, "{name} already has a type") }
   symbol.declared = declared
 }
 
-pub fn Scope.set_bounds(edit self, name: Str, take dimensions: List<Bounds>, line: Int) {
+pub fn Scope.set_bounds(edit self, name: Str, take dimensions: List<Bounds>, origin: Origin) {
   edit symbol = @symbol(name)
-  if not symbol.dimensions.is_empty() { fail mistake(line, "{name} already has bounds") }
+  if not symbol.dimensions.is_empty() { fail mistake(origin, "{name} already has bounds") }
   symbol.dimensions = dimensions
-  symbol.bounds_line = line
+  symbol.bounds_origin = origin
 }
 
-pub fn Scope.set_implicit(edit self, letter: u8, implied: Type, line: Int) {
+pub fn Scope.set_implicit(edit self, letter: u8, implied: Type, origin: Origin) {
   if @implicit[letter - 'A'] is not none {
-    fail mistake(line, "the letter {Char(letter)} already has an IMPLICIT type")
+    fail mistake(origin, "the letter {Char(letter)} already has an IMPLICIT type")
   }
 
   @implicit[letter - 'A'] = implied
@@ -81,36 +79,37 @@ pub fn Scope.set_implicit(edit self, letter: u8, implied: Type, line: Int) {
 
 pub fn Scope.set_implicit_none(edit self) { @is_implicit_none = true }
 
-pub fn Scope.type_of(self, name: Str, line: Int) -> Type {
+pub fn Scope.type_of(self, name: Str, origin: Origin) -> Type {
   if @symbols.get(name)?.declared is some(declared) { return declared }
   if @implicit[name[0] - 'A'] is some(implied) { return implied }
-  if @is_implicit_none { fail mistake(line, "{name} has no type") }
+  if @is_implicit_none { fail mistake(origin, "{name} has no type") }
   Type { kind: if name[0] is 'I'..='N' { :integer } else { :real }, size: 4 }
 }
 
 // Returns the position that a variable will have in the listing.
-pub fn Scope.store(edit self, name: Str, line: Int) -> Size {
+pub fn Scope.store(edit self, name: Str, origin: Origin) -> Size {
   edit symbol = @symbols.get_or_insert(name, Symbol {})
   match symbol.role {
     :variable => {}
-    :argument => fail mistake(line, "{name} is an argument or a result, so it can't share storage")
-    :constant => fail mistake(line, "{name} is a PARAMETER, so it has no storage")
+    :argument =>
+      fail mistake(origin, "{name} is an argument or a result, so it can't share storage")
+    :constant => fail mistake(origin, "{name} is a PARAMETER, so it has no storage")
   }
 
   if symbol.number is some(number) { return number }
   number = @first_variable + @stored.size
   symbol.number = number
-  @stored.push(Mention { name, line })
+  @stored.push(Mention { name, origin })
   number
 }
 
-pub fn Scope.add_member(edit self, block: Size, name: Str, line: Int) {
-  number = @store(name, line)
+pub fn Scope.add_member(edit self, block: Size, name: Str, origin: Origin) {
+  number = @store(name, origin)
   if replace(edit @symbol(name).is_in_block, true) {
-    fail mistake(line, "{name} is already in a COMMON block")
+    fail mistake(origin, "{name} is already in a COMMON block")
   }
 
-  @listed.push(Listed { block, number, line })
+  @listed.push(Listed { block, number, origin })
 }
 
 pub fn Scope.add_overlay(edit self, take overlay: Overlay) { @overlays.push(overlay) }
@@ -139,8 +138,8 @@ pub fn Scope.finish(self, spacing: Spacing, edit listing: Listing, edit total_by
 
   listing.members.append(lay_out(@listed, listing.variables, spacing, edit total_bytes))
   for overlay in @overlays {
-    check_rank(listing, overlay.first, overlay.line)
-    check_rank(listing, overlay.second, overlay.line)
+    check_rank(listing, overlay.first, overlay.origin)
+    check_rank(listing, overlay.second, overlay.origin)
     listing.overlays.push(overlay)
   }
 
@@ -156,8 +155,8 @@ fn lay_out(
 ) -> List<Member> {
   claim if succeeds { is_laid_out(result, listed, variables, spacing) }
 
-  var members = List<Member>(), filled = Map<Size, (Int, Int)>()
-  for at, Listed { block, number, line } in listed {
+  var members = List<Member>(), filled = Map<Size, (Int, Origin)>()
+  for at, Listed { block, number, origin } in listed {
     invariant members.size == at
     invariant if spacing is :packed or needs_no_padding(listed, variables) {
       is_packed(members, listed[..at], variables) and every other: Size {
@@ -171,15 +170,22 @@ fn lay_out(
     }
 
     variable = variables[number]
-    edit so_far = filled.get_or_insert(block, (0, line))
+    edit so_far = filled.get_or_insert(block, (0, origin))
     if spacing is :padded {
       padding = (-so_far.0).floor_mod(variable.shape.scalar.alignment())
-      total_bytes =
-        total_bytes.checked_add(padding) else fail too_large(Mention { name: variable.name, line })
+      total_bytes = total_bytes.checked_add(padding)
+        else fail too_large(Mention { name: variable.name, origin })
       so_far.0 += padding
     }
 
-    members.push(Member { block, variable: number, offset: so_far.0, line, first_line: so_far.1 })
+    members.push(Member {
+      block,
+      variable: number,
+      offset: so_far.0,
+      origin,
+      first_origin: so_far.1,
+    })
+
     so_far.0 += variable.size
   }
 
@@ -242,30 +248,30 @@ spec fn needs_no_padding(listed: [Listed], variables: [Variable]) -> Bool {
 }
 
 fn Scope.variable(self, mention: Mention, routine: Size) -> Variable {
-  Mention { name, line } = mention
+  Mention { name, origin } = mention
   symbol = @symbols.get(name) else panic("a stored name has a symbol")
-  declared = @type_of(name, line)
-  element_size = declared.size else fail mistake(line, "{name} needs a length to share storage")
+  declared = @type_of(name, origin)
+  element_size = declared.size else fail mistake(origin, "{name} needs a length to share storage")
   shape = Shape {
     scalar: Scalar { kind: declared.kind, size: element_size },
     dimensions: symbol.dimensions,
   }
 
-  Variable.of(routine, name, shape, symbol.bounds_line) else fail too_large(mention)
+  Variable.of(routine, name, shape, symbol.bounds_origin) else fail too_large(mention)
 }
 
 fn too_large(mention: Mention) -> Mistake {
-  mistake(mention.line, "with {mention.name}, the variables take 2**63 bytes or more")
+  mistake(mention.origin, "with {mention.name}, the variables take 2**63 bytes or more")
 }
 
-fn check_rank(listing: Listing, element: Element, line: Int) {
+fn check_rank(listing: Listing, element: Element, origin: Origin) {
   variable = listing.variables[element.variable]
   rank = variable.shape.dimensions.size
   given = element.subscripts.size
   if given == 0 or given == rank { return }
-  if rank == 0 { fail mistake(line, "{variable.name} isn't an array") }
+  if rank == 0 { fail mistake(origin, "{variable.name} isn't an array") }
   fail mistake(
-    line,
+    origin,
     "{variable.name} takes {rank.with_noun("subscript", "subscripts")}, not {given}",
   )
 }

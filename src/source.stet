@@ -1,9 +1,14 @@
 // Splits a file into statements: drops comments and labels, joins continued lines and folds case.
 import ./draft { Draft }
+import ./listing { Origin }
 
 pub type Form = free | fixed
 
-pub data Mistake { line: Int, message: Text }
+pub data Mistake { file: Size, line: Int, message: Text }
+
+pub fn mistake(origin: Origin, take message: Text) -> Mistake {
+  Mistake { file: origin.file, line: origin.line, message }
+}
 
 // In fixed form, these are the indexes of columns 6, 73 and 81.
 const continuation_mark = 5
@@ -18,54 +23,56 @@ const digits = ascii_set("0123456789")
 // comment, a header, a declaration and END.
 const longest_comment = 3 * sequence_end
 
-// Calls `handle` with each statement's first line number and its text.
-pub fn each_statement<E>(source: [u8], form: Form, handle: fn(Int, Str) fails E) {
-  var draft = Draft(), first_line = 0, number = 0, expects_more = false
+// Calls `handle` with each statement's origin and its text.
+pub fn each_statement<E>(file: Size, source: [u8], form: Form, handle: fn(Origin, Str) fails E) {
+  var draft = Draft(), number = 0, expects_more = false
+  var first: Origin? = none
   for ended in (source.strip_prefix("\u{feff}") else source).split('\n') {
     number += 1
+    here = Origin { file, line: number }
     text = ended.trim_end()
 
     // If lines end at CR alone or at NEL, one comment would hide the rest of the file.
     if text.has('\r') or text.contains("\u{85}") {
-      fail Mistake { line: number, message: "lines have to end with LF or CR LF" }
+      fail mistake(here, "lines have to end with LF or CR LF")
     }
 
     found = match form {
       :free => free_line(text, expects_more)
-      :fixed => fixed_line(text, number)
+      :fixed => fixed_line(text, here)
     }
 
     line = found else {
       if text.size <= longest_comment { continue }
-      message = "this comment is over {longest_comment} bytes long, so check the line ends"
-      fail Mistake { line: number, message }
+      fail mistake(
+        here,
+        "this comment is over {longest_comment} bytes long, so check the line ends",
+      )
     }
 
     if not line.continues {
-      if first_line > 0 { handle(first_line, finished(edit draft, first_line)) }
-      first_line = number
-    } else if first_line == 0 {
-      fail Mistake { line: number, message: "there's no statement for this line to continue" }
+      if first is some(origin) { handle(origin, finished(edit draft, origin)) }
+      first = here
+    } else if first is none {
+      fail mistake(here, "there's no statement for this line to continue")
     }
 
     match form {
       :free => expects_more = add_free(edit draft, line.body)
-      :fixed => add_fixed(edit draft, line.body, number)
+      :fixed => add_fixed(edit draft, line.body, here)
     }
 
     draft.end_line()
   }
 
-  if expects_more {
-    fail Mistake { line: first_line, message: "the file ends after an &" }
-  }
-
-  if first_line > 0 { handle(first_line, finished(edit draft, first_line)) }
+  origin = first else return
+  if expects_more { fail mistake(origin, "the file ends after an &") }
+  handle(origin, finished(edit draft, origin))
 }
 
-fn finished(edit draft: Draft, line: Int) -> Text {
+fn finished(edit draft: Draft, origin: Origin) -> Text {
   if draft.is_in_hollerith() {
-    fail Mistake { line, message: "a Hollerith constant is shorter than its count" }
+    fail mistake(origin, "a Hollerith constant is shorter than its count")
   }
 
   draft.finish()
@@ -97,28 +104,28 @@ fn without_label(code: [u8]) -> [u8] {
 }
 
 // Returns none for a comment or a blank line.
-fn fixed_line(text: [u8], number: Int) -> Line? {
+fn fixed_line(text: [u8], here: Origin) -> Line? {
   if text.is_empty() or text[0] is 'C' | 'c' | '*' { return none }
   if text.first_items(continuation_mark).trim_start().starts_with("!") { return none }
   Card { label, mark, body } = card_of(text)
   if not label.all(byte => byte == ' ' or byte.is_digit()) {
-    fail Mistake { line: number, message: "columns 1 to 5 may hold only spaces and a label" }
+    fail mistake(here, "columns 1 to 5 may hold only spaces and a label")
   }
 
   continues = mark is not ' ' | '0'
   if continues and not label.trim().is_empty() {
-    fail Mistake { line: number, message: "a line that's marked in column 6 can't have a label" }
+    fail mistake(here, "a line that's marked in column 6 can't have a label")
   }
 
   if continues or not has_no_code(body.first_items(code_width)) { return Line { body, continues } }
 
   // This card adds nothing, but its code might be all past column 72.
   var unused = Draft()
-  add_fixed(edit unused, body, number)
+  add_fixed(edit unused, body, here)
   none
 }
 
-fn add_fixed(edit draft: Draft, body: [u8], number: Int) {
+fn add_fixed(edit draft: Draft, body: [u8], here: Origin) {
   code = body.first_items(code_width)
   has_comment = draft.add(code) < code.size
   if has_comment { return }
@@ -128,7 +135,7 @@ fn add_fixed(edit draft: Draft, body: [u8], number: Int) {
   rest = body[code.size..]
   field = if draft.is_quoting() { rest } else { rest.cut('!').0.trim_end() }
   if not field.is_empty() and not is_sequence_number(field, code) {
-    fail Mistake { line: number, message: "the statement runs past column 72" }
+    fail mistake(here, "the statement runs past column 72")
   }
 }
 

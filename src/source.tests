@@ -1,9 +1,10 @@
 fn statements(source: [u8], form: Form) -> List<Text> {
   var found = List<Text>()
   each_statement(
+    0,
     source,
     form,
-    (line, text) => found.push("{line}: {text.words().list().join(" ")}"),
+    (origin, text) => found.push("{origin.line}: {text.words().list().join(" ")}"),
   )
   found
 }
