@@ -328,6 +328,40 @@ test "a whole routine is read, and no word in it is reserved" with scenarios {
   expect_map("", input, map)
 }
 
+test "tabs, an ENTRY and a Hollerith constant are read in fixed form" with scenarios {
+  input = """
+    \tFUNCTION F(X)
+    \tREAL W(0:K)
+    \tCOMMON /T/ A,
+    \t1 J(2)
+    \tF = A
+    10\tRETURN
+    \tENTRY G(X, W, K)
+    \tG = W(K)
+    \tEND
+    \tBLOCK DATA
+    \tCOMMON /T/ B(2), L
+    \tDATA B /4HA'!;, 0.0/
+    \tEND
+    """
+  map = """
+    COMMON /T/, 12 bytes
+      Variables
+         0-3   REAL*4 A in F
+         0-7   REAL*4 B(2) in BLOCKDATA
+         4-11  INTEGER*4 J(2) in F
+         8-11  INTEGER*4 L in BLOCKDATA
+      Aliases
+         0-3   F.A = BLOCKDATA.B(1)
+         4-7   BLOCKDATA.B(2) = F.J(1)  ** INTEGER OVER FLOAT
+         8-11  F.J(2) = BLOCKDATA.L
+      Can't be divided
+
+    1 block, 0 accepted overlays, 0 contradictions, 1 integer/float overlap, 0 safe divisions
+    """
+  expect_map("--fixed-form", input, map)
+}
+
 test "statements that are joined by ; stop the run" with scenarios {
   with_tool(() => {
     expect run_command("", input: "subroutine s\ncommon /b/ x\nx = 1\nx = 2; common /b/ y\nend\n")
@@ -347,6 +381,7 @@ const every_statement = """
         common /b/ a, d // t, z
         equivalence (d(0, 2), w, k), (t(2), u), (w, z)
         if (s(1) .eq. ';') goto 10
+        entry e(v, q)
         do10i=1,2
      10 call g(2h'!, 1h;)
         end function f

@@ -3,12 +3,9 @@ import scan { Scanner }
 import ./declarations { BlockNumbers }
 import ./listing { Listing, Origin, Routine }
 import ./scope { Scope, Spacing }
-import ./source { Form, Mistake, mistake }
+import ./source { Form, Mistake, Statement, mistake }
 import ./statements
 import ./syntax { eat_keyword, eat_keywords }
-
-// The name of a main program that has no header.
-const main_name = "MAIN"
 
 pub type Reader {
   spacing: Spacing,
@@ -19,22 +16,32 @@ pub type Reader {
   total_bytes: Int = 0,
 }
 
+// A routine that hasn't ended. Its declarations wait for its END, since an ENTRY below them may
+// make arguments of their names.
+type Unfinished { scope: Scope, waiting: List<Statement> = [] }
+
 pub fn Reader.new(spacing: Spacing = :packed) -> Reader { Reader { spacing } }
 
 pub fn Reader.add_file(edit self, file: Str, contents: [u8], form: Form) fails Mistake {
-  var open: Scope? = none
-  source.each_statement(@number_of(file), contents, form, (origin, text) => {
-    @add_statement(edit open, origin, text) catch e {
-      match e {
-        Mistake(known) => fail known
-        scan.ParseError(error) => fail mistake(origin, error.message)
-        TooDeep(_) => fail mistake(origin, "an expression is nested too deeply")
-      }
-    }
+  var open: Unfinished? = none
+  source.each_statement(@number_of(file), contents, form, (take statement) => {
+    blame(statement.origin, () => @add_statement(edit open, statement))
   })
 
-  if open is some(unfinished) {
-    fail mistake(unfinished.origin, "{unfinished.routine.name} has no END")
+  if edit open is some(current) {
+    current.read_declarations(edit @blocks)
+    fail mistake(current.scope.origin, "{current.scope.routine.name} has no END")
+  }
+}
+
+// Gives a statement's origin to whatever goes wrong in reading it.
+fn blame(origin: Origin, read: fn() fails Mistake | scan.ParseError | TooDeep) fails Mistake {
+  read() catch e {
+    match e {
+      Mistake(known) => fail known
+      scan.ParseError(error) => fail mistake(origin, error.message)
+      TooDeep(_) => fail mistake(origin, "an expression is nested too deeply")
+    }
   }
 }
 
@@ -52,38 +59,56 @@ fn Reader.number_of(edit self, file: Str) -> Size {
   @files.get_or_insert(file, next_number)
 }
 
-fn Reader.add_statement(edit self, edit open: Scope?, origin: Origin, text: Str) {
-  var input = scan.new(text)
-  is_passed_over = statements.is_passed_over(text)
+fn Reader.add_statement(edit self, edit open: Unfinished?, statement: Statement) {
+  is_passed_over = statements.is_passed_over(statement.text)
+  var input = scan.new(statement.text)
   if open is none {
-    header = if is_passed_over { none } else { eat_header(edit input, origin, @listing) }
-    if header is some(started) {
-      name = started.routine.name
-      if @routine_names.has(name) { fail input.error("there's already a routine called {name}") }
-      @routine_names.add(name)
-      open = started
+    if not is_passed_over and eat_header(edit input, statement.origin, @listing) is some(scope) {
+      open = @start(scope)
       return expect_end(edit input)
     }
 
-    if @routine_names.has(main_name) {
-      fail input.error(
-        "expected SUBROUTINE, FUNCTION, PROGRAM or BLOCK DATA, as there's already a routine called {main_name}"
-      )
-    }
-
-    @routine_names.add(main_name)
-    open = Scope(Routine { name: main_name }, origin, @listing)
+    open = @start_main(statement.origin)
   }
 
   if is_passed_over { return }
   edit current = open else panic("a routine has been started")
-  if eat_end(edit input) {
-    expect_end(edit input)  // END SELECT mustn't finish a routine whose declarations go on.
-    current.finish(@spacing, edit @listing, edit @total_bytes)
+  if is_end(input) {
+    current.read_declarations(edit @blocks)
+    current.scope.finish(@spacing, edit @listing, edit @total_bytes)
     open = none
+  } else if eat_keyword(edit input, "ENTRY") {
+    read_entry(edit input, statement.origin, edit current.scope)
   } else {
-    declarations.read_declaration(edit input, origin, edit current, edit @blocks)
-    expect_end(edit input)
+    current.waiting.push(statement)
+  }
+}
+
+fn Reader.start(edit self, take scope: Scope) -> Unfinished {
+  name = scope.routine.name
+  if @routine_names.has(name) {
+    fail mistake(scope.origin, "there's already a routine called {name}")
+  }
+
+  @routine_names.add(name)
+  Unfinished { scope }
+}
+
+// The statement may be one that isn't understood, so the message says what else would do.
+fn Reader.start_main(edit self, origin: Origin) -> Unfinished {
+  @start(Scope(Routine { name: "MAIN" }, origin, @listing)) catch e {
+    fail mistake(origin, "expected SUBROUTINE, FUNCTION, PROGRAM or BLOCK DATA, as {e.message}")
+  }
+}
+
+// Fails at the first statement that isn't a sound declaration.
+fn Unfinished.read_declarations(edit self, edit blocks: BlockNumbers) fails Mistake {
+  for Statement { origin, text } in @waiting {
+    blame(origin, () => {
+      var input = scan.new(text)
+      declarations.read_declaration(edit input, origin, edit @scope, edit blocks)
+      expect_end(edit input)
+    })
   }
 }
 
@@ -111,24 +136,37 @@ fn eat_header(edit input: Scanner, origin: Origin, so_far: Listing) -> Scope? {
   name = syntax.name(edit input)
   var started = Scope(Routine { name }, origin, so_far)
   if is_function { started.set_role(name, :argument, origin) }
-  if input.skip_to_token() == '(' {
-    declarations.each_in_brackets(edit input, (edit item) => {
-      // A * is an alternate return, and a function may have no arguments.
-      if item.eat_token("*") or item.skip_to_token() == ')' { return }
-      started.set_role(syntax.name(edit item), :argument, origin)
-    })
-  }
-
+  each_argument(edit input, argument => started.set_role(argument, :argument, origin))
   started
 }
 
-// Eats END, or a longer form such as END SUBROUTINE DOSE.
-fn eat_end(edit input: Scanner) -> Bool {
+// An ENTRY may repeat the arguments of its routine, or of another ENTRY.
+fn read_entry(edit input: Scanner, origin: Origin, edit scope: Scope) {
+  var names: List<Text> = [syntax.name(edit input)]
+  each_argument(edit input, argument => names.push(argument))
+  expect_end(edit input)
+  for name in names {
+    if not scope.is_argument(name) { scope.set_role(name, :argument, origin) }
+  }
+}
+
+fn each_argument<E>(edit input: Scanner, handle: fn(Str) fails E) {
+  if input.skip_to_token() != '(' { return }
+  declarations.each_in_brackets(edit input, (edit item) => {
+    // A * is an alternate return, and a function may have no arguments.
+    if item.eat_token("*") or item.skip_to_token() == ')' { return }
+    handle(syntax.name(edit item))
+  })
+}
+
+// Whether a statement is END, or a longer form such as END SUBROUTINE DOSE. END SELECT isn't.
+fn is_end(start: Scanner) -> Bool {
+  var input = copy start
   if not eat_keyword(edit input, "END") { return false }
   has_kind = eat_keyword(edit input, "SUBROUTINE")
     or eat_keyword(edit input, "FUNCTION")
     or eat_keyword(edit input, "PROGRAM")
     or eat_keywords(edit input, "BLOCK", "DATA")
-  if has_kind and syntax.is_at_name(edit input) { _ = syntax.name(edit input) }
-  true
+  if has_kind { _ = syntax.eat_name(edit input) }
+  input.skip_to_token() is none
 }

@@ -75,6 +75,29 @@ test "MAIN needs its END, and a name of its own" {
     == "3: expected SUBROUTINE, FUNCTION, PROGRAM or BLOCK DATA, as there's already a routine called MAIN"
 }
 
+test "an ENTRY's name and arguments are its routine's arguments, even above it" {
+  lines = """
+    function f(x); real p(m), q(*); character*(*) g; common /b/ y; entry g(p, x, m, *)
+    entry h; entry k(); entry j(q, p); common /b/ z; end; subroutine s; common /b/ p(2); end
+    """
+  expect members(lines) == ["/B/ 0 REAL*4 Y", "/B/ 4 REAL*4 Z", "/B/ 0 REAL*4 P"]
+  expect read(lines).routines.map(routine => routine.name) == ["F", "S"]
+
+  name = each("E", "P")
+  refused = "{name} is an argument or a result, so it can't share storage"
+  expect refusal("subroutine s; common {name}; entry e(p); end") == "2: {refused}"
+  expect refusal("subroutine s; entry e(p); equivalence (x, {name}); end") == "3: {refused}"
+}
+
+test "an ENTRY excuses the bounds of its own arguments alone" {
+  refused = "2: M isn't an integer PARAMETER"
+  expect refusal("subroutine s; real p(m); entry e(q, m); end") == refused
+  expect refusal("subroutine s; real p(m); end; subroutine t; entry e(p, m); end") == refused
+  expect refusal("subroutine s; real p(m); end select; entry e(p, m); end")
+    .starts_with("3: expected a declaration")
+  expect refusal("subroutine s; entry e(p) q; end") == "2: unexpected text: Q"
+}
+
 test "a statement that isn't understood is refused, and never skipped" {
   unknown = "2: expected a declaration, a statement that can be passed over, or END"
   expect refusal("program p; {each("include 'b.inc'", "use state", "subroutine s")}; end")
@@ -82,9 +105,9 @@ test "a statement that isn't understood is refused, and never skipped" {
   expect refusal("program p; end; module m; end") == unknown.replace("2", "3")
   expect refusal("program p; real function f(x); end") == "2: unexpected text: F(X)"
   expect refusal("program p; common a b; end") == "2: unexpected text: B"
-  expect refusal("program p; end select") == "2: unexpected text: SELECT"
+  expect refusal("program p; end select") == unknown
   expect refusal("program p; equivalence (a(2), b); end type; real a(2); end")
-    == "3: unexpected text: TYPE"
+    == unknown.replace("2", "3")
   expect refusal("program p; real(8) x; end") == "2: expected a name"
   expect refusal("program p; common /b/ a,; end") == "2: expected a name"
   expect refusal("program p; equivalence (a); end").starts_with("2: expected")

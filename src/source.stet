@@ -4,6 +4,8 @@ import ./listing { Origin }
 
 pub type Form = free | fixed
 
+pub data Statement { origin: Origin, text: Text }
+
 pub data Mistake { file: Size, line: Int, message: Text }
 
 pub fn mistake(origin: Origin, take message: Text) -> Mistake {
@@ -23,8 +25,7 @@ const digits = ascii_set("0123456789")
 // comment, a header, a declaration and END.
 const longest_comment = 3 * sequence_end
 
-// Calls `handle` with each statement's origin and its text.
-pub fn each_statement<E>(file: Size, source: [u8], form: Form, handle: fn(Origin, Str) fails E) {
+pub fn each_statement<E>(file: Size, source: [u8], form: Form, handle: fn(take Statement) fails E) {
   var draft = Draft(), number = 0, expects_more = false
   var first: Origin? = none
   for ended in (source.strip_prefix("\u{feff}") else source).split('\n') {
@@ -51,7 +52,7 @@ pub fn each_statement<E>(file: Size, source: [u8], form: Form, handle: fn(Origin
     }
 
     if not line.continues {
-      if first is some(origin) { handle(origin, finished(edit draft, origin)) }
+      if first is some(origin) { handle(finished(edit draft, origin)) }
       first = here
     } else if first is none {
       fail mistake(here, "there's no statement for this line to continue")
@@ -67,15 +68,15 @@ pub fn each_statement<E>(file: Size, source: [u8], form: Form, handle: fn(Origin
 
   origin = first else return
   if expects_more { fail mistake(origin, "the file ends after an &") }
-  handle(origin, finished(edit draft, origin))
+  handle(finished(edit draft, origin))
 }
 
-fn finished(edit draft: Draft, origin: Origin) -> Text {
+fn finished(edit draft: Draft, origin: Origin) -> Statement {
   if draft.is_in_hollerith() {
     fail mistake(origin, "a Hollerith constant is shorter than its count")
   }
 
-  draft.finish()
+  Statement { origin, text: draft.finish() }
 }
 
 // The body follows any label or continuation mark, and may end with a comment.

@@ -4,7 +4,7 @@ fn statements(source: [u8], form: Form) -> List<Text> {
     0,
     source,
     form,
-    (origin, text) => found.push("{origin.line}: {text.words().list().join(" ")}"),
+    statement => found.push("{statement.origin.line}: {statement.text.words().list().join(" ")}"),
   )
   found
 }

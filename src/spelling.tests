@@ -281,7 +281,7 @@ const unsupported: List<Text> = [
   "include 'b.inc'",
   "#include \"b.inc\"",
   "use state",
-  "entry other(a)",
+  "entry (a)",
   "pointer (p, z)",
   "record /pair/ z",
   "real(8) z",

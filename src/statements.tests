@@ -3,7 +3,7 @@ import ./source
 
 test "each statement that says nothing about storage is passed over" {
   for statement in passed_over {
-    source.each_statement(0, statement, :free, (_, text) => { expect is_passed_over(text) })
+    source.each_statement(0, statement, :free, found => { expect is_passed_over(found.text) })
   }
 }
 
