@@ -1,10 +1,10 @@
-// overlay [--fixed-form] [--align] [FILE...]
+// overlay [--fixed-form] [--align] [--include DIR]... [FILE...]
 //
-// Reads declarations, and prints the report. README.md describes both.
+// Reads source files, and prints the report. README.md describes both.
 import cli
 import io
-import printf
 import system
+import ./includes
 import ./listing { Listing }
 import ./reader { Reader }
 import ./report
@@ -15,26 +15,30 @@ import ./source { Form }
 // where each block can be divided. With no FILE, it reads standard input.
 data Options {
   files: List<cli.File>,
-  fixed_form: Bool,  // read punched-card layout: comments in column 1, continuations in column 6
-  align: Bool,       // pad each block so that its members are aligned, as many compilers do
+  fixed_form: Bool,     // read punched-card layout: comments in column 1, continuations in column 6
+  align: Bool,          // pad each block so that its members are aligned, as many compilers do
+  include: List<Text>,  // look for included files in DIR too, after the including file's folder
 }
 
-Options is cli.Cli { files as "FILE" }
+Options is cli.Cli { files as "FILE", include as "--include DIR" }
 
 data BadInput { message: Text }
 
 fn add_input(edit reader: Reader, file: cli.File?, form: Form) fails BadInput {
-  name = printf.replace_control_chars(file?.text() else "stdin")
-  contents = io.reader_or_stdin(file?.path()).read_all() catch e {
-    fail BadInput { message: "{e}" }
+  (contents, identity) = read_input(file) catch e { fail BadInput { message: "{e}" } }
+  reader.add_file(file?.text() else "stdin", contents, form, identity) catch e {
+    fail BadInput { message: reader.message_for(e) }
   }
+}
 
-  reader.add_file(name, contents, form) catch e { fail BadInput { message: reader.message_for(e) } }
+fn read_input(file: cli.File?) -> (List<u8>, includes.Identity?) {
+  contents = io.reader_or_stdin(file?.path()).read_all()
+  (contents, if file is some(named) { includes.identity_of(named.path()) } else { none })
 }
 
 fn read_listing(options: Options) -> Listing fails BadInput {
   form: Form = if options.fixed_form { :fixed } else { :free }
-  var reader = Reader(if options.align { :padded } else { :packed })
+  var reader = Reader(if options.align { :padded } else { :packed }, options.include)
   if options.files.is_empty() { add_input(edit reader, none, form) }
   for file in options.files { add_input(edit reader, file, form) }
   reader.finish()

@@ -3,16 +3,20 @@ import tasks
 import server/scenarios { CommandResult, run_command, start_command }
 import ./scope { Spacing }
 
+fn with_files(files: [(Text, Text)], scene: fn()) {
+  scenarios.run(main, autostart: false, files: files.map(x => (x.0[..], x.1.bytes)), scene)
+}
+
 fn with_tool(scene: fn()) {
   cards = ["C dose", "      SUBROUTINE D", "      REAL*8 W", "      COMMON W", "      END"]
-  files = [
+  files: List<(Text, Text)> = [
     ("a.f", "subroutine a\ncommon /b/ x, y\nend\n"),
     ("b.f", "subroutine b\ncommon /b/ p, q\nequivalence (p, q)\nend\n"),
     ("c.f", "subroutine c\ncommon /b/ i, j\nequivalence (i, j)\nend\n"),
     ("deck.f", cards.map(card => card.pad_end(80)).join("")),
     ("cards.f", "C old\n      PROGRAM P\n      COMMON X,\n     1 Y\n      END\n"),
   ]
-  scenarios.run(main, autostart: false, files: files.map(x => (x.0, x.1.bytes)), scene)
+  with_files(files, scene)
 }
 
 test "files are read together, and a contradiction exits with 1" with scenarios {
@@ -370,6 +374,167 @@ test "statements that are joined by ; stop the run" with scenarios {
         stderr: "overlay: stdin:4: statements can't be joined by ;\n",
       }
   })
+}
+
+fn expect_refusal(args: Str, message: Str) {
+  expect run_command(args) == CommandResult { exit_code: 2, stderr: "overlay: {message}\n" }
+}
+
+test "a whole simulation is read as it is" with scenarios {
+  simulation = """
+    C     ONE-COMPARTMENT MODEL, ORAL DOSE
+          IMPLICIT REAL*8 (A-H,O-Z)
+          INCLUDE 'pk.inc'
+          EXTERNAL DERIV
+          DIMENSION Y(2)
+          DATA Y /100D0, 0D0/
+          READ (5,*) CL, V, KA
+          DO 10 I = 1, 24
+             CALL STEP(DERIV, Y, 2)
+             WRITE (6,900) I, Y(2)/V
+       10 CONTINUE
+      900 FORMAT (7H HOUR =, I3, 12H PATIENT'S C, F9.3)
+          STOP
+          END
+          SUBROUTINE DERIV(Y, DY)
+          IMPLICIT REAL*8 (A-H,O-Z)
+          DIMENSION Y(*), DY(*)
+          COMMON /PK/ THETA(3), DOSES(3), N
+          SAVE
+          RATE(X) = THETA(1)/THETA(2)*X
+          DY(1) = -THETA(3)*Y(1)
+          DY(2) = THETA(3)*Y(1) - RATE(Y(2))
+          RETURN
+          END
+          SUBROUTINE STEP(F, Y, N)
+          REAL*8 Y(N), W(10), P(M), Q
+          COMMON /PK/ Q(7)
+          EXTERNAL F
+          CALL F(Y, W)
+          DO I = 1, N
+    \tY(I) = Y(I) + W(I)
+          END DO
+          RETURN
+          ENTRY RESET(P, M)
+          IF (M .GT. 0) P(1) = 0
+          END
+    """
+  shared = """
+          INTEGER MAXC
+          PARAMETER (MAXC = 3)
+          DOUBLE PRECISION CL, V, KA, AMT
+          COMMON /PK/ CL, V, KA, AMT(MAXC), NDOSE
+          SAVE /PK/
+    """
+  map = """
+    COMMON /PK/, 56 bytes
+      Variables
+         0-7   REAL*8 CL in MAIN
+         0-23  REAL*8 THETA(3) in DERIV
+         0-55  REAL*8 Q(7) in STEP
+         8-15  REAL*8 V in MAIN
+        16-23  REAL*8 KA in MAIN
+        24-47  REAL*8 AMT(3) in MAIN
+        24-47  REAL*8 DOSES(3) in DERIV
+        48-51  INTEGER*4 NDOSE in MAIN
+        48-51  INTEGER*4 N in DERIV
+      Aliases
+         0-7   MAIN.CL = DERIV.THETA(1) = STEP.Q(1)
+         8-15  DERIV.THETA(2) = STEP.Q(2) = MAIN.V
+        16-23  DERIV.THETA(3) = STEP.Q(3) = MAIN.KA
+        24-47  STEP.Q(4)..Q(6) = MAIN.AMT(1)..AMT(3) = DERIV.DOSES(1)..DOSES(3)
+        48-51  STEP.Q(7)[0-3] = MAIN.NDOSE = DERIV.N  ** INTEGER OVER FLOAT
+      Can't be divided
+
+    1 block, 0 accepted overlays, 0 contradictions, 1 integer/float overlap, 0 safe divisions
+    """
+  with_files([("sim.f", simulation), ("pk.inc", shared)], () => {
+    expect run_command("--fixed-form sim.f") == CommandResult { stdout: "{map}\n" }
+  })
+}
+
+test "the first file that's found is included, starting beside the one that names it"
+    with scenarios {
+  files: List<(Text, Text)> = [
+    ("src/a.f", "subroutine a\ninclude 'size.inc'\ninclude \"Pk.inc\"\nn = 0\nend\n"),
+    ("b.f", "subroutine b\ninclude 'size.inc'\ninclude 'Pk.inc'\nreturn\nend\n"),
+    ("src/size.inc", "parameter (m = 2)\n"),
+    ("old/size.inc", "parameter (m = 3)\n"),
+    ("lib/Pk.inc", "include 'types.inc'\ncommon /pk/ n, c(m)\n"),
+    ("old/Pk.inc", "common /wrong/ z\n"),
+    ("lib/types.inc", "real*8 c\n"),
+    ("src/types.inc", "integer c\n"),
+  ]
+  map = """
+    COMMON /PK/, 32 bytes
+      Variables
+         0-3   INTEGER*4 N in A, B
+         8-23  REAL*8 C(2) in A
+         8-31  REAL*8 C(3) in B
+      Aliases
+         8-23  A.C(1)..C(2) = B.C(1)..C(2)
+      Can be divided before byte 8
+
+    1 block, 0 accepted overlays, 0 contradictions, 0 integer/float overlaps, 1 safe division
+    """
+  with_files(files, () => {
+    expect run_command("--align --include lib --include old src/a.f b.f")
+      == CommandResult { stdout: "{map}\n" }
+  })
+}
+
+test "a chain cites the included files" with scenarios {
+  files: List<(Text, Text)> = [
+    (
+      "s.f",
+      "! Pins from two files.\nsubroutine s\ninclude 'b.inc'\ncommon /b/ y\ninclude 'pin.inc'\nequivalence (w(5), x)\nx = 0\nend\n",
+    ),
+    ("lib/b.inc", "dimension w(4)\ncommon /b/ x\nequivalence (w(1), x)\n"),
+    ("lib/pin.inc", "equivalence (w(3), y)\n"),
+  ]
+  map = """
+    lib/pin.inc:1: contradiction in S: Y would start 4 bytes after itself
+      line 4 of s.f: COMMON /B/, carrying on from line 2 of lib/b.inc, starts Y at byte 4
+      line 2 of lib/b.inc: COMMON /B/ starts X at byte 0
+      line 3 of lib/b.inc: EQUIVALENCE (W(1), X) starts W at the same byte as X
+      line 1: EQUIVALENCE (W(3), Y) starts Y 8 bytes after W  (refused)
+
+    s.f:6: contradiction in S: W(5) is out of bounds
+      line 1 of lib/b.inc: the array is REAL*4 W(4)
+      line 6: EQUIVALENCE (W(5), X)  (refused)
+
+    COMMON /B/, 16 bytes
+      Variables
+         0-3   REAL*4 X in S
+         0-15  REAL*4 W(4) in S
+         4-7   REAL*4 Y in S
+      Aliases
+         0-3   S.X = S.W(1)
+         4-7   S.W(2) = S.Y
+      No division is proposed until its contradictions are mended
+
+    1 block, 1 accepted overlay, 2 contradictions, 0 integer/float overlaps, 0 safe divisions
+    """
+  with_files(files, () => {
+    expect run_command("--include lib/ s.f") == CommandResult { exit_code: 1, stdout: "{map}\n" }
+  })
+}
+
+test "a missing file is blamed on its INCLUDE" with scenarios {
+  files: List<(Text, Text)> = [
+    ("s.f", "subroutine s\ninclude 'a.inc'\nend\n"),
+    ("a.inc", "common /b/ x\ninclude 'gone.inc'\n"),
+  ]
+  with_files(files, () => expect_refusal("s.f", "a.inc:2: can't find gone.inc to include"))
+}
+
+test "a file can't include itself through another" with scenarios {
+  files: List<(Text, Text)> = [
+    ("s.f", "subroutine s\ninclude 'a.inc'\nend\n"),
+    ("a.inc", "include 'b.inc'\n"),
+    ("b.inc", "! Back again.\ninclude 'a.inc'\n"),
+  ]
+  with_files(files, () => expect_refusal("s.f", "b.inc:2: a.inc includes itself"))
 }
 
 const every_statement = """

@@ -1,6 +1,8 @@
 // Reads files of routines into one listing.
+import printf
 import scan { Scanner }
 import ./declarations { BlockNumbers }
+import ./includes { Identity, Nest }
 import ./listing { Listing, Origin, Routine }
 import ./scope { Scope, Spacing }
 import ./source { Form, Mistake, Statement, mistake }
@@ -9,6 +11,7 @@ import ./syntax { eat_keyword, eat_keywords }
 
 pub type Reader {
   spacing: Spacing,
+  folders: List<Text>,  // where else to look for an included file
   listing: Listing = Listing {},
   files: Map<Text, Size> = Map(),
   blocks: BlockNumbers = Map(),
@@ -20,12 +23,26 @@ pub type Reader {
 // make arguments of their names.
 type Unfinished { scope: Scope, waiting: List<Statement> = [] }
 
-pub fn Reader.new(spacing: Spacing = :packed) -> Reader { Reader { spacing } }
+pub fn Reader.new(spacing: Spacing = :packed, take folders: List<Text> = []) -> Reader {
+  Reader { spacing, folders }
+}
 
-pub fn Reader.add_file(edit self, file: Str, contents: [u8], form: Form) fails Mistake {
-  var open: Unfinished? = none
-  source.each_statement(@number_of(file), contents, form, (take statement) => {
-    blame(statement.origin, () => @add_statement(edit open, statement))
+pub fn Reader.add_file(edit self, file: Str, contents: [u8], form: Form, identity: Identity? = none)
+    fails Mistake {
+  var open: Unfinished? = none, nest = Nest(file, identity)
+  source.each_statement(@number_of(file), contents, form, (take outer) => {
+    var next: Statement? = outer
+    while next is some(statement) {
+      blame(statement.origin, () => {
+        if included_name(statement.text) is some(name) {
+          @include(edit nest, name, statement.origin, form)
+        } else {
+          @add_statement(edit open, statement)
+        }
+      })
+
+      next = nest.next()
+    }
   })
 
   if edit open is some(current) {
@@ -56,7 +73,29 @@ pub fn Reader.message_for(self, found: Mistake) -> Text {
 
 fn Reader.number_of(edit self, file: Str) -> Size {
   next_number = @files.size
-  @files.get_or_insert(file, next_number)
+  @files.get_or_insert(printf.replace_control_chars(file), next_number)
+}
+
+// Returns none if the statement isn't an INCLUDE.
+fn included_name(text: Str) -> Text? {
+  var input = scan.new(text)
+  if not eat_keyword(edit input, "INCLUDE") { return none }
+  name = try syntax.eat_string(edit input)
+  expect_end(edit input)
+  name
+}
+
+// The file is split by itself, so no statement can continue into or out of it.
+fn Reader.include(edit self, edit nest: Nest, name: Str, origin: Origin, form: Form) {
+  file = nest.find(name, @folders, origin)
+  var inside = List<Statement>()
+  source.each_statement(
+    @number_of(file.name),
+    file.contents,
+    form,
+    (take statement) => inside.push(statement),
+  )
+  nest.enter(file, inside)
 }
 
 fn Reader.add_statement(edit self, edit open: Unfinished?, statement: Statement) {

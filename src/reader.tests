@@ -100,8 +100,7 @@ test "an ENTRY excuses the bounds of its own arguments alone" {
 
 test "a statement that isn't understood is refused, and never skipped" {
   unknown = "2: expected a declaration, a statement that can be passed over, or END"
-  expect refusal("program p; {each("include 'b.inc'", "use state", "subroutine s")}; end")
-    == unknown
+  expect refusal("program p; {each("include b.inc", "use state", "subroutine s")}; end") == unknown
   expect refusal("program p; end; module m; end") == unknown.replace("2", "3")
   expect refusal("program p; real function f(x); end") == "2: unexpected text: F(X)"
   expect refusal("program p; common a b; end") == "2: unexpected text: B"

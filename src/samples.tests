@@ -105,6 +105,7 @@ pub const unknown: List<Text> = [
   "where (l) z = 0",
   "if (l)",
   "if l z = 1",
+  "if (l) include 'b.inc'",
   "if (l) pointer (p, z)",
   "else if (l) z = 1",
   "continue z",
@@ -126,4 +127,5 @@ pub const hiding: List<Text> = [
   "print *, 'it''s'; common /b/ y",
   "print *, 'it\\'s'; common /b/ y",
   "z = 1;",
+  "z = 1 + &\ninclude 'b.inc'",
 ]

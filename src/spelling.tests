@@ -278,7 +278,9 @@ test "a statement that's passed over changes no map, wherever it is in a routine
 
 // Most of these could change where a variable lies.
 const unsupported: List<Text> = [
-  "include 'b.inc'",
+  "include 'b.inc",
+  "include 'b.inc' z",
+  "include 'b.inc'; common z",
   "#include \"b.inc\"",
   "use state",
   "entry (a)",

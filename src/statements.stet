@@ -79,9 +79,13 @@ const quotes_and_semicolon = ascii_set("'\";")
 fn check_nothing_hidden(text: Str) {
   var input = scan.new(text)
   loop {
-    _ = input.eat_until_one_of(quotes_and_semicolon)
+    code = input.eat_until_one_of(quotes_and_semicolon)
     next = input.peek_byte() else return
     if next == ';' { fail input.error("statements can't be joined by ;") }
+    if code.trim_end().ends_with("INCLUDE") {
+      fail input.error("an INCLUDE can't be part of a statement")
+    }
+
     if syntax.eat_string(edit input) is none { fail input.error("a string isn't closed") }
   }
 }

@@ -1,0 +1,77 @@
+// Finds the files that INCLUDE lines name, and keeps track of those that are being read.
+import io
+import system
+import ./listing { Origin }
+import ./source { Mistake, Statement, mistake }
+
+// This is the same for a file whatever name or link leads to it.
+pub data Identity { device: Int, inode: Int }
+
+// Returns none if there's nothing at the path.
+pub fn identity_of(path: Path) -> Identity? fails io.Error {
+  stat = try io.stat(path)
+  Identity { device: stat.device, inode: stat.inode }
+}
+
+pub data Found { name: Text, identity: Identity, contents: List<u8> }
+
+// `unread` has the next statement last.
+type Level { name: Text, identity: Identity, unread: List<Statement> }
+
+// One input, and the included files that are open inside it. They're kept in a list, and not on the
+// stack, so that there's no limit to how deep they nest.
+pub type Nest { outermost: Text, levels: List<Level> = [], open: Set<Identity> = Set() }
+
+// Standard input has no identity, and no folder in its name.
+pub fn Nest.new(name: Str, identity: Identity?) -> Nest {
+  var nest = Nest { outermost: name }
+  if identity is some(known) { nest.open.add(known) }
+  nest
+}
+
+// Reads the file that's named by an INCLUDE in the innermost open file.
+pub fn Nest.find(self, name: Str, folders: [Text], origin: Origin) -> Found fails Mistake {
+  for candidate in candidates(name, @levels.last()?.name else @outermost, folders) {
+    found = load(candidate) catch e { fail mistake(origin, "can't include {e.unquoted()}") }
+    file = found else continue
+    if @open.has(file.identity) { fail mistake(origin, "{file.name} includes itself") }
+    return file
+  }
+
+  fail mistake(origin, "can't find {name} to include")
+}
+
+// A file stays open until `next` is called after its last statement, which may be an INCLUDE.
+pub fn Nest.enter(edit self, file: Found, take statements: List<Statement>) {
+  statements.reverse()
+  @open.add(file.identity)
+  @levels.push(Level { name: file.name, identity: file.identity, unread: statements })
+}
+
+// Returns none once every included file has been read.
+pub fn Nest.next(edit self) -> Statement? {
+  loop {
+    edit level = try @levels.last()
+    if level.unread.pop() is some(statement) { return statement }
+    _ = @open.swap_remove(level.identity)
+    _ = @levels.pop()
+  }
+}
+
+// Returns the paths to try, in order. Messages call the file by the one that's found.
+fn candidates(name: Str, including: Str, folders: [Text]) -> List<Text> {
+  if name.starts_with("/") { return [name] }
+  own_folder = if including.find_last('/') is some(slash) { including[..slash + 1] } else { "" }
+  [joined(own_folder, name)] + folders.map(folder => joined(folder, name))
+}
+
+fn joined(folder: Str, name: Str) -> Text {
+  if folder.is_empty() or folder.ends_with("/") { folder + name } else { "{folder}/{name}" }
+}
+
+// As for a compiler, a source may name any file, such as ../lib/pk.inc.
+fn load(name: Str) -> Found? fails io.Error {
+  path = system.any_path(name)
+  identity = try identity_of(path)
+  Found { name, identity, contents: io.read(path) }
+}
