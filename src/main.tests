@@ -537,6 +537,65 @@ test "a file can't include itself through another" with scenarios {
   with_files(files, () => expect_refusal("s.f", "b.inc:2: a.inc includes itself"))
 }
 
+test "a file can't include itself under another name" with scenarios {
+  name = each("s.f", "./s.f", "lib/../s.f", "/here/s.f")
+  files: List<(Text, Text)> = [("s.f", "! Again.\ninclude '{name}'\n"), ("lib/b.inc", "")]
+  with_files(files, () => expect_refusal("s.f", "s.f:2: {name} includes itself"))
+}
+
+test "a file may be included twice in a row, and hold whole routines or nothing" with scenarios {
+  files: List<(Text, Text)> = [
+    ("it's.f", "subroutine a\ninclude 'b.inc'\ninclude 'b.inc'\ncommon /b/ x, y\nend"),
+    ("b.inc", "include 'empty'"),
+    ("empty", ""),
+    ("a.f", "subroutine a\ncommon /b/ x, y\nend\n"),
+  ]
+  with_files(files, () => {
+    expect run_command("", input: "10 include 'it''s.f' ! all of it") == run_command("a.f")
+  })
+}
+
+test "the search ends at a file that can't be read, and goes past a folder that isn't there"
+    with scenarios {
+  files: List<(Text, Text)> = [
+    ("s.f", "include 'b.inc'\nend\n"),
+    ("lib/b.inc/inside", ""),
+    ("old/b.inc", "common x\n"),
+  ]
+  with_files(files, () => {
+    expect_refusal(
+      "--include lib --include old s.f",
+      "s.f:1: can't include lib/b.inc: it's a folder",
+    )
+    expect run_command("--include gone --include s.f --include old s.f").exit_code == 0
+    expect_refusal("s.f --include gone", "s.f:1: can't find b.inc to include")
+  })
+}
+
+test "a statement can't continue into or out of an included file" with scenarios {
+  (form, outer, inner, message) = each(
+    ("", "call f(&\ninclude 'b'\n", "x)", "s.f:1: an INCLUDE can't be part of a statement"),
+    ("", "common x, &\ninclude 'b'\n", "y", "s.f:1: unexpected text: 'b'"),
+    ("", "include 'b'\ny\n", "\ncommon x, &", "b:2: the file ends after an &"),
+    ("--fixed-form", "\tinclude 'b'\n\t1, y\n", "\tcommon x", "s.f:1: unexpected text: , Y"),
+    (
+      "--fixed-form",
+      "\tcommon x\n\tinclude 'b'\n",
+      "\t1, y",
+      "b:1: there's no statement for this line to continue",
+    ),
+  )
+  with_files(
+    [("s.f", outer + "      end"), ("b", inner)],
+    () => expect_refusal("{form} s.f", message),
+  )
+}
+
+test "a routine with no END is blamed on the file that starts it" with scenarios {
+  files: List<(Text, Text)> = [("s.f", "include 'b'"), ("b", "\nsubroutine s"), ("t.f", "end")]
+  with_files(files, () => expect_refusal("s.f t.f", "b:2: S has no END"))
+}
+
 const every_statement = """
         real*8 function f(v, *) ! note
         implicit integer*2 (a-c, z), real (d)

@@ -32,7 +32,7 @@ fn pieces_of(statement: Str, edit rng: Rng) -> List<Text> {
 }
 
 // Every comment here would change the map if it were read as code.
-fn respelled(statement: Str, form: Form, edit rng: Rng) -> Text {
+pub fn respelled(statement: Str, form: Form, edit rng: Rng) -> Text {
   pieces = pieces_of(statement, edit rng)
   var text = ""
   for at, piece in pieces {
