@@ -100,6 +100,13 @@ fn Reader.include(edit self, edit nest: Nest, name: Str, origin: Origin, form: F
 
 fn Reader.add_statement(edit self, edit open: Unfinished?, statement: Statement) {
   is_passed_over = statements.is_passed_over(statement.text)
+  if is_passed_over and statement.has_gap {
+    fail mistake(
+      statement.origin,
+      "this statement is continued past a card with a label or a 0 and no code",
+    )
+  }
+
   var input = scan.new(statement.text)
   if open is none {
     if not is_passed_over and eat_header(edit input, statement.origin, @listing) is some(scope) {
@@ -142,7 +149,7 @@ fn Reader.start_main(edit self, origin: Origin) -> Unfinished {
 
 // Fails at the first statement that isn't a sound declaration.
 fn Unfinished.read_declarations(edit self, edit blocks: BlockNumbers) fails Mistake {
-  for Statement { origin, text } in @waiting {
+  for Statement { origin, text, .. } in @waiting {
     blame(origin, () => {
       var input = scan.new(text)
       declarations.read_declaration(edit input, origin, edit @scope, edit blocks)

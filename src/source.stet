@@ -4,7 +4,9 @@ import ./listing { Origin }
 
 pub type Form = free | fixed
 
-pub data Statement { origin: Origin, text: Text }
+// `has_gap` says that it was continued past a card with only a label, or a 0 in column 6. That's
+// where a compiler would start another statement.
+pub data Statement { origin: Origin, text: Text, has_gap: Bool }
 
 pub data Mistake { file: Size, line: Int, message: Text }
 
@@ -27,7 +29,7 @@ const longest_comment = 3 * sequence_end
 
 pub fn each_statement<E>(file: Size, source: [u8], form: Form, handle: fn(take Statement) fails E) {
   var draft = Draft(), number = 0, expects_more = false
-  var first: Origin? = none
+  var first: Origin? = none, has_gap = false, follows_bare_card = false
   for ended in (source.strip_prefix("\u{feff}") else source).split('\n') {
     number += 1
     here = Origin { file, line: number }
@@ -44,6 +46,7 @@ pub fn each_statement<E>(file: Size, source: [u8], form: Form, handle: fn(take S
     }
 
     line = found else {
+      if form is :fixed and is_numbered(text) { follows_bare_card = true }
       if text.size <= longest_comment { continue }
       fail mistake(
         here,
@@ -52,12 +55,14 @@ pub fn each_statement<E>(file: Size, source: [u8], form: Form, handle: fn(take S
     }
 
     if not line.continues {
-      if first is some(origin) { handle(finished(edit draft, origin)) }
+      if first is some(origin) { handle(finished(edit draft, origin, has_gap)) }
       first = here
+      follows_bare_card = false
     } else if first is none {
       fail mistake(here, "there's no statement for this line to continue")
     }
 
+    has_gap = follows_bare_card
     match form {
       :free => expects_more = add_free(edit draft, line.body)
       :fixed => add_fixed(edit draft, line.body, here)
@@ -68,15 +73,15 @@ pub fn each_statement<E>(file: Size, source: [u8], form: Form, handle: fn(take S
 
   origin = first else return
   if expects_more { fail mistake(origin, "the file ends after an &") }
-  handle(finished(edit draft, origin))
+  handle(finished(edit draft, origin, has_gap))
 }
 
-fn finished(edit draft: Draft, origin: Origin) -> Statement {
+fn finished(edit draft: Draft, origin: Origin, has_gap: Bool) -> Statement {
   if draft.is_in_hollerith() {
     fail mistake(origin, "a Hollerith constant is shorter than its count")
   }
 
-  Statement { origin, text: draft.finish() }
+  Statement { origin, text: draft.finish(), has_gap }
 }
 
 // The body follows any label or continuation mark, and may end with a comment.
@@ -138,6 +143,10 @@ fn add_fixed(edit draft: Draft, body: [u8], here: Origin) {
   if not field.is_empty() and not is_sequence_number(field, code) {
     fail mistake(here, "the statement runs past column 72")
   }
+}
+
+fn is_numbered(card: [u8]) -> Bool {
+  card.first_items(continuation_mark + 1).trim_start().first() is some('0'..='9')
 }
 
 fn has_no_code(text: [u8]) -> Bool { text.trim_start().first() is none | some('!') }

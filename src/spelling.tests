@@ -31,9 +31,11 @@ fn pieces_of(statement: Str, edit rng: Rng) -> List<Text> {
   pieces
 }
 
-// Every comment here would change the map if it were read as code.
+// Every comment here would change the map if it were read as code. Only a statement that's read may
+// be continued past a card that has just a label.
 pub fn respelled(statement: Str, form: Form, edit rng: Rng) -> Text {
   pieces = pieces_of(statement, edit rng)
+  is_passed_over = samples.passed_over.has(statement)
   var text = ""
   for at, piece in pieces {
     is_last = at == pieces.size - 1
@@ -52,7 +54,8 @@ pub fn respelled(statement: Str, form: Form, edit rng: Rng) -> Text {
         }
 
         text.add(margins[rng.below(margins.size)] + piece.pad_end(66))
-        text.add(["\n", "PK000010\r\n", "! , z\n", "\n   12\nc     common z\n"][rng.below(4)])
+        bare = if is_last or not is_passed_over { "   12" } else { "" }
+        text.add(["\n", "PK000010\r\n", "! , z\n", "\n{bare}\nc     common z\n"][rng.below(4)])
       }
     }
   }
@@ -274,6 +277,12 @@ test "a statement that's passed over changes no map, wherever it is in a routine
   }
 
   expect maps_for([text], form) == maps_for([lines.join("\n")], :free)
+}
+
+test "a declaration that starts on a bare card isn't passed over with the statement above" {
+  bare = each("   10", "     0", "10\t", "   10 ! why")
+  cards = "      program p\n      z = 1\n{bare}\nc\n     1common /b/ y\n      end"
+  expect maps_for([cards], :fixed) fails Mistake { line: 2, .. }
 }
 
 // Most of these could change where a variable lies.
