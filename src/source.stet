@@ -34,15 +34,14 @@ pub fn each_statement<E>(file: Size, source: [u8], form: Form, handle: fn(take S
     number += 1
     here = Origin { file, line: number }
     text = ended.trim_end()
-
-    // If lines end at CR alone or at NEL, one comment would hide the rest of the file.
-    if text.has('\r') or text.contains("\u{85}") {
-      fail mistake(here, "lines have to end with LF or CR LF")
-    }
-
     found = match form {
       :free => free_line(text, expects_more)
       :fixed => fixed_line(text, here)
+    }
+
+    // If lines end at CR alone or at NEL, one comment would hide the rest of the file.
+    if has_line_end(text) and not (found is some(code) and quotes_line_ends(text, code, draft)) {
+      fail mistake(here, "lines have to end with LF or CR LF")
     }
 
     line = found else {
@@ -82,6 +81,25 @@ fn finished(edit draft: Draft, origin: Origin, has_gap: Bool) -> Statement {
   }
 
   Statement { origin, text: draft.finish(), has_gap }
+}
+
+fn has_line_end(text: [u8]) -> Bool { text.has('\r') or text.contains("\u{85}") }
+
+// Whether a line's every CR and NEL is inside a string or a Hollerith constant.
+fn quotes_line_ends(text: [u8], line: Line, draft: Draft) -> Bool {
+  if has_line_end(text[..text.size - line.body.size]) { return false }
+  var trial = if line.continues { copy draft } else { Draft() }
+  for at in 0..line.body.size {
+    rest = line.body[at..]
+    if (rest.starts_with("\r") or rest.starts_with("\u{85}")) and not trial.is_quoting() {
+      return false
+    }
+
+    is_comment = trial.add(rest[..1]) == 0
+    if is_comment { return not has_line_end(rest) }
+  }
+
+  true
 }
 
 // The body follows any label or continuation mark, and may end with a comment.

@@ -108,6 +108,17 @@ test "lines that end at CR alone or at NEL aren't taken for one long comment" {
   expect statements(source, each(Form.all)) fails Mistake { line: 1, .. }
 }
 
+test "only a string or a Hollerith constant may hold a CR or a NEL" {
+  (form, end) = (each(Form.all), each("\r", "\u{85}"))
+  code = "      call f('a{end}b', {end.size}h{end})"
+  expect statements("{code} ! it's", form).size == 1
+  for line in ["{code}{end}end", "{code} ! it's{end}end", "     {end}{code}"] {
+    expect statements("      end\n{line}", form) fails Mistake { line: 2, .. }
+  }
+
+  expect statements("s = 'a&\n&{end}b'", :free).size == 1
+}
+
 test "a file may be all comments, but none may be long enough to hide a routine's cards" {
   form = each(Form.all)
   expect statements("! Å\n{"!".repeat(240)}\n", form).is_empty()
