@@ -1,5 +1,6 @@
 // Builds a statement's text from its lines. Only here is it known what's inside a string or a
 // Hollerith constant, and so where a comment starts.
+import system
 
 type Context =
   | between
@@ -59,7 +60,7 @@ pub fn Draft.end_line(edit self) {
 
 // Returns the statement, and starts another.
 pub fn Draft.finish(edit self) -> Text {
-  text = @text.utf8_lossy()
+  text = system.decode_file_name(@text)  // An INCLUDE's name needn't be UTF-8.
   @text.clear()
   @context = :between
   text

@@ -7,9 +7,7 @@ import ./source { Mistake, Statement, mistake }
 // This is the same for a file whatever name or link leads to it.
 pub data Identity { device: Int, inode: Int }
 
-// Returns none if there's nothing at the path.
-pub fn identity_of(path: Path) -> Identity? fails io.Error {
-  stat = try io.stat(path)
+pub fn Identity.of(stat: io.Stat) -> Identity {
   Identity { device: stat.device, inode: stat.inode }
 }
 
@@ -72,6 +70,9 @@ fn joined(folder: Str, name: Str) -> Text {
 // As for a compiler, a source may name any file, such as ../lib/pk.inc.
 fn load(name: Str) -> Found? fails io.Error {
   path = system.any_path(name)
-  identity = try identity_of(path)
-  Found { name, identity, contents: io.read(path) }
+  stat = try io.stat(path)
+
+  // A device such as /dev/zero would fill the memory, and a pipe might never end.
+  if stat.kind is not :file | :folder { fail io.error(path, :not_file) }
+  Found { name, identity: Identity.of(stat), contents: io.read(path) }
 }

@@ -4,7 +4,7 @@
 import cli
 import io
 import system
-import ./includes
+import ./includes { Identity }
 import ./listing { Listing }
 import ./reader { Reader }
 import ./report
@@ -31,9 +31,10 @@ fn add_input(edit reader: Reader, file: cli.File?, form: Form) fails BadInput {
   }
 }
 
-fn read_input(file: cli.File?) -> (List<u8>, includes.Identity?) {
+fn read_input(file: cli.File?) -> (List<u8>, Identity?) {
   contents = io.reader_or_stdin(file?.path()).read_all()
-  (contents, if file is some(named) { includes.identity_of(named.path()) } else { none })
+  stat = if file is some(named) { io.stat(named.path()) } else { none }
+  (contents, stat.map(found => Identity.of(found)))
 }
 
 fn read_listing(options: Options) -> Listing fails BadInput {
