@@ -21,6 +21,7 @@ pub fn Draft.is_in_hollerith(self) -> Bool { @context is :hollerith(_) }
 // Adds a line's code, and returns how many bytes of it came before any comment. Only a string keeps
 // its case. What a Hollerith constant holds is dropped, so that nothing later has to count it.
 pub fn Draft.add(edit self, code: [u8]) -> Size {
+  if @add_plain(code) { return code.size }
   for at, byte in code {
     match @context {
       :hollerith(_) => @add_spaces(1)
@@ -37,6 +38,20 @@ pub fn Draft.add(edit self, code: [u8]) -> Size {
   }
 
   code.size
+}
+
+const quotes_and_comment = ascii_set("'\"!")
+
+// Most lines can't start a string, a Hollerith constant or a comment, and this is quicker for them.
+// It adds nothing if it returns false.
+fn Draft.add_plain(edit self, code: [u8]) -> Bool {
+  if @is_quoting() or code.find_in(quotes_and_comment) is not none { return false }
+  start = @text.size
+  @text.extend(code)
+  for edit byte in @text[start..] { byte = byte.upper_ascii() }
+  if not may_have_hollerith(@text) { return true }
+  @text.truncate(start)
+  false
 }
 
 // Counts the spaces that fill out a short card, which a Hollerith constant may hold.
@@ -82,7 +97,10 @@ fn Draft.context_after(self, byte: u8) -> Context {
 // a CALL.
 fn may_have_hollerith(statement: [u8]) -> Bool {
   code = statement.trim_start()
-  ["FORMAT", "DATA", "CALL", "IF"].any(keyword => code.starts_with(keyword))
+  code.starts_with("FORMAT")
+    or code.starts_with("DATA")
+    or code.starts_with("CALL")
+    or code.starts_with("IF")
 }
 
 // A count that doesn't fit in an Int outlasts any statement, just as the largest that fits does.
