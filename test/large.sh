@@ -71,3 +71,38 @@ check 0 "$counts" --align
 printf 'program p\nbyte a, z(7)\nreal*8 d(2**60 - 2)\ncommon a, d, z\nend\n' > in
 check 0 "1 block, 0 accepted overlays, 0 contradictions, 0 integer/float overlaps, 2 safe divisions" --align
 grep -q '^COMMON //, 9223372036854775807 bytes$' out
+
+# 20,000 routines share an include, and have a million statements to pass over.
+awk 'BEGIN { for (v = 0; v < 50; v++) print "common /b/ x" v }' > b.inc
+awk 'BEGIN {
+  for (r = 0; r < 20000; r++) {
+    print "subroutine r" r "\nreal p(m)\ninclude \"b.inc\""
+    for (v = 0; v < 50; v++) print "10 if (x" v " .gt. 0) call f(3ha;b, \"!\")"
+    print "entry e" r "(p, m)\nend"
+  }
+}' > in
+check 0 "1 block, 0 accepted overlays, 0 contradictions, 0 integer/float overlaps, 49 safe divisions"
+
+# Includes nest 20,000 deep.
+mkdir deep
+awk 'BEGIN {
+  n = 20000
+  for (v = 0; v < n; v++) {
+    file = "deep/" v
+    if (v + 1 < n) print "include \"" v + 1 "\"" > file
+    print "common a" v > file
+    close(file)
+  }
+}'
+printf 'include "deep/0"\nend\n' > in
+check 0 "1 block, 0 accepted overlays, 0 contradictions, 0 integer/float overlaps, 19999 safe divisions"
+
+# One statement has 300,000 IFs, and as many lines of Hollerith constants and strings.
+awk 'BEGIN {
+  n = 300000
+  for (v = 0; v < n; v++) print "if (l) &"
+  print "call f(&"
+  for (v = 0; v < n; v++) print "2h!;, \"!;\", &"
+  print "x)\ncommon x\nend"
+}' > in
+check 0 "1 block, 0 accepted overlays, 0 contradictions, 0 integer/float overlaps, 0 safe divisions"
