@@ -210,6 +210,7 @@ spec fn is_packed(members: [Member], listed: [Listed], variables: [Variable]) ->
   members.size == listed.size and every at, member in members {
     member.block == listed[at].block
       and member.variable == listed[at].number
+      and member.origin == listed[at].origin
       and member.offset == bytes_listed(listed[..at], member.block, variables)
   }
 }
@@ -225,6 +226,7 @@ spec fn is_padded(members: [Member], listed: [Listed], variables: [Variable]) ->
     padding = member.offset - end_of(members[..at], member.block, variables)
     member.block == listed[at].block
       and member.variable == listed[at].number
+      and member.origin == listed[at].origin
       and variables.get(member.variable) is some(variable)
       and is_aligned(variable, member.offset)
       and 0 <= padding < variable.shape.scalar.alignment()
