@@ -49,9 +49,9 @@ Rules 1 to 6 hold whether blocks are packed or padded.
   spaces up to column 72. It's known in IF too, which may govern a CALL.
 - A routine's declarations are read at its END. So a mistake in its layout, in an INCLUDE, in an
   ENTRY or in a statement that's passed over is reported before an earlier one in a declaration.
-- The search for an included file ends at the first thing of that name, even if it can't be read.
-  A device or a pipe can't be included. An absolute name isn't searched for.
-  A file includes itself whatever name or link leads back to it.
+- The search for an included file ends at the first thing of that name, even if it can't be read. A
+  device or a pipe can't be included. An absolute name isn't searched for. A file includes itself
+  whatever name or link leads back to it.
 - Lines end with LF or CR LF. A CR or a NEL inside a line stops the run, unless it's in a string or
   a Hollerith constant. So does a comment line of over 240 bytes, since that's how a deck with no
   line ends looks.

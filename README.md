@@ -4,10 +4,11 @@ share bytes, which statements contradict each other, and where each block can sa
 
 Build it with `stet build -o tmp/overlay`, put that on your PATH, and run
 
-    overlay [--fixed-form] [--align] [FILE...]
+    overlay [--fixed-form] [--align] [--include DIR]... [FILE...]
 
-With no file it reads standard input. It exits with 0 if there's no contradiction, 1 if there is
-one, 2 for input that can't be read or understood, and 3 if output was lost.
+Give it whole source files, as they are. With no file it reads standard input. It exits with 0 if
+there's no contradiction, 1 if there is one, 2 for input that can't be read or understood, and 3 if
+output was lost.
 
 ## The map
 examples/kinetics.f is
@@ -97,13 +98,15 @@ the members that its routine listed earlier in that block, and the whole report 
 **Dividing a padded block can change its padding,** as each part starts again at byte 0. So map the
 parts again once you've divided it.
 
-## What to list
-List each routine's declarations, and leave out its other statements, which stop the run. Put
-the text of an INCLUDE file in place of its line, since its declarations count too.
+## What's read
+A declaration counts wherever it stands in its routine, even after executable statements. Outside a
+routine, a statement that isn't a header starts a main program called MAIN, which needs its END.
 
 | Statement | Example |
 |-|-|
 | A routine | `SUBROUTINE`, `FUNCTION`, `PROGRAM` or `BLOCK DATA`, up to `END` |
+| `ENTRY` | `ENTRY RESET(P, M)`. Its name and arguments are its routine's arguments, even above it |
+| `INCLUDE` | `INCLUDE 'pk.inc'`, with either kind of quote |
 | A type | `REAL*8 A(0:9, N)`, or `INTEGER`, `DOUBLE PRECISION`, `COMPLEX`, `DOUBLE COMPLEX`, `LOGICAL`, `CHARACTER*8` or `BYTE` |
 | `DIMENSION` | `DIMENSION A(3), B(-1:1, 2)` |
 | `IMPLICIT` | `IMPLICIT REAL*8 (A-H, O-Z)` or `IMPLICIT NONE`. Otherwise I to N are INTEGER, and the rest REAL |
@@ -112,8 +115,38 @@ the text of an INCLUDE file in place of its line, since its declarations count t
 | `EQUIVALENCE` | `EQUIVALENCE (A(2), B, C(1, 3))`, where a bare array is its first element |
 
 INTEGER, REAL and LOGICAL take 4 bytes unless a size is given. `CHARACTER*8, C` means
-`CHARACTER*8 C`. Case is ignored, `!` starts a comment, and `&` continues a line. `--fixed-form`
-reads the punched-card layout instead.
+`CHARACTER*8 C`. Case is ignored, a statement may have a label, `!` starts a comment, and `&`
+continues a line. `--fixed-form` reads the punched-card layout instead. There a tab in columns 1 to
+6 moves to column 7, or to column 6 if a digit from 1 to 9 follows it.
+
+### What's passed over
+These add no variable or block, and are checked no further than it takes to tell what they are:
+- Assignments and statement functions. No word is reserved, so `COMMON = 1` and `END = 0` are two.
+- ASSIGN, GO TO, every form of IF, ELSE IF, ELSE, END IF, CONTINUE, STOP, PAUSE, CALL and RETURN.
+- DO with or without a label, DO WHILE, END DO, EXIT and CYCLE.
+- READ, WRITE, PRINT, OPEN, CLOSE, INQUIRE, BACKSPACE, END FILE and REWIND.
+- FORMAT, DATA, SAVE, EXTERNAL, INTRINSIC and NAMELIST.
+
+Their two-word keywords may lack the space, and so may a label after DO or GO TO: `ENDIF`, `GOTO10`,
+`DO10I=1,N`. A string may hold any characters. So may a Hollerith constant, such as `5HDON'T`, in
+FORMAT, DATA or CALL.
+
+### What stops the run
+Anything else stops the run with exit code 2, and a message that gives its file and line. That
+includes POINTER, STRUCTURE, USE, `INTEGER N = 5`, a header inside a routine, statements joined by
+`;`, a string that isn't closed, and fixed-form code past column 72. So does an included file that's
+missing, can't be read, or includes itself by any route.
+
+### Includes
+An included file is read in place of its line, in the same form, inside a routine or outside.
+Includes may nest, but a statement can't continue into or out of one. The name keeps its case.
+
+A relative name is looked for in the folder of the file that has the line, which is the current
+folder for standard input, and then in each `--include DIR`, in order. The first found is used, and
+messages call it by that folder and the name, as in `lib/pk.inc`. A contradiction's heading gives
+the file of the refused overlay, and its chain cites any other as in `line 2 of lib/pk.inc`.
+
+An INCLUDE may name any file that you can read, and an error may quote from that file.
 
 ## Limits
 The input can't show what was meant in these cases, so each can give a wrong map with no message:
@@ -121,8 +154,10 @@ The input can't show what was meant in these cases, so each can give a wrong map
   its end looks like a sequence number.
 - In fixed form, COMMON in column 1 is a comment, like any line that starts with C.
 - Without `--fixed-form`, a continuation line that's marked by `!` is a comment.
+- A line that continues a passed-over statement by mistake, after a stray `&` or by starting in
+  column 6, is passed over with it.
 
-A million COMMON members take about half a second and 250 MB. Each row of aliases names all that's
+A million COMMON members take under a second and about 280 MB. Each row of aliases names all that's
 on its bytes, so if many routines lay a block out differently, the map grows with the square of
 their number: 1,000 layouts of 50 arrays with random sizes print 600 MB in 4 seconds.
 
@@ -134,7 +169,8 @@ Proved:
 - A variable's size is that of all its elements. When a routine ends, each of its COMMON members is
   put right after those that it listed earlier in that block if blocks are packed. If they're
   padded, it's aligned with the least padding that does it, so a routine whose members would all be
-  aligned anyway gets the same places. Earlier routines' members are left alone.
+  aligned anyway gets the same places. Each keeps the file and line that it was read with. Earlier
+  routines' members are left alone.
 - Every accepted overlay puts its two elements at exactly the same byte. No block is moved into
   another, and nothing lies before the start of its block.
 - Variables are joined and placed only as COMMON and the accepted overlays force them to be.
@@ -160,6 +196,8 @@ Checked on every call, so that the program stops before it would print anything 
 Only tested:
 - Reading the declarations, which includes giving each name its type and bounds, and stopping at a
   statement that isn't understood.
+- That no declaration is passed over, which file an INCLUDE finds, and that every place that's cited
+  is its statement's true file and line.
 - That a chain is always found, has the refused overlay, and blames no other that was refused or
   comes later.
 - That every contradiction and every row of variables gets printed.
@@ -175,5 +213,6 @@ Only tested:
 
 On generated programs, packed and padded, every row of the map and the summary are compared with a
 slow model's, and each line of a chain is checked against the statement that it cites. The same
-programs are read in both forms, and with unsupported statements put in. Nothing is compared with a
-Fortran compiler.
+programs are read in both forms, and with unsupported statements put in. They're also mixed with
+statements to pass over and scattered among included files, and must then give the same report, with
+the places that their lines went to. Nothing is compared with a Fortran compiler.
