@@ -44,7 +44,8 @@ Rules 1 to 6 hold whether blocks are packed or padded.
   FUNCTION. `CHARACTER, C` and `REAL*8, X` stop the run.
 - An argument's bounds and the value of a PARAMETER that isn't an integer are passed over.
 - A statement that's passed over stops the run if it could hide a declaration: if it has a `;` or an
-  INCLUDE in it, or a string or a Hollerith constant that doesn't end, or is an IF that governs one.
+  INCLUDE in it, or a string or a Hollerith constant that doesn't end. So does a declaration after
+  `IF (...)`.
 - A Hollerith constant is counted in bytes, and in fixed form a short line counts as if it had
   spaces up to column 72. It's known in IF too, which may govern a CALL.
 - A routine's declarations are read at its END. So a mistake in its layout, in an INCLUDE, in an
