@@ -1,7 +1,11 @@
 # Notes
 
 ## Open questions about the spec
-None.
+- Should `--routine` be allowed to hide an integer over a float? Its ticket lists only the chosen
+  routines' aliases, which would drop the flag wherever another routine has the integer or the float.
+  But SPEC.md says that these are always flagged (rule 4), and the ticket doesn't lift that. So the
+  maps are just as the ticket says, and the bytes whose flags they leave out are listed before the
+  summary, even for storage that isn't shown. If the summary's count is enough, that list can go.
 
 ## Rules that must always hold
 Rules 1 to 6 hold whether blocks are packed or padded.
@@ -10,8 +14,9 @@ Rules 1 to 6 hold whether blocks are packed or padded.
 2. An overlay is only refused if it can't hold, and the statements that I'm shown really conflict.
 3. A proposed division never cuts through any routine's variable. In a block that's free of
    contradictions no safe place is left out, except in padding where no variable starts.
-4. Wherever an integer and a float share a byte, it's flagged.
-5. The map shows every variable that's on a shared byte, and none that isn't.
+4. Wherever an integer and a float share a byte, it's flagged, whichever routines are chosen.
+5. The map shows every variable of a chosen routine that's on a shared byte, and none that isn't.
+   Without `--routine`, every routine is chosen.
 6. A statement that isn't understood stops the run. It's never skipped to give a wrong map.
 7. With `--align`, every COMMON member is aligned, with the least padding that does it.
 8. A map that's printed with no warning anywhere and without `--align` is the same with it.
@@ -19,6 +24,10 @@ Rules 1 to 6 hold whether blocks are packed or padded.
    as its declarations alone, with the includes pasted in, packed or padded.
 10. Every place that's cited is the true file and line of that statement.
 11. Any input that gave a report before whole source files were read gives the same one.
+12. Every variable that the full map shows for a chosen routine is still shown, on the same bytes.
+13. Choosing every routine gives exactly the report that choosing none does.
+14. The contradictions, the summary and the exit code are those of the whole input, whichever
+    routines are chosen. So are the size, the warning and the divisions of a block that's shown.
 
 ## Other rules that a user would notice
 - The declarations are Fortran 77's: COMMON for the blocks and EQUIVALENCE for the pins, with arrays
@@ -30,11 +39,15 @@ Rules 1 to 6 hold whether blocks are packed or padded.
 - Each subscript has to be within its own bounds, even if the byte that it names is in the array.
   The wrong number of subscripts, or a substring, stops the run.
 - REAL and COMPLEX are floats, and INTEGER and BYTE are integers. LOGICAL and CHARACTER are neither.
-- A flagged overlap doesn't change the exit code. The summary counts flagged rows.
+- A flagged overlap doesn't change the exit code. The summary counts the full map's flagged rows.
 - Two variables with the same name are shown as aliases if their types, bounds or places differ.
 - A block with a contradiction gets no divisions. It has one if a refused overlay names any variable
   that's in it.
-- The map is printed in full, however many layouts a block has.
+- Without `--routine` the map is printed in full, however many layouts a block has.
+- With `--routine`, a row of aliases is flagged only if it names an integer and a float itself. The
+  column of bytes is as wide as in the full map.
+- A mistake in the input is reported before a `--routine` that names no routine. All such names are
+  given, as they were typed, in sorted order.
 - Routines need different names, across all files. An unnamed BLOCK DATA is called BLOCKDATA.
 - Outside a routine, any understood statement but a header or an INCLUDE starts MAIN, even END or
   ENTRY. A routine may begin or end in an included file, but can't go on into the next FILE.
