@@ -1,0 +1,30 @@
+// Which routines the map is narrowed to.
+import ./listing { Routine }
+
+// It keeps the routines that aren't chosen, so `Choice {}` has them all.
+pub data Choice { left_out: Set<Size> = Set() }
+
+// The names are sorted, and none is repeated.
+pub data UnknownRoutines { names: List<Text> }
+
+// Case is ignored. With no names, every routine is chosen.
+pub fn Choice.of(routines: [Routine], names: [Text]) -> Choice fails UnknownRoutines {
+  if names.is_empty() { return Choice {} }
+  known = Set.of(routines.map(routine => routine.name))
+  var unknown = names.filter(name => not known.has(name.upper_ascii()))
+  if not unknown.is_empty() {
+    unknown.sort()
+    unknown.dedup()
+    fail UnknownRoutines { names: unknown }
+  }
+
+  wanted = Set.of(names.map(name => name.upper_ascii()))
+  var left_out = Set<Size>()
+  for number, routine in routines {
+    if not wanted.has(routine.name) { left_out.add(number) }
+  }
+
+  Choice { left_out }
+}
+
+pub fn Choice.has(self, routine: Size) -> Bool { not @left_out.has(routine) }
