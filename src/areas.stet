@@ -1,5 +1,6 @@
 // Gathers the solved variables into areas: one for each block, and one for each group of local
 // variables that overlays join.
+import ./choice { Choice }
 import ./listing { Listing }
 import ./resolution { Resolution }
 import ./shape { Shape }
@@ -109,6 +110,19 @@ pub fn Area.new(listing: Listing, resolved: Resolution, group: Group) -> Area {
     spans: Spans(spans),
     is_disputed: group.is_disputed,
   }
+}
+
+// Returns the area with only the chosen routines' variables, if any. It keeps its whole size.
+pub fn Area.narrowed(
+  self,
+  listing: Listing,
+  resolved: Resolution,
+  group: Group,
+  choice: Choice,
+) -> Area {
+  variables = group.variables.filter(number => choice.has(listing.variables[number].routine))
+  (views, spans) = views_of(listing, resolved, Group { ..group, variables })
+  Area { ..self, views, spans: Spans(spans) }
 }
 
 fn views_of(listing: Listing, resolved: Resolution, group: Group) -> (List<View>, List<Span>) {

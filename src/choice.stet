@@ -27,4 +27,6 @@ pub fn Choice.of(routines: [Routine], names: [Text]) -> Choice fails UnknownRout
   Choice { left_out }
 }
 
+pub fn Choice.has_all(self) -> Bool { @left_out.is_empty() }
+
 pub fn Choice.has(self, routine: Size) -> Bool { not @left_out.has(routine) }

@@ -4,6 +4,7 @@
 import cli
 import io
 import system
+import ./choice { Choice }
 import ./includes { Identity }
 import ./listing { Listing }
 import ./reader { Reader }
@@ -52,7 +53,7 @@ fn main() -> u8 {
   }
 
   resolved = resolution.resolve(declared)
-  io.with_stdout(add => report.write(declared, resolved, add)) catch e {
+  io.with_stdout(add => report.write(declared, resolved, Choice {}, add)) catch e {
     return io.report(3, "overlay: the output is incomplete: {e}")
   }
 

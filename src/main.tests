@@ -630,6 +630,6 @@ test "damaged input never causes a panic or a hang" (
     }
 
     declared = reader.finish()
-    report.write(declared, resolution.resolve(declared), _ => {})
+    report.write(declared, resolution.resolve(declared), Choice {}, _ => {})
   })
 }

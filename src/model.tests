@@ -1,5 +1,7 @@
 // Compares the printed report with a slow model that works a byte at a time. The model calls none
 // of the program's code, and has no union-find.
+import random
+import ./choice { Choice }
 import ./programs { Declared, Named, Pinned, Program, alignment_of, bracketed }
 import ./report
 import ./resolution
@@ -43,13 +45,21 @@ type Storage = block(Text) | local(Size)
 // A variable's bytes. They may start below 0 in local storage.
 data Placed { storage: Storage, start: Int, end: Int }
 
-// There's a place for each variable, and a verdict for each overlay.
-type Model { program: Program, is_padded: Bool, places: List<Placed>, is_accepted: List<Bool> = [] }
+// There's a place for each variable, and a verdict for each overlay. If no routine is chosen, all
+// are shown.
+type Model {
+  program: Program,
+  is_padded: Bool,
+  chosen: List<Int>,
+  places: List<Placed>,
+  is_accepted: List<Bool> = [],
+}
 
-fn Model.new(program: Program, is_padded: Bool) -> Model {
+fn Model.new(program: Program, is_padded: Bool, chosen: [Int] = []) -> Model {
   var model = Model {
     program,
     is_padded,
+    chosen,
     places: List.filled_by(program.variables.size, number => {
       Placed { storage: :local(number), start: 0, end: size_of(program.variables[number]) }
     }),
@@ -111,11 +121,15 @@ fn Model.refused(self) -> List<Size> {
 // A row of the variables, whose bytes are counted from the area's first.
 data Row { variable: Declared, start: Int, end: Int, routines: List<Text> }
 
-fn Model.rows(self, storage: Storage) -> List<Row> {
+fn Model.shows(self, number: Size) -> Bool {
+  @chosen.is_empty() or @chosen.has(@program.variables[number].routine)
+}
+
+fn Model.rows(self, storage: Storage, is_listed: fn(Size) -> Bool) -> List<Row> {
   inside = @program.mentioned.filter(number => @places[number].storage == storage)
   origin = inside.map(number => @places[number].start).min() else panic("an area has a variable")
   var rows = List<Row>()
-  for number in inside {
+  for number in inside.filter(is_listed) {
     variable = @program.variables[number]
     (start, end) = (@places[number].start - origin, @places[number].end - origin)
     at = rows.find_where(row => {
@@ -144,10 +158,17 @@ fn Row.part(self, bytes: [Int]) -> Text {
   "{@routines[0]}.{pieces.join("..")}"
 }
 
+fn is_mixed(rows: [Row], byte: Int) -> Bool {
+  here = rows.filter(row => row.start <= byte < row.end)
+  here.any(row => row.variable.sort.is_integer) and here.any(row => row.variable.sort.is_float)
+}
+
+// The counts are those of the full map.
 data Section { lines: List<Text>, flagged: Int = 0, divisions: Int = 0 }
 
 fn Model.section(self, storage: Storage) -> Section {
-  rows = @rows(storage)
+  rows = @rows(storage, _ => true)
+  shown = @rows(storage, number => @shows(number))
   size = rows.map(row => row.end).max() else panic("an area has a variable")
   title = match storage {
     :block(name) => "COMMON /{name}/"
@@ -155,7 +176,7 @@ fn Model.section(self, storage: Storage) -> Section {
   }
 
   var section = Section { lines: ["{title}, {counted(size, "byte")}", "Variables"] }
-  for row in rows {
+  for row in shown {
     section.lines.push(
       "{row.start}-{row.end - 1} {declaration(row.variable)} in {row.routines.join(", ")}"
     )
@@ -163,16 +184,15 @@ fn Model.section(self, storage: Storage) -> Section {
 
   bytes = List.filled_by(size, byte => Int(byte))
   for run in bytes.chunks_by(byte => rows.map(row => row.start <= byte < row.end)) {
-    here = rows.filter(row => row.start <= run[0] < row.end)
+    if is_mixed(rows, run[0]) { section.flagged += 1 }
+  }
+
+  for run in bytes.chunks_by(byte => shown.map(row => row.start <= byte < row.end)) {
+    here = shown.filter(row => row.start <= run[0] < row.end)
     if here.size < 2 { continue }
     section.lines.push_unique("Aliases")
     var line = "{run[0]}-{run[run.size - 1]} {here.map(row => row.part(run)).join(" = ")}"
-    if here.any(row => row.variable.sort.is_integer)
-        and here.any(row => row.variable.sort.is_float) {
-      line.add(" ** INTEGER OVER FLOAT")
-      section.flagged += 1
-    }
-
+    if is_mixed(shown, run[0]) { line.add(" ** INTEGER OVER FLOAT") }
     section.lines.push(line)
   }
 
@@ -202,6 +222,14 @@ fn Model.section(self, storage: Storage) -> Section {
   section
 }
 
+// Whether a chosen routine declares the block, or has the local storage.
+fn Model.has_map(self, storage: Storage) -> Bool {
+  match storage {
+    :block(name) => @program.members.any(member => member.block == name and @shows(member.variable))
+    :local(number) => @shows(number)
+  }
+}
+
 // Returns the lines of each area's map and of the summary, in sorted order.
 fn Model.maps(self) -> List<List<Text>> {
   storages = Set.of(@places.map(place => place.storage)).filter(storage => {
@@ -216,7 +244,12 @@ fn Model.maps(self) -> List<List<Text>> {
     counted(sections.sum(section => section.flagged), "integer/float overlap"),
     counted(sections.sum(section => section.divisions), "safe division"),
   ]
-  (sections.map(section => section.lines) + [[summary.join(", ")]]).sorted()
+  var maps: List<List<Text>> = [[summary.join(", ")]]
+  for at, storage in storages {
+    if @has_map(storage) { maps.push(sections[at].lines) }
+  }
+
+  maps.sorted()
 }
 
 // What a chain's line may say: that its statement starts `to` `distance` bytes after `from`. An
@@ -305,10 +338,11 @@ fn Model.check_contradiction(self, refused: Size, lines: [Text]) {
   expect Set.of(lines).size == lines.size
 }
 
-fn report_for(program: Program, is_padded: Bool) -> Text {
+fn report_for(program: Program, is_padded: Bool, chosen: [Int] = []) -> Text {
   found = samples.read(program.lines.join(";"), if is_padded { :padded } else { :packed })
+  choice = Choice.of(found.routines, chosen.map(routine => "r{routine}"))
   var text = ""
-  report.write(found, resolution.resolve(found), bytes => text.add(bytes.utf8_lossy()))
+  report.write(found, resolution.resolve(found), choice, bytes => text.add(bytes.utf8_lossy()))
   text
 }
 
@@ -334,6 +368,31 @@ fn compare(seed: u64, is_padded: Bool) -> Text {
 
 test "the report agrees with the model" (seed: u64) {
   _ = compare(seed, is_padded: each(false, true))
+}
+
+fn routine_count(program: Program) -> Size { program.lines.count(line => line == "end") }
+
+// Chooses from one to three routines, in any order and perhaps twice. Returns the report.
+fn compare_narrowed(seed: u64, is_padded: Bool) -> Text {
+  program = programs.generate(seed)
+  var rng = random.new(~seed)
+  chosen = List.filled_by(1 + rng.below(3), _ => Int(rng.below(routine_count(program))))
+  text = report_for(program, is_padded, chosen)
+  Model(program, is_padded, chosen).check_report(text)
+  text
+}
+
+test "a narrowed report agrees with the model" (seed: u64) {
+  _ = compare_narrowed(seed, is_padded: each(false, true))
+}
+
+test "choosing every routine gives the report that choosing none does" (
+  seed: u64,
+  is_padded: Bool,
+) {
+  program = programs.generate(seed)
+  everyone = List.filled_by(routine_count(program), routine => Int(routine)).reversed()
+  expect report_for(program, is_padded, everyone) == report_for(program, is_padded)
 }
 
 test "a map with no warning is right for a compiler that pads" (seed: u64) {

@@ -1,7 +1,9 @@
-// Writes the whole report: the contradictions, a map of each area, and a summary.
+// Writes the whole report: the contradictions, a map of each area that a chosen routine has
+// variables in, and a summary.
 part proofs/report
 
 import ./areas { Area, is_area_of, is_disputed, is_real, is_shared, root_of, shows, start_of }
+import ./choice { Choice }
 import ./contradictions
 import ./listing { Listing, Variable, counted, is_aligned, with_list }
 import ./resolution { Resolution, are_pins_for }
@@ -9,7 +11,7 @@ import ./spans { Span }
 import ./sweep { Sweep }
 
 // Passes on a line at a time, since the aliases can be far longer than the input.
-pub fn write<E>(listing: Listing, resolved: Resolution, add: fn([u8]) fails E) {
+pub fn write<E>(listing: Listing, resolved: Resolution, choice: Choice, add: fn([u8]) fails E) {
   proved require are_pins_for(listing, resolved.pins, resolved.overlay_numbers)
   proved require resolved.solution.places.size == listing.blocks.size + listing.variables.size
 
@@ -107,15 +109,14 @@ pub fn write<E>(listing: Listing, resolved: Resolution, add: fn([u8]) fails E) {
       }
     }
 
-    add("{title(listing, area)}, {counted(area.size, "byte")}\n")
-    write_variables(listing, area, add)
-    flagged += write_aliases(listing, area, add)
-    if area.block is not none {
-      if first_misaligned(listing, area) is some(span) { write_warning(listing, area, span, add) }
-      divisions += write_divisions(area, add)
+    if choice.has_all() {
+      write_map(listing, area, area, add)
+    } else {
+      write_map(listing, area, area.narrowed(listing, resolved, group, choice), add)
     }
 
-    add("\n")
+    flagged += flagged_count(area)
+    if area.block is not none and not area.is_disputed { divisions += area.spans.divisions().size }
   }
 
   refused = resolved.refused_count()
@@ -127,6 +128,30 @@ pub fn write<E>(listing: Listing, resolved: Resolution, add: fn([u8]) fails E) {
     counted(divisions, "safe division"),
   ]
   add("{counts.join(", ")}\n")
+}
+
+// The rows come from `chosen`. All else is about the whole area, whoever has variables in it.
+fn write_map<E>(listing: Listing, whole: Area, chosen: Area, add: fn([u8]) fails E) {
+  if chosen.spans.items.is_empty() { return }
+  add("{title(listing, whole)}, {counted(whole.size, "byte")}\n")
+  write_variables(listing, chosen, add)
+  write_aliases(listing, chosen, add)
+  if whole.block is not none {
+    if first_misaligned(listing, whole) is some(span) { write_warning(listing, whole, span, add) }
+    write_divisions(whole, add)
+  }
+
+  add("\n")
+}
+
+// Returns how many rows the area's full map flags.
+fn flagged_count(area: Area) -> Int {
+  var stretch = Sweep(area.spans), count = 0
+  while stretch.advance() {
+    if stretch.has_integer_over_float() { count += 1 }
+  }
+
+  count
 }
 
 fn title(listing: Listing, area: Area) -> Text {
@@ -154,15 +179,14 @@ fn write_variables<E>(listing: Listing, area: Area, add: fn([u8]) fails E) {
   }
 }
 
-// Returns how many rows were flagged.
-fn write_aliases<E>(listing: Listing, area: Area, add: fn([u8]) fails E) -> Int {
+fn write_aliases<E>(listing: Listing, area: Area, add: fn([u8]) fails E) {
   claim if succeeds {
     every byte: Int {
       if has_two_spans(area, byte) { wrote_alias(area.root, byte) }
     }
   }
 
-  var stretch = Sweep(area.spans), has_heading = false, flagged = 0
+  var stretch = Sweep(area.spans), has_heading = false
   while stretch.advance() {
     invariant stretch.spans == area.spans
     invariant every byte: Int {
@@ -177,10 +201,7 @@ fn write_aliases<E>(listing: Listing, area: Area, add: fn([u8]) fails E) -> Int 
     }
 
     write_alias_row(listing, area, stretch, is_flagged, add)
-    if is_flagged { flagged += 1 }
   }
-
-  flagged
 }
 
 fn write_alias_row<E>(
@@ -238,8 +259,7 @@ fn write_warning<E>(listing: Listing, area: Area, span: Span, add: fn([u8]) fail
   )
 }
 
-// Returns how many divisions were proposed.
-fn write_divisions<E>(area: Area, add: fn([u8]) fails E) -> Int {
+fn write_divisions<E>(area: Area, add: fn([u8]) fails E) {
   claim if succeeds and not area.is_disputed {
     every byte: Int {
       if is_clear_start(area, byte) { wrote_division(area.root, byte) }
@@ -248,12 +268,9 @@ fn write_divisions<E>(area: Area, add: fn([u8]) fails E) -> Int {
 
   if area.is_disputed {
     add("  No division is proposed until its contradictions are mended\n")
-    return 0
+  } else {
+    write_division_row(area, area.spans.divisions(), add)
   }
-
-  bytes = area.spans.divisions()
-  write_division_row(area, bytes, add)
-  bytes.size
 }
 
 // The area is passed so that `write` can claim what the row is about.

@@ -1,10 +1,11 @@
 import ./reader { Reader }
 import ./samples { read }
 
-fn shown(lines: Str) -> Text {
+fn shown(lines: Str, routines: [Text] = []) -> Text {
   found = read(lines)
+  choice = Choice.of(found.routines, routines)
   var text = ""
-  write(found, resolution.resolve(found), bytes => text.add(bytes.utf8_lossy()))
+  write(found, resolution.resolve(found), choice, bytes => text.add(bytes.utf8_lossy()))
   text.trim()
 }
 
@@ -67,6 +68,49 @@ test "the warning goes by the order of the rows, and a contradiction doesn't hid
   )
 }
 
+test "a narrowed block has the size, the warning and the divisions that every routine gives it" {
+  lines = """
+    subroutine a; common /b/ x, y, z; end
+    subroutine b; real*8 d; common /b/ w, d, rest(50); end
+    """
+  expect shown(lines, ["a"]) == """
+    COMMON /B/, 212 bytes
+      Variables
+          0-3    REAL*4 X in A
+          4-7    REAL*4 Y in A
+          8-11   REAL*4 Z in A
+      Warning: B.D at byte 4 isn't aligned, so a compiler that pads may change this map
+      Can be divided before bytes 4, 12
+
+    1 block, 0 accepted overlays, 0 contradictions, 0 integer/float overlaps, 2 safe divisions
+    """
+}
+
+test "a contradiction in a routine that isn't chosen still stops a block from being divided" {
+  lines = "subroutine a; common x, y; end; subroutine b; common p, q; equivalence (p, q); end"
+  expect shown(lines, ["a"]).contains("REAL*4 Y in A\n  No division is proposed")
+}
+
+test "blocks keep the input's order, but rows and aliases go by the chosen routines alone" {
+  lines = """
+    subroutine a; common /b/ y /c/ z; end
+    subroutine b; common /c/ z /b/ x; end
+    subroutine c; common /b/ y; end
+    subroutine d; common /b/ y; end
+    """
+  expect shown(lines, ["d", "c", "b"]).starts_with("""
+    COMMON /B/, 4 bytes
+      Variables
+        0-3  REAL*4 X in B
+        0-3  REAL*4 Y in C, D
+      Aliases
+        0-3  B.X = C.Y
+      Can't be divided
+
+    COMMON /C/, 4 bytes
+    """)
+}
+
 // A block written after ODEPACK's solver and its save routine. DSRCOM copies 218 reals and 37
 // integers, so the answer is known from outside this program.
 test "ODEPACK's /DLS001/ divides only between its reals and its integers" {
@@ -102,7 +146,7 @@ test "ODEPACK's /DLS001/ divides only between its reals and its integers" {
   var reader = Reader(), text = ""
   reader.add_file("f", source, :fixed)
   found = reader.finish()
-  write(found, resolution.resolve(found), bytes => text.add(bytes.utf8_lossy()))
+  write(found, resolution.resolve(found), Choice {}, bytes => text.add(bytes.utf8_lossy()))
   expect text.starts_with("COMMON /DLS001/, {218 * 8 + 37 * 4} bytes\n")
   expect text.contains("DSRCOM.RLS(16)..RLS(171) = DSTODE.ELCO(1,1)..ELCO(13,12)\n")
   expect text.contains("DSRCOM.ILS(37) = DSTODE.NQU\n  Can be divided before byte {218 * 8}\n")

@@ -1,6 +1,7 @@
 // Changes how a generated program is written. What's only spelling mustn't change its map, and what
 // isn't understood has to stop the run.
 import random { Rng }
+import ./choice { Choice }
 import ./programs
 import ./reader { Reader }
 import ./report
@@ -13,7 +14,7 @@ fn maps_for(files: [Text], form: Form) -> List<Text> {
   var reader = Reader(), text = ""
   for file in files { reader.add_file("f", file, form) }
   found = reader.finish()
-  report.write(found, resolution.resolve(found), bytes => text.add(bytes.utf8_lossy()))
+  report.write(found, resolution.resolve(found), Choice {}, bytes => text.add(bytes.utf8_lossy()))
   text.split_text("\n\n").filter(part => not part.starts_with("f:")).map(part => "{part}")
 }
 

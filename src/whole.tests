@@ -2,6 +2,7 @@
 // compares the report with the one for its declarations alone. model.tests checks that one.
 import random { Rng }
 import system { FakeDisk }
+import ./choice { Choice }
 import ./programs
 import ./reader { Reader }
 import ./report
@@ -65,7 +66,7 @@ fn report_for(file: Str, text: Str, form: Form, spacing: Spacing) -> Text {
   var reader = Reader(spacing, ["lib", "old/"]), shown = ""
   reader.add_file(file, text, form) catch e { return reader.message_for(e) }
   found = reader.finish()
-  report.write(found, resolution.resolve(found), bytes => shown.add(bytes.utf8_lossy()))
+  report.write(found, resolution.resolve(found), Choice {}, bytes => shown.add(bytes.utf8_lossy()))
   shown
 }
 
