@@ -163,8 +163,11 @@ fn is_mixed(rows: [Row], byte: Int) -> Bool {
   here.any(row => row.variable.sort.is_integer) and here.any(row => row.variable.sort.is_float)
 }
 
-// The counts are those of the full map.
-data Section { lines: List<Text>, flagged: Int = 0, divisions: Int = 0 }
+// The counts are those of the full map. `left_out` lists the flagged bytes that `lines` doesn't
+// flag.
+data Section { lines: List<Text>, left_out: Text? = none, flagged: Int = 0, divisions: Int = 0 }
+
+const left_out_heading = "Flagged in the full map, but not above"
 
 fn Model.section(self, storage: Storage) -> Section {
   rows = @rows(storage, _ => true)
@@ -194,6 +197,15 @@ fn Model.section(self, storage: Storage) -> Section {
     var line = "{run[0]}-{run[run.size - 1]} {here.map(row => row.part(run)).join(" = ")}"
     if is_mixed(shown, run[0]) { line.add(" ** INTEGER OVER FLOAT") }
     section.lines.push(line)
+  }
+
+  hidden = bytes.filter(byte => is_mixed(rows, byte) and not is_mixed(shown, byte))
+  if not hidden.is_empty() {
+    ranges = bytes
+      .chunks_by(byte => hidden.has(byte))
+      .filter(run => hidden.has(run[0]))
+      .map(run => "{run[0]}-{run[run.size - 1]}")
+    section.left_out = "{title}, bytes {ranges.join(", ")} ** INTEGER OVER FLOAT"
   }
 
   if storage is :local(_) { return section }
@@ -230,7 +242,8 @@ fn Model.has_map(self, storage: Storage) -> Bool {
   }
 }
 
-// Returns the lines of each area's map and of the summary, in sorted order.
+// Returns the lines of each area's map, of the flags that those leave out and of the summary, in
+// sorted order.
 fn Model.maps(self) -> List<List<Text>> {
   storages = Set.of(@places.map(place => place.storage)).filter(storage => {
     storage is :block(_) or @places.count(place => place.storage == storage) > 1
@@ -249,6 +262,8 @@ fn Model.maps(self) -> List<List<Text>> {
     if @has_map(storage) { maps.push(sections[at].lines) }
   }
 
+  left_out = sections.filter_map(section => section.left_out)
+  if not left_out.is_empty() { maps.push([left_out_heading] + left_out.sorted()) }
   maps.sorted()
 }
 
@@ -352,7 +367,11 @@ fn sections_of(text: Str) -> List<List<Text>> {
 }
 
 fn Model.check_report(self, text: Str) {
-  sections = sections_of(text)
+  var sections = sections_of(text)
+  for edit lines in sections {
+    if lines[0] == left_out_heading { lines[1..].sort() }  // The model's areas have no order.
+  }
+
   refused = @refused()
   for at, number in refused { @check_contradiction(number, sections[at]) }
   expect sections[refused.size..].sorted() == @maps()
@@ -384,6 +403,16 @@ fn compare_narrowed(seed: u64, is_padded: Bool) -> Text {
 
 test "a narrowed report agrees with the model" (seed: u64) {
   _ = compare_narrowed(seed, is_padded: each(false, true))
+}
+
+test "the model's narrowed reports reach every kind of finding" {
+  reports = List.filled_by(300, seed => compare_narrowed(u64(seed), is_padded: seed % 2 == 0))
+  for finding in [
+    "itself", "Aliases", "Can be", "No division", "Warning", " in R1, R2", "above\n  COMMON",
+    "\n  Local storage",
+  ] {
+    expect reports.count(text => text.contains(finding)) >= 5
+  }
 }
 
 test "choosing every routine gives the report that choosing none does" (

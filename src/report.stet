@@ -1,14 +1,18 @@
 // Writes the whole report: the contradictions, a map of each area that a chosen routine has
-// variables in, and a summary.
+// variables in, any flags that those maps leave out, and a summary.
 part proofs/report
 
 import ./areas { Area, is_area_of, is_disputed, is_real, is_shared, root_of, shows, start_of }
 import ./choice { Choice }
 import ./contradictions
 import ./listing { Listing, Variable, counted, is_aligned, with_list }
+import ./overlaps { Overlaps, Run }
 import ./resolution { Resolution, are_pins_for }
 import ./spans { Span }
 import ./sweep { Sweep }
+
+// Bytes of an area that the full map flags, and the narrowed one doesn't.
+data LeftOut { title: Text, runs: List<Run> }
 
 // Passes on a line at a time, since the aliases can be far longer than the input.
 pub fn write<E>(listing: Listing, resolved: Resolution, choice: Choice, add: fn([u8]) fails E) {
@@ -68,7 +72,7 @@ pub fn write<E>(listing: Listing, resolved: Resolution, choice: Choice, add: fn(
 
   contradictions.write(listing, resolved, add)
 
-  var flagged = 0, divisions = 0
+  var flagged = 0, divisions = 0, left_out = List<LeftOut>()
   groups = areas.groups(listing, resolved)
   for at, group in groups {
     invariant every done in 0..at {
@@ -115,10 +119,16 @@ pub fn write<E>(listing: Listing, resolved: Resolution, choice: Choice, add: fn(
       write_map(listing, area, area.narrowed(listing, resolved, group, choice), add)
     }
 
-    flagged += flagged_count(area)
+    found = Overlaps(area, choice)
+    flagged += found.row_count
+    if not found.left_out.is_empty() {
+      left_out.push(LeftOut { title: title(listing, area), runs: found.left_out })
+    }
+
     if area.block is not none and not area.is_disputed { divisions += area.spans.divisions().size }
   }
 
+  write_left_out(left_out, add)
   refused = resolved.refused_count()
   counts = [
     counted(listing.blocks.size, "block"),
@@ -144,14 +154,16 @@ fn write_map<E>(listing: Listing, whole: Area, chosen: Area, add: fn([u8]) fails
   add("\n")
 }
 
-// Returns how many rows the area's full map flags.
-fn flagged_count(area: Area) -> Int {
-  var stretch = Sweep(area.spans), count = 0
-  while stretch.advance() {
-    if stretch.has_integer_over_float() { count += 1 }
+// An integer over a float is always flagged, so narrowing the map mustn't hide one.
+fn write_left_out<E>(left_out: [LeftOut], add: fn([u8]) fails E) {
+  if left_out.is_empty() { return }
+  add("Flagged in the full map, but not above\n")
+  for area in left_out {
+    ranges = area.runs.map(run => "{run.start}-{run.end - 1}")
+    add("  {area.title}, bytes {ranges.join(", ")}  ** INTEGER OVER FLOAT\n")
   }
 
-  count
+  add("\n")
 }
 
 fn title(listing: Listing, area: Area) -> Text {

@@ -111,6 +111,41 @@ test "blocks keep the input's order, but rows and aliases go by the chosen routi
     """)
 }
 
+test "narrowing hides no integer over a float, even in storage that isn't shown" {
+  lines = """
+    subroutine a; common /b/ x(5); equivalence (x(3), k); end
+    subroutine b; common /b/ i, j, m, y, n /c/ p; equivalence (t, l); end
+    subroutine c; common /c/ i /d/ z; end
+    """
+  expect shown(lines, ["a"]) == """
+    COMMON /B/, 20 bytes
+      Variables
+         0-19  REAL*4 X(5) in A
+         8-11  INTEGER*4 K in A
+      Aliases
+         8-11  A.X(3) = A.K  ** INTEGER OVER FLOAT
+      Can't be divided
+
+    Flagged in the full map, but not above
+      COMMON /B/, bytes 0-7, 16-19  ** INTEGER OVER FLOAT
+      COMMON /C/, bytes 0-3  ** INTEGER OVER FLOAT
+      Local storage in B, bytes 0-3  ** INTEGER OVER FLOAT
+
+    3 blocks, 2 accepted overlays, 0 contradictions, 6 integer/float overlaps, 0 safe divisions
+    """
+}
+
+test "a flag that the chosen routines' rows have isn't repeated" {
+  lines = """
+    subroutine a; common x(2); end; subroutine b; common x(2); end
+    subroutine c; common n(2); end; subroutine d; common i, j; end
+    """
+  expect shown(lines, ["b", "c"]).ends_with(
+    "0-7  B.X(1)..X(2) = C.N(1)..N(2)  ** INTEGER OVER FLOAT\n  Can't be divided\n\n"
+      + "1 block, 0 accepted overlays, 0 contradictions, 2 integer/float overlaps, 0 safe divisions"
+  )
+}
+
 // A block written after ODEPACK's solver and its save routine. DSRCOM copies 218 reals and 37
 // integers, so the answer is known from outside this program.
 test "ODEPACK's /DLS001/ divides only between its reals and its integers" {
