@@ -1,4 +1,4 @@
-// overlay [--fixed-form] [--align] [--include DIR]... [FILE...]
+// overlay [--fixed-form] [--align] [--include DIR]... [--routine NAME]... [FILE...]
 //
 // Reads source files, and prints the report. README.md describes both.
 import cli
@@ -19,9 +19,12 @@ data Options {
   fixed_form: Bool,     // read punched-card layout: comments in column 1, continuations in column 6
   align: Bool,          // pad each block so that its members are aligned, as many compilers do
   include: List<Text>,  // look for included files in DIR too, after the including file's folder
+  routine: List<Text>,  // narrow the map to the routine NAME, and any others that are chosen
 }
 
-Options is cli.Cli { files as "FILE", include as "--include DIR" }
+Options is cli.Cli {
+  files as "FILE", include as "--include DIR", routine as "--routine NAME"
+}
 
 data BadInput { message: Text }
 
@@ -46,14 +49,24 @@ fn read_listing(options: Options) -> Listing fails BadInput {
   reader.finish()
 }
 
+fn read_choice(options: Options, declared: Listing) -> Choice fails BadInput {
+  Choice.of(declared.routines, options.routine) catch e {
+    names = e.names.map(name => "\"{name}\"")
+    fail BadInput { message: "there's no routine called {names.join(" or ")}" }
+  }
+}
+
+fn refuse(input: BadInput) -> u8 {
+  io.report(2, "overlay: {system.unquoted_line(input.message)}")
+}
+
 fn main() -> u8 {
   options = cli.read<Options>("overlay") catch e { return cli.report(e) }
-  declared = read_listing(options) catch e {
-    return io.report(2, "overlay: {system.unquoted_line(e.message)}")
-  }
+  declared = read_listing(options) catch e { return refuse(e) }
+  chosen = read_choice(options, declared) catch e { return refuse(e) }
 
   resolved = resolution.resolve(declared)
-  io.with_stdout(add => report.write(declared, resolved, Choice {}, add)) catch e {
+  io.with_stdout(add => report.write(declared, resolved, chosen, add)) catch e {
     return io.report(3, "overlay: the output is incomplete: {e}")
   }
 

@@ -596,6 +596,197 @@ test "a routine with no END is blamed on the file that starts it" with scenarios
   with_files(files, () => expect_refusal("s.f t.f", "b:2: S has no END"))
 }
 
+const four_routines = """
+  SUBROUTINE ABSORB
+  REAL*8 CL, V
+  COMMON /PK/ CL, V, NSTEP
+  COMMON /IO/ LUN, LOG
+  END
+  SUBROUTINE ELIM
+  REAL*8 CL, V
+  COMMON /PK/ CL, V, NSTEP
+  END
+  SUBROUTINE FIT
+  REAL*8 P1, P2
+  COMMON /PK/ P1, P2, N
+  END
+  SUBROUTINE HALVE(X)
+  ENTRY RESET(X)
+  X = X/2
+  END
+  """
+
+test "--routine shows only that routine's blocks and variables" with scenarios {
+  map = """
+    COMMON /PK/, 20 bytes
+      Variables
+         0-7   REAL*8 CL in ELIM
+         8-15  REAL*8 V in ELIM
+        16-19  INTEGER*4 NSTEP in ELIM
+      Can be divided before bytes 8, 16
+
+    2 blocks, 0 accepted overlays, 0 contradictions, 0 integer/float overlaps, 3 safe divisions
+    """
+  with_files([("sim.f", four_routines)], () => {
+    expect run_command("--routine elim sim.f") == CommandResult { stdout: "{map}\n" }
+  })
+}
+
+test "--routine may be repeated, to compare routines" with scenarios {
+  map = """
+    COMMON /PK/, 20 bytes
+      Variables
+         0-7   REAL*8 CL in ELIM
+         0-7   REAL*8 P1 in FIT
+         8-15  REAL*8 V in ELIM
+         8-15  REAL*8 P2 in FIT
+        16-19  INTEGER*4 NSTEP in ELIM
+        16-19  INTEGER*4 N in FIT
+      Aliases
+         0-7   ELIM.CL = FIT.P1
+         8-15  ELIM.V = FIT.P2
+        16-19  ELIM.NSTEP = FIT.N
+      Can be divided before bytes 8, 16
+
+    2 blocks, 0 accepted overlays, 0 contradictions, 0 integer/float overlaps, 3 safe divisions
+    """
+  with_files([("sim.f", four_routines)], () => {
+    expect run_command("--routine FIT --routine ELIM --routine fit sim.f")
+      == CommandResult { stdout: "{map}\n" }
+  })
+}
+
+test "a chosen routine may have no map" with scenarios {
+  map = """
+    2 blocks, 0 accepted overlays, 0 contradictions, 0 integer/float overlaps, 3 safe divisions
+    """
+  with_files([("sim.f", four_routines)], () => {
+    expect run_command("--routine HALVE sim.f") == CommandResult { stdout: "{map}\n" }
+  })
+}
+
+test "a name that no routine has stops the run" with scenarios {
+  with_files([("sim.f", four_routines)], () => {
+    expect_refusal("--routine ELIM --routine RESET sim.f", `there's no routine called "RESET"`)
+    expect_refusal("--routine pk --routine cl sim.f", `there's no routine called "cl" or "pk"`)
+  })
+}
+
+test "a mistake in a routine that isn't chosen still stops the run" with scenarios {
+  name = each("elim", "reset")
+  with_files([("sim.f", four_routines), ("b.f", "subroutine b\n")], () => {
+    expect_refusal("--routine {name} sim.f b.f", "b.f:1: B has no END")
+  })
+}
+
+test "a row of aliases isn't broken by a routine that isn't chosen" with scenarios {
+  input = """
+    SUBROUTINE FIT
+    COMMON /C/ A, B(5)
+    END
+    SUBROUTINE ABSORB
+    COMMON /C/ CONC(4)
+    END
+    SUBROUTINE ELIM
+    COMMON /C/ T(4)
+    END
+    """
+  map = """
+    COMMON /C/, 24 bytes
+      Variables
+         0-15  REAL*4 CONC(4) in ABSORB
+         0-15  REAL*4 T(4) in ELIM
+      Aliases
+         0-15  ABSORB.CONC(1)..CONC(4) = ELIM.T(1)..T(4)
+      Can't be divided
+
+    1 block, 0 accepted overlays, 0 contradictions, 0 integer/float overlaps, 0 safe divisions
+    """
+  expect_map("--routine ABSORB --routine ELIM", input, map)
+}
+
+test "only the chosen routines' local storage is shown" with scenarios {
+  input = """
+    EQUIVALENCE (X, I)
+    CALL STEP
+    END
+    SUBROUTINE STEP
+    EQUIVALENCE (A, B)
+    END
+    """
+  map = """
+    Local storage in MAIN, 4 bytes
+      Variables
+        0-3  REAL*4 X in MAIN
+        0-3  INTEGER*4 I in MAIN
+      Aliases
+        0-3  MAIN.X = MAIN.I  ** INTEGER OVER FLOAT
+
+    0 blocks, 2 accepted overlays, 0 contradictions, 1 integer/float overlap, 0 safe divisions
+    """
+  expect_map("--routine main", input, map)
+}
+
+test "the contradictions and the exit code are those of the whole input" with scenarios {
+  input = """
+    SUBROUTINE DOSE
+    COMMON /PLAN/ A, B
+    EQUIVALENCE (A, B)
+    END
+    SUBROUTINE ELIM
+    COMMON /PK/ CL, V
+    END
+    """
+  map = """
+    stdin:3: contradiction in DOSE: B would start 4 bytes before itself
+      line 2: COMMON /PLAN/ starts B at byte 4
+      line 2: COMMON /PLAN/ starts A at byte 0
+      line 3: EQUIVALENCE (A, B) starts B at the same byte as A  (refused)
+
+    COMMON /PK/, 8 bytes
+      Variables
+        0-3  REAL*4 CL in ELIM
+        4-7  REAL*4 V in ELIM
+      Can be divided before byte 4
+
+    2 blocks, 0 accepted overlays, 1 contradiction, 0 integer/float overlaps, 1 safe division
+    """
+  expect_map("--routine ELIM", input, map, exit_code: 1)
+}
+
+test "--routine works with the other options" with scenarios {
+  simulation = """
+          SUBROUTINE ABSORB
+          INCLUDE 'pk.inc'
+          END
+          SUBROUTINE ELIM
+          INCLUDE 'pk.inc'
+          END
+          BLOCK DATA
+          INCLUDE 'pk.inc'
+          DATA N /0/
+          END
+    """
+  shared = """
+          REAL*8 CL
+          COMMON /PK/ N, CL
+    """
+  map = """
+    COMMON /PK/, 16 bytes
+      Variables
+         0-3   INTEGER*4 N in ELIM, BLOCKDATA
+         8-15  REAL*8 CL in ELIM, BLOCKDATA
+      Can be divided before byte 8
+
+    1 block, 0 accepted overlays, 0 contradictions, 0 integer/float overlaps, 1 safe division
+    """
+  with_files([("sim.f", simulation), ("lib/pk.inc", shared)], () => {
+    expect run_command(
+      "--fixed-form --align --include lib --routine BLOCKDATA --routine ELIM sim.f"
+    ) == CommandResult { stdout: "{map}\n" }
+  })
+}
+
 const every_statement = """
         real*8 function f(v, *) ! note
         implicit integer*2 (a-c, z), real (d)
