@@ -113,19 +113,19 @@ pub fn write<E>(listing: Listing, resolved: Resolution, choice: Choice, add: fn(
       }
     }
 
+    if area.block is not none and not area.is_disputed { divisions += area.spans.divisions().size }
     if choice.has_all() {
-      write_map(listing, area, area, add)
-    } else {
-      write_map(listing, area, area.narrowed(listing, resolved, group, choice), add)
+      flagged += write_map(listing, area, area, add)
+      continue
     }
 
+    // The summary counts the full map's flagged rows, and not these.
+    _ = write_map(listing, area, area.narrowed(listing, resolved, group, choice), add)
     found = Overlaps(area, choice)
     flagged += found.row_count
     if not found.left_out.is_empty() {
       left_out.push(LeftOut { title: title(listing, area), runs: found.left_out })
     }
-
-    if area.block is not none and not area.is_disputed { divisions += area.spans.divisions().size }
   }
 
   write_left_out(left_out, add)
@@ -141,17 +141,19 @@ pub fn write<E>(listing: Listing, resolved: Resolution, choice: Choice, add: fn(
 }
 
 // The rows come from `chosen`. All else is about the whole area, whoever has variables in it.
-fn write_map<E>(listing: Listing, whole: Area, chosen: Area, add: fn([u8]) fails E) {
-  if chosen.spans.items.is_empty() { return }
+// Returns how many rows were flagged.
+fn write_map<E>(listing: Listing, whole: Area, chosen: Area, add: fn([u8]) fails E) -> Int {
+  if chosen.spans.items.is_empty() { return 0 }
   add("{title(listing, whole)}, {counted(whole.size, "byte")}\n")
   write_variables(listing, chosen, add)
-  write_aliases(listing, chosen, add)
+  flagged = write_aliases(listing, chosen, add)
   if whole.block is not none {
     if first_misaligned(listing, whole) is some(span) { write_warning(listing, whole, span, add) }
     write_divisions(whole, add)
   }
 
   add("\n")
+  flagged
 }
 
 // An integer over a float is always flagged, so narrowing the map mustn't hide one.
@@ -191,14 +193,15 @@ fn write_variables<E>(listing: Listing, area: Area, add: fn([u8]) fails E) {
   }
 }
 
-fn write_aliases<E>(listing: Listing, area: Area, add: fn([u8]) fails E) {
+// Returns how many rows were flagged.
+fn write_aliases<E>(listing: Listing, area: Area, add: fn([u8]) fails E) -> Int {
   claim if succeeds {
     every byte: Int {
       if has_two_spans(area, byte) { wrote_alias(area.root, byte) }
     }
   }
 
-  var stretch = Sweep(area.spans), has_heading = false
+  var stretch = Sweep(area.spans), has_heading = false, flagged = 0
   while stretch.advance() {
     invariant stretch.spans == area.spans
     invariant every byte: Int {
@@ -213,7 +216,10 @@ fn write_aliases<E>(listing: Listing, area: Area, add: fn([u8]) fails E) {
     }
 
     write_alias_row(listing, area, stretch, is_flagged, add)
+    if is_flagged { flagged += 1 }
   }
+
+  flagged
 }
 
 fn write_alias_row<E>(
