@@ -101,7 +101,7 @@ pub fn Area.new(listing: Listing, resolved: Resolution, group: Group) -> Area {
   proved require is_group_of(listing, resolved, group)
   claim result.root == group.root and is_area_of(listing, resolved, result)
 
-  (views, spans) = views_of(listing, resolved, group)
+  (views, spans) = views_of(listing, resolved, group, Choice {})
   Area {
     root: group.root,
     block: if group.root < listing.blocks.size { group.root } else { none },
@@ -120,21 +120,31 @@ pub fn Area.narrowed(
   group: Group,
   choice: Choice,
 ) -> Area {
-  variables = group.variables.filter(number => choice.has(listing.variables[number].routine))
-  (views, spans) = views_of(listing, resolved, Group { ..group, variables })
+  proved require is_group_of(listing, resolved, group) and @root == group.root
+  claim result.root == @root and shows_chosen(listing, resolved, choice, result)
+
+  (views, spans) = views_of(listing, resolved, group, choice)
   Area { ..self, views, spans: Spans(spans) }
 }
 
-fn views_of(listing: Listing, resolved: Resolution, group: Group) -> (List<View>, List<Span>) {
+fn views_of(
+  listing: Listing,
+  resolved: Resolution,
+  group: Group,
+  choice: Choice,
+) -> (List<View>, List<Span>) {
   proved require every number in group.variables {
     root_of(listing, resolved, number) == group.root
   }
 
   claim every number in group.variables {
-    any span in result.1 { shows(listing, resolved, result.0, span, number) }
+    if is_chosen(listing, choice, number) {
+      any span in result.1 { shows(listing, resolved, result.0, span, number) }
+    }
   }
 
   claim every span in result.1 { is_real(listing, resolved, result.0, span, group.root) }
+  claim every view in result.0 { names_only_chosen(listing, choice, view) }
 
   var views = List<View>(), spans = List<Span>(), known = Map<(Text, Int, Shape), Size>()
   for at, number in group.variables {
@@ -149,12 +159,16 @@ fn views_of(listing: Listing, resolved: Resolution, group: Group) -> (List<View>
     }
 
     invariant every done in 0..at {
-      any span in spans { shows(listing, resolved, views, span, group.variables[done]) }
+      if is_chosen(listing, choice, group.variables[done]) {
+        any span in spans { shows(listing, resolved, views, span, group.variables[done]) }
+      }
     }
 
     invariant every span in spans { is_real(listing, resolved, views, span, group.root) }
+    invariant every view in views { names_only_chosen(listing, choice, view) }
 
     variable = listing.variables[number]
+    if not choice.has(variable.routine) { continue }
     start = resolved.place_of(listing, number).offset
     owner = known.get_or_insert((variable.name, start, variable.shape), views.size)
     if owner == views.size {
@@ -221,6 +235,31 @@ pub spec fn is_area_of(listing: Listing, resolved: Resolution, area: Area) -> Bo
       }
     })
     and every span in area.spans.items { is_real(listing, resolved, area.views, span, area.root) }
+}
+
+pub spec fn is_chosen(listing: Listing, choice: Choice, number: Int) -> Bool {
+  listing.variables.get(number) is some(variable) and choice.has(variable.routine)
+}
+
+pub spec fn names_only_chosen(listing: Listing, choice: Choice, view: View) -> Bool {
+  is_chosen(listing, choice, view.variable)
+    and every routine in view.routines { choice.has(routine) }
+}
+
+// Whether an area shows every variable of a chosen routine that has its root, and no other.
+pub spec fn shows_chosen(
+  listing: Listing,
+  resolved: Resolution,
+  choice: Choice,
+  area: Area,
+) -> Bool {
+  (every number in 0..listing.variables.size {
+    if root_of(listing, resolved, number) == area.root and is_chosen(listing, choice, number) {
+      any span in area.spans.items { shows(listing, resolved, area.views, span, number) }
+    }
+  })
+    and (every span in area.spans.items { is_real(listing, resolved, area.views, span, area.root) })
+    and every view in area.views { names_only_chosen(listing, choice, view) }
 }
 
 // Whether a span has a variable's solved place and full size, and its view has that variable's

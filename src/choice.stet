@@ -9,6 +9,19 @@ pub data UnknownRoutines { names: List<Text> }
 
 // Case is ignored. With no names, every routine is chosen.
 pub fn Choice.of(routines: [Routine], names: [Text]) -> Choice fails UnknownRoutines {
+  claim fails == any name in names {
+    every routine in routines { routine.name != name.upper_ascii() }
+  }
+
+  claim if succeeds {
+    every number: Size {
+      result.has(number)
+        == (names.is_empty()
+          or number >= routines.size
+          or any name in names { name.upper_ascii() == routines[number].name })
+    }
+  }
+
   if names.is_empty() { return Choice {} }
   known = Set.of(routines.map(routine => routine.name))
   var unknown = names.filter(name => not known.has(name.upper_ascii()))

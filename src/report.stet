@@ -2,7 +2,10 @@
 // variables in, any flags that those maps leave out, and a summary.
 part proofs/report
 
-import ./areas { Area, is_area_of, is_disputed, is_real, is_shared, root_of, shows, start_of }
+import ./areas {
+  Area, is_area_of, is_chosen, is_disputed, is_real, is_shared, names_only_chosen, root_of, shows,
+  shows_chosen, start_of,
+}
 import ./choice { Choice }
 import ./contradictions
 import ./listing { Listing, Variable, counted, is_aligned, with_list }
@@ -19,6 +22,21 @@ pub fn write<E>(listing: Listing, resolved: Resolution, choice: Choice, add: fn(
   proved require are_pins_for(listing, resolved.pins, resolved.overlay_numbers)
   proved require resolved.solution.places.size == listing.blocks.size + listing.variables.size
 
+  // A map has every variable that the chosen routines have in its area, at its solved place and
+  // full size, and no other. It has at least one.
+  claim before write_variables(_, area, _) {
+    shows_chosen(listing, resolved, choice, area) and is_shown(listing, resolved, choice, area.root)
+  }
+
+  // Wherever a chosen routine has a variable in a block, or joined to another, there's a map.
+  claim if succeeds {
+    every number in 0..listing.variables.size {
+      if is_shared(listing, resolved, number) and is_chosen(listing, choice, number) {
+        wrote_variables(root_of(listing, resolved, number))
+      }
+    }
+  }
+
   // Only a block with no contradiction is divided, and never through any routine's variable.
   claim before write_division_row(area, bytes, _) {
     area.root < listing.blocks.size
@@ -26,37 +44,40 @@ pub fn write<E>(listing: Listing, resolved: Resolution, choice: Choice, add: fn(
       and every byte in bytes { not cuts(listing, resolved, area.root, byte) }
   }
 
-  // There's a division wherever a variable starts inside its block and no other is cut.
+  // In a block that's shown, there's a division wherever any routine's variable starts inside it
+  // and no other is cut.
   claim if succeeds {
     every number in 0..listing.variables.size {
-      if is_boundary(listing, resolved, number) {
+      if is_boundary(listing, resolved, number)
+          and is_shown(listing, resolved, choice, root_of(listing, resolved, number)) {
         wrote_division(root_of(listing, resolved, number), start_of(listing, resolved, number))
       }
     }
   }
 
-  // A row of aliases has every variable that's on its bytes, and none that isn't. It's flagged
-  // exactly when an integer and a float are there.
+  // A row of aliases has every chosen variable that's on its bytes, and no other. It's flagged
+  // exactly when an integer and a float are among them.
   claim before write_alias_row(_, area, stretch, is_flagged, _) {
     every byte in stretch.start..stretch.end {
-      lists_all_on(listing, resolved, area, stretch.covering, byte)
-        and is_flagged == has_integer_and_float(listing, resolved, area.root, byte)
+      lists_all_on(listing, resolved, choice, area, stretch.covering, byte)
+        and is_flagged == has_integer_and_float(listing, resolved, choice, area.root, byte)
     }
   }
 
-  // Every byte that two unlike variables share is in a row. So no integer over a float is missed.
+  // Every byte that two unlike chosen variables share is in a row.
   claim if succeeds {
     every root: Size {
       every byte: Int {
-        if is_aliased(listing, resolved, root, byte) { wrote_alias(root, byte) }
+        if is_aliased(listing, resolved, choice, root, byte) { wrote_alias(root, byte) }
       }
     }
   }
 
-  // A block in which any variable isn't aligned gets a warning.
+  // A block that's shown gets a warning if any routine's variable in it isn't aligned.
   claim if succeeds {
     every number in 0..listing.variables.size {
-      if needs_warning(listing, resolved, number) {
+      if needs_warning(listing, resolved, number)
+          and is_shown(listing, resolved, choice, root_of(listing, resolved, number)) {
         wrote_warning(root_of(listing, resolved, number))
       }
     }
@@ -78,7 +99,8 @@ pub fn write<E>(listing: Listing, resolved: Resolution, choice: Choice, add: fn(
     invariant every done in 0..at {
       every number in 0..listing.variables.size {
         if is_boundary(listing, resolved, number)
-            and root_of(listing, resolved, number) == groups[done].root {
+            and root_of(listing, resolved, number) == groups[done].root
+            and is_shown(listing, resolved, choice, groups[done].root) {
           wrote_division(groups[done].root, start_of(listing, resolved, number))
         }
       }
@@ -86,7 +108,7 @@ pub fn write<E>(listing: Listing, resolved: Resolution, choice: Choice, add: fn(
 
     invariant every done in 0..at {
       every byte: Int {
-        if is_aliased(listing, resolved, groups[done].root, byte) {
+        if is_aliased(listing, resolved, choice, groups[done].root, byte) {
           wrote_alias(groups[done].root, byte)
         }
       }
@@ -95,17 +117,20 @@ pub fn write<E>(listing: Listing, resolved: Resolution, choice: Choice, add: fn(
     invariant every done in 0..at {
       every number in 0..listing.variables.size {
         if needs_warning(listing, resolved, number)
-            and root_of(listing, resolved, number) == groups[done].root {
+            and root_of(listing, resolved, number) == groups[done].root
+            and is_shown(listing, resolved, choice, groups[done].root) {
           wrote_warning(groups[done].root)
         }
       }
     }
 
-    area = Area(listing, resolved, group)
-    prove every byte: Int {
-      if is_aliased(listing, resolved, area.root, byte) { has_two_spans(area, byte) }
+    invariant every done in 0..at {
+      if is_shown(listing, resolved, choice, groups[done].root) {
+        wrote_variables(groups[done].root)
+      }
     }
 
+    area = Area(listing, resolved, group)
     prove every number in 0..listing.variables.size {
       if is_boundary(listing, resolved, number)
           and root_of(listing, resolved, number) == area.root {
@@ -115,12 +140,14 @@ pub fn write<E>(listing: Listing, resolved: Resolution, choice: Choice, add: fn(
 
     if area.block is not none and not area.is_disputed { divisions += area.spans.divisions().size }
     if choice.has_all() {
+      proof aliases_have_two_spans(listing, resolved, choice, area)
       flagged += write_map(listing, area, area, add)
       continue
     }
 
-    // The summary counts the full map's flagged rows, and not these.
-    _ = write_map(listing, area, area.narrowed(listing, resolved, group, choice), add)
+    narrowed = area.narrowed(listing, resolved, group, choice)
+    proof aliases_have_two_spans(listing, resolved, choice, narrowed)
+    _ = write_map(listing, area, narrowed, add)  // The summary counts the full map's flagged rows.
     found = Overlaps(area, choice)
     flagged += found.row_count
     if not found.left_out.is_empty() {
@@ -301,6 +328,10 @@ fn write_division_row<E>(_area: Area, bytes: [Int], add: fn([u8]) fails E) {
   }
 }
 
+spec fn wrote_variables(root: Int) -> Bool {
+  any write_variables(_, area, _) returned _ { area.root == root }
+}
+
 spec fn wrote_division(root: Int, byte: Int) -> Bool {
   any write_division_row(area, bytes, _) returned _ {
     area.root == root and any each in bytes { each == byte }
@@ -315,6 +346,13 @@ spec fn wrote_alias(root: Int, byte: Int) -> Bool {
 
 spec fn wrote_warning(root: Int) -> Bool {
   any write_warning(_, area, _, _) returned _ { area.root == root }
+}
+
+// Whether a chosen routine has a variable in the area that has this root.
+spec fn is_shown(listing: Listing, resolved: Resolution, choice: Choice, root: Int) -> Bool {
+  any number in 0..listing.variables.size {
+    root_of(listing, resolved, number) == root and is_chosen(listing, choice, number)
+  }
 }
 
 // Whether a variable is in a block, and starts off a multiple of its alignment.
@@ -349,12 +387,20 @@ spec fn is_boundary(listing: Listing, resolved: Resolution, number: Int) -> Bool
     and not cuts(listing, resolved, root, start)
 }
 
-// Whether two variables that differ in name, place, type or bounds share a byte.
-spec fn is_aliased(listing: Listing, resolved: Resolution, root: Int, byte: Int) -> Bool {
+// Whether two chosen variables that differ in name, place, type or bounds share a byte.
+spec fn is_aliased(
+  listing: Listing,
+  resolved: Resolution,
+  choice: Choice,
+  root: Int,
+  byte: Int,
+) -> Bool {
   any first, one in listing.variables {
     any second, other in listing.variables {
       is_on(listing, resolved, first, root, byte)
         and is_on(listing, resolved, second, root, byte)
+        and choice.has(one.routine)
+        and choice.has(other.routine)
         and (one.name != other.name
           or one.shape != other.shape
           or start_of(listing, resolved, first) != start_of(listing, resolved, second))
@@ -365,32 +411,40 @@ spec fn is_aliased(listing: Listing, resolved: Resolution, root: Int, byte: Int)
 spec fn has_integer_and_float(
   listing: Listing,
   resolved: Resolution,
+  choice: Choice,
   root: Int,
   byte: Int,
 ) -> Bool {
   (any number, variable in listing.variables {
-    variable.shape.scalar.kind is :integer and is_on(listing, resolved, number, root, byte)
+    variable.shape.scalar.kind is :integer
+      and choice.has(variable.routine)
+      and is_on(listing, resolved, number, root, byte)
   })
     and any number, variable in listing.variables {
       variable.shape.scalar.kind is :real | :complex
+        and choice.has(variable.routine)
         and is_on(listing, resolved, number, root, byte)
     }
 }
 
-// Whether a stretch's spans show every variable that's on a byte, and no other.
+// Whether a stretch's spans show every chosen variable that's on a byte, and no other.
 spec fn lists_all_on(
   listing: Listing,
   resolved: Resolution,
+  choice: Choice,
   area: Area,
   covering: [Span],
   byte: Int,
 ) -> Bool {
   (every number in 0..listing.variables.size {
-    if is_on(listing, resolved, number, area.root, byte) {
+    if is_on(listing, resolved, number, area.root, byte) and is_chosen(listing, choice, number) {
       any span in covering { shows(listing, resolved, area.views, span, number) }
     }
   })
     and every span in covering {
-      span.start <= byte < span.end and is_real(listing, resolved, area.views, span, area.root)
+      span.start <= byte < span.end
+        and is_real(listing, resolved, area.views, span, area.root)
+        and area.views.get(span.owner) is some(view)
+        and names_only_chosen(listing, choice, view)
     }
 }

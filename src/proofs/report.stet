@@ -28,15 +28,32 @@ spec fn is_row_for(area: Area, covering: [Span], is_flagged: Bool, byte: Int) ->
 proof fn row_is_right(
   listing: Listing,
   resolved: Resolution,
+  choice: Choice,
   area: Area,
   covering: [Span],
   is_flagged: Bool,
   byte: Int,
 ) {
-  about is_area_of(listing, resolved, area), is_row_for(area, covering, is_flagged, byte)
+  about shows_chosen(listing, resolved, choice, area), is_row_for(area, covering, is_flagged, byte)
 
-  require is_area_of(listing, resolved, area) and is_row_for(area, covering, is_flagged, byte)
+  require shows_chosen(listing, resolved, choice, area)
+    and is_row_for(area, covering, is_flagged, byte)
 
-  claim lists_all_on(listing, resolved, area, covering, byte)
-  claim is_flagged == has_integer_and_float(listing, resolved, area.root, byte)
+  claim lists_all_on(listing, resolved, choice, area, covering, byte)
+  claim is_flagged == has_integer_and_float(listing, resolved, choice, area.root, byte)
+}
+
+proof fn aliases_have_two_spans(
+  listing: Listing,
+  resolved: Resolution,
+  choice: Choice,
+  area: Area,
+) {
+  require shows_chosen(listing, resolved, choice, area)
+
+  claim every byte: Int {
+    if is_aliased(listing, resolved, choice, area.root, byte) { has_two_spans(area, byte) }
+  }
+
+  claim is_shown(listing, resolved, choice, area.root) == (area.spans.items.size > 0)
 }
