@@ -9,13 +9,13 @@ import ./areas {
 import ./choice { Choice }
 import ./contradictions
 import ./listing { Listing, Variable, counted, is_aligned, with_list }
-import ./overlaps { Overlaps, Run }
+import ./overlaps { Overlaps, Run, includes, is_mixed }
 import ./resolution { Resolution, are_pins_for }
 import ./spans { Span }
 import ./sweep { Sweep }
 
 // Bytes of an area that the full map flags, and the narrowed one doesn't.
-data LeftOut { title: Text, runs: List<Run> }
+data LeftOut { root: Size, title: Text, runs: List<Run> }
 
 // Passes on a line at a time, since the aliases can be far longer than the input.
 pub fn write<E>(listing: Listing, resolved: Resolution, choice: Choice, add: fn([u8]) fails E) {
@@ -69,6 +69,30 @@ pub fn write<E>(listing: Listing, resolved: Resolution, choice: Choice, add: fn(
     every root: Size {
       every byte: Int {
         if is_aliased(listing, resolved, choice, root, byte) { wrote_alias(root, byte) }
+      }
+    }
+  }
+
+  // No integer over a float is missed, whichever routines are chosen.
+  claim if succeeds {
+    every root: Size {
+      every byte: Int {
+        if has_integer_and_float(listing, resolved, Choice {}, root, byte) {
+          if has_integer_and_float(listing, resolved, choice, root, byte) {
+            wrote_alias(root, byte)
+          } else {
+            wrote_left_out(root, byte)
+          }
+        }
+      }
+    }
+  }
+
+  // The bytes that are listed apart have an integer and a float, but not of the chosen routines.
+  claim before write_left_out(listed, _) {
+    every root: Size {
+      every byte: Int {
+        if lists(listed, root, byte) { is_left_out(listing, resolved, choice, root, byte) }
       }
     }
   }
@@ -130,6 +154,14 @@ pub fn write<E>(listing: Listing, resolved: Resolution, choice: Choice, add: fn(
       }
     }
 
+    invariant every root: Size {
+      every byte: Int {
+        lists(left_out, root, byte)
+          == (is_left_out(listing, resolved, choice, root, byte)
+            and any done in 0..at { groups[done].root == root })
+      }
+    }
+
     area = Area(listing, resolved, group)
     prove every number in 0..listing.variables.size {
       if is_boundary(listing, resolved, number)
@@ -148,10 +180,12 @@ pub fn write<E>(listing: Listing, resolved: Resolution, choice: Choice, add: fn(
     narrowed = area.narrowed(listing, resolved, group, choice)
     proof aliases_have_two_spans(listing, resolved, choice, narrowed)
     _ = write_map(listing, area, narrowed, add)  // The summary counts the full map's flagged rows.
+    proof mixed_bytes_are_real(listing, resolved, choice, area)
+    proof mixed_bytes_are_real(listing, resolved, Choice {}, area)
     found = Overlaps(area, choice)
     flagged += found.row_count
     if not found.left_out.is_empty() {
-      left_out.push(LeftOut { title: title(listing, area), runs: found.left_out })
+      left_out.push(LeftOut { root: area.root, title: title(listing, area), runs: found.left_out })
     }
   }
 
@@ -344,6 +378,14 @@ spec fn wrote_alias(root: Int, byte: Int) -> Bool {
   }
 }
 
+spec fn wrote_left_out(root: Int, byte: Int) -> Bool {
+  any write_left_out(left_out, _) returned _ { lists(left_out, root, byte) }
+}
+
+spec fn lists(left_out: [LeftOut], root: Int, byte: Int) -> Bool {
+  any area in left_out { area.root == root and includes(area.runs, byte) }
+}
+
 spec fn wrote_warning(root: Int) -> Bool {
   any write_warning(_, area, _, _) returned _ { area.root == root }
 }
@@ -425,6 +467,18 @@ spec fn has_integer_and_float(
         and choice.has(variable.routine)
         and is_on(listing, resolved, number, root, byte)
     }
+}
+
+// Whether a byte has an integer and a float, but the chosen routines alone don't put both there.
+spec fn is_left_out(
+  listing: Listing,
+  resolved: Resolution,
+  choice: Choice,
+  root: Int,
+  byte: Int,
+) -> Bool {
+  has_integer_and_float(listing, resolved, Choice {}, root, byte)
+    and not has_integer_and_float(listing, resolved, choice, root, byte)
 }
 
 // Whether a stretch's spans show every chosen variable that's on a byte, and no other.

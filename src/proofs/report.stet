@@ -57,3 +57,12 @@ proof fn aliases_have_two_spans(
 
   claim is_shown(listing, resolved, choice, area.root) == (area.spans.items.size > 0)
 }
+
+proof fn mixed_bytes_are_real(listing: Listing, resolved: Resolution, choice: Choice, area: Area) {
+  require is_area_of(listing, resolved, area)
+
+  claim every byte: Int {
+    is_mixed(area, choice, byte)
+      == has_integer_and_float(listing, resolved, choice, area.root, byte)
+  }
+}
