@@ -29,7 +29,6 @@ pub fn Overlaps.new(area: Area, choice: Choice) -> Overlaps {
   is_chosen = area.views.map(view => view.routines.any(routine => choice.has(routine)))
   var stretch = Sweep(area.spans), found = Overlaps {}
   while stretch.advance() {
-    invariant stretch.spans == area.spans
     invariant every byte: Int {
       includes(found.left_out, byte)
         == (byte < stretch.end

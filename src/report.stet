@@ -264,7 +264,6 @@ fn write_aliases<E>(listing: Listing, area: Area, add: fn([u8]) fails E) -> Int 
 
   var stretch = Sweep(area.spans), has_heading = false, flagged = 0
   while stretch.advance() {
-    invariant stretch.spans == area.spans
     invariant every byte: Int {
       if byte < stretch.end and has_two_spans(area, byte) { wrote_alias(area.root, byte) }
     }
