@@ -2,7 +2,7 @@
 # Runs the built program, $PROGRAM, on inputs that would be too slow if any step were quadratic.
 set -e
 
-# Checks the exit code and the summary for the file `in`. A third argument is an option.
+# Checks the exit code and the summary for the file `in`. A third argument has options.
 check() {
   code=0
   "$PROGRAM" $3 in > out || code=$?
@@ -21,7 +21,29 @@ awk 'BEGIN {
     print "end"
   }
 }' > in
-check 0 "100 blocks, 0 accepted overlays, 0 contradictions, 5000 integer/float overlaps, 4900 safe divisions"
+counts="100 blocks, 0 accepted overlays, 0 contradictions, 5000 integer/float overlaps, 4900 safe divisions"
+check 0 "$counts"
+
+# Choosing every one of them changes nothing.
+mv out full
+check 0 "$counts" "$(awk 'BEGIN { for (r = 0; r < 20000; r++) print "--routine r" r }')"
+cmp out full
+
+# Choosing one leaves one block, and a line for each block's flags.
+check 0 "$counts" "--routine r19999"
+[ "$(grep -c '^COMMON' out)" = 1 ]
+[ "$(grep -c ' in R19999$' out)" = 50 ]
+[ "$(grep -c '^  COMMON .*, bytes 0-1999  \*\* INTEGER OVER FLOAT$' out)" = 100 ]
+
+# 20,000 routines declare one array alike, and a routine that isn't chosen has 300,000 integers on it.
+awk 'BEGIN {
+  n = 300000
+  for (r = 0; r < 20000; r++) print "subroutine r" r "\ncommon w(" n ")\nend"
+  for (v = 0; v < n; v++) print "common n" v
+  print "end"
+}' > in
+check 0 "1 block, 0 accepted overlays, 0 contradictions, 300000 integer/float overlaps, 0 safe divisions" "--routine r19999"
+[ "$(wc -l < out)" -eq 9 ]
 
 # Each overlay puts a new root above the last, which is union-find's deepest tree. Then the last
 # overlay contradicts them all, so its chain has every one of them.
