@@ -2,10 +2,11 @@
 
 ## Open questions about the spec
 - Should `--routine` be allowed to hide an integer over a float? Its ticket lists only the chosen
-  routines' aliases, which would drop the flag wherever another routine has the integer or the float.
-  But SPEC.md says that these are always flagged (rule 4), and the ticket doesn't lift that. So the
-  maps are just as the ticket says, and the bytes whose flags they leave out are listed before the
-  summary, even for storage that isn't shown. If the summary's count is enough, that list can go.
+  routines' aliases, which would drop the flag wherever another routine has the integer or the
+  float. But SPEC.md says that these are always flagged (rule 4), and the ticket doesn't lift that.
+  So the maps are just as the ticket says, and the bytes whose flags they leave out are listed
+  before the summary, even for storage that isn't shown. If the summary's count is enough, that list
+  can go.
 
 ## Rules that must always hold
 Rules 1 to 6 hold whether blocks are packed or padded.

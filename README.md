@@ -4,11 +4,11 @@ share bytes, which statements contradict each other, and where each block can sa
 
 Build it with `stet build -o tmp/overlay`, put that on your PATH, and run
 
-    overlay [--fixed-form] [--align] [--include DIR]... [FILE...]
+    overlay [--fixed-form] [--align] [--include DIR]... [--routine NAME]... [FILE...]
 
 Give it whole source files, as they are. With no file it reads standard input. It exits with 0 if
-there's no contradiction, 1 if there is one, 2 for input that can't be read or understood, and 3 if
-output was lost.
+there's no contradiction, 1 if there is one, 2 for input that can't be read or understood or a
+routine that isn't in it, and 3 if output was lost.
 
 ## The map
 examples/kinetics.f is
@@ -51,6 +51,36 @@ COMMON /PK/, 52 bytes
 Bytes count from 0, and a range includes both ends. Routines that declare a variable alike share a
 row, and the aliases call it by the first of them. `X(2)[4-7]` is bytes 4 to 7 of that element.
 Local variables that EQUIVALENCE joins outside any block get a map too.
+
+## Choosing routines
+`--routine NAME` narrows the map to a routine. Repeat it to compare several, in any order and any
+case. MAIN and BLOCKDATA are names like any other. A name that no routine has, such as an ENTRY's,
+stops the run with exit code 2.
+```
+$ overlay --routine absorb examples/kinetics.f
+COMMON /PK/, 52 bytes
+  Variables
+     0-31  REAL*8 CONC(0:3) in ABSORB
+    32-39  REAL*8 KA in ABSORB
+    40-47  REAL*8 KE in ABSORB
+    48-51  INTEGER*4 NSTEP in ABSORB
+  Can be divided before bytes 32, 48
+
+Flagged in the full map, but not above
+  COMMON /PK/, bytes 40-47  ** INTEGER OVER FLOAT
+
+1 block, 1 accepted overlay, 0 contradictions, 1 integer/float overlap, 2 safe divisions
+```
+- Only the blocks that a chosen routine declares are shown, and only the chosen routines' local
+  storage. So a routine may have no map at all.
+- Variables and Aliases list the chosen routines' variables alone, and the aliases call a shared row
+  by the first chosen routine in the input.
+- A block's size, warning and divisions still go by every routine. Above, there's no division before
+  KE, since it would cut ELIM's RATES.
+- The contradictions, the summary and the exit code are those of the whole input.
+- **Narrowing never hides an integer over a float.** If either belongs to a routine that isn't
+  chosen, and no row flags those bytes, they're listed before the summary. There's a line for each
+  block or local storage that has any, even one that isn't shown. The full map names the variables.
 
 ## Contradictions
 An overlay is refused if it would put a variable in two places, join two blocks, start a variable
@@ -159,7 +189,9 @@ The input can't show what was meant in these cases, so each can give a wrong map
 
 A million COMMON members take under a second and about 280 MB. Each row of aliases names all that's
 on its bytes, so if many routines lay a block out differently, the map grows with the square of
-their number: 1,000 layouts of 50 arrays with random sizes print 600 MB in 4 seconds.
+their number: 1,000 layouts of 50 arrays with random sizes print 600 MB in 4 seconds. With
+`--routine` the summary still has to count those rows, so the time can grow in the same way: 20,000
+layouts of 50 arrays, of up to 1,000 elements each, take 5 seconds.
 
 ## What's proved, and what's only tested
 The proofs start from the declarations as they were read, and end where a row or a chain is turned
@@ -177,15 +209,21 @@ Proved:
 - An overlay is called out of bounds exactly when one of its subscripts is. Any other is refused
   only if no layout could keep it along with COMMON and the overlays accepted before it.
 - The distance that goes with each statement of a chain is the one that the statement gives.
-- A block's map is made from all of its variables, from every routine, at their solved places and
-  full sizes, and from no others. So is the map of local variables that are joined.
-- No division cuts through any routine's variable, and a block that has a contradiction gets none.
-  In any other, there's one wherever a variable starts inside the block and no other is cut.
-- Every byte that's shared by variables that differ in name, place, type or bounds is in a row of
-  aliases. A row is made from every variable that's on its bytes and no other, and it's flagged
-  exactly when an integer and a float are among them.
-- A block gets a warning exactly when one of its variables isn't aligned, and the warning is made
-  from such a variable. Local storage gets none.
+- A list of names chooses just the routines that are called by them in capitals, or all if it's
+  empty. It's refused exactly when a name has no routine. Below, a chosen variable is one of theirs.
+- A block gets a map exactly when it has a chosen variable. The map is made from all of those, at
+  their solved places and full sizes, and from no others. So is the map of local variables that are
+  joined.
+- No division cuts through any routine's variable, chosen or not, and a block that has a
+  contradiction gets none. In any other that's shown, there's one wherever any routine's variable
+  starts inside the block and no other is cut.
+- Every byte that's shared by chosen variables that differ in name, place, type or bounds is in a
+  row of aliases. A row is made from every chosen variable that's on its bytes and no other, and
+  it's flagged exactly when an integer and a float are among them.
+- Every other byte that any routines' integer and float share is listed as flagged in the full map,
+  and nothing else is.
+- A block that's shown gets a warning exactly when any routine's variable in it isn't aligned, and
+  the warning is made from such a variable. Local storage gets none.
 - The subscripts that are worked out for a byte of an array are those of the element that holds it.
 
 Checked on every call, so that the program stops before it would print anything else:
@@ -207,12 +245,14 @@ Only tested:
   2^63 bytes.
 - That a block has at most one warning, and that it names the first row that isn't aligned.
 - That a packed map with no warning is the same, in full, with `--align`.
+- That `--routine` passes its names on, and leaves the contradictions, the summary, and the blocks'
+  order and sizes as they were. That choosing every routine gives the same report as choosing none.
 - The printed text, with its line numbers, headings, names, byte ranges, sizes and counts. That
   includes writing out the flags, warnings and divisions that were proved.
 - The exit codes, and that nothing overflows or panics.
 
-On generated programs, packed and padded, every row of the map and the summary are compared with a
-slow model's, and each line of a chain is checked against the statement that it cites. The same
-programs are read in both forms, and with unsupported statements put in. They're also mixed with
-statements to pass over and scattered among included files, and must then give the same report, with
-the places that their lines went to. Nothing is compared with a Fortran compiler.
+On generated programs, packed and padded, in full and narrowed, every row of the map and the summary
+are compared with a slow model's, and each line of a chain is checked against the statement that it
+cites. The same programs are read in both forms, and with unsupported statements put in. They're
+also mixed with statements to pass over and scattered among included files, and must then give the
+same report, with the places that their lines went to. Nothing is compared with a Fortran compiler.

@@ -6,7 +6,7 @@ cd "$(dirname "$0")/.."
 # Checks that the program exits with a code, and prints what README.md has below the command.
 check() {
   code=0
-  actual=$("$PROGRAM" "$2") || code=$?
+  actual=$("$PROGRAM" $2) || code=$?
   expected=$(sed -n "\\|^\\$ overlay $2\$|,/^\`\`\`/p" README.md | sed '1d;$d')
   if [ "$code" != "$1" ] || [ "$actual" != "$expected" ]; then
     echo "$2 exited with $code, and printed:"
@@ -16,6 +16,7 @@ check() {
 }
 
 check 0 examples/kinetics.f
+check 0 "--routine absorb examples/kinetics.f"
 check 1 examples/conflict.f
 
 # A map that couldn't be written mustn't look like a success.
