@@ -195,45 +195,49 @@ layouts of 50 arrays, of up to 1,000 elements each, take 5 seconds.
 
 ## What's proved, and what's only tested
 The proofs start from the declarations as they were read, and end where a row or a chain is turned
-into text. They're about runs that finish, with blocks that are packed or padded.
+into text. So reading the source and printing the report are only tested. The proofs are about runs
+that finish, with blocks that are packed or padded. A **chosen variable** is one that belongs to a
+routine that `--routine` names, or to any routine without that option.
 
 Proved:
-- A variable's size is that of all its elements. When a routine ends, each of its COMMON members is
-  put right after those that it listed earlier in that block if blocks are packed. If they're
-  padded, it's aligned with the least padding that does it, so a routine whose members would all be
-  aligned anyway gets the same places. Each keeps the file and line that it was read with. Earlier
-  routines' members are left alone.
+- A variable's size is that of all its elements.
+- In a packed block, each COMMON member comes right after those that its routine listed earlier.
+  In a padded one, it's aligned with the least padding that does it, so a routine whose members are
+  all aligned anyway gets the same places. Laying out a routine keeps each member's file and line,
+  and moves no earlier routine's members.
 - Every accepted overlay puts its two elements at exactly the same byte. No block is moved into
   another, and nothing lies before the start of its block.
 - Variables are joined and placed only as COMMON and the accepted overlays force them to be.
 - An overlay is called out of bounds exactly when one of its subscripts is. Any other is refused
   only if no layout could keep it along with COMMON and the overlays accepted before it.
 - The distance that goes with each statement of a chain is the one that the statement gives.
-- A list of names chooses just the routines that are called by them in capitals, or all if it's
-  empty. It's refused exactly when a name has no routine. Below, a chosen variable is one of theirs.
-- A block gets a map exactly when it has a chosen variable. The map is made from all of those, at
-  their solved places and full sizes, and from no others. So is the map of local variables that are
+- The names given to `--routine` choose just those routines, whatever their case. They're refused
+  exactly when one of them is no routine's name.
+- A block gets a map exactly when it has a chosen variable. The map has all its chosen variables and
+  no others, at their solved places and full sizes. The same goes for local variables that are
   joined.
 - No division cuts through any routine's variable, chosen or not, and a block that has a
-  contradiction gets none. In any other that's shown, there's one wherever any routine's variable
-  starts inside the block and no other is cut.
-- Every byte that's shared by chosen variables that differ in name, place, type or bounds is in a
-  row of aliases. A row is made from every chosen variable that's on its bytes and no other, and
-  it's flagged exactly when an integer and a float are among them.
-- Every other byte that any routines' integer and float share is listed as flagged in the full map,
-  and nothing else is.
-- A block that's shown gets a warning exactly when any routine's variable in it isn't aligned, and
-  the warning is made from such a variable. Local storage gets none.
-- The subscripts that are worked out for a byte of an array are those of the element that holds it.
+  contradiction gets none. Any other block that's shown has one at every byte inside it where some
+  routine's variable starts and none is cut.
+- Every byte that two chosen variables share is in a row of aliases, unless they have the same name,
+  place, type and bounds. A row has every chosen variable that's on its bytes and no other, and it's
+  flagged exactly when an integer and a float are among them.
+- No integer over a float is missed, whichever routines are chosen. The list "Flagged in the full
+  map, but not above" has exactly the bytes where there's one that no row flags.
+- A block that's shown gets a warning exactly when some routine's variable in it isn't aligned, and
+  the warning is about such a variable. Local storage gets none. This says nothing of a block that
+  `--routine` hides, so look at the full map to learn whether `--align` could change the flags or
+  the contradictions.
+- Given a byte of an array, the program finds the subscripts of the element that holds it.
 
-Checked on every call, so that the program stops before it would print anything else:
-- A chain's distances add up to a conflict. It's proved that no layout keeps all the statements that
-  are shown for a chain that passes.
+Checked on every call, so that the program stops if either is ever false:
+- A chain's distances add up to a conflict. It's proved that if they do, no layout keeps all the
+  statements that are shown.
 - The solver accepts every COMMON member. It's proved that each then lies where it was put.
 
 Only tested:
-- Reading the declarations, which includes giving each name its type and bounds, and stopping at a
-  statement that isn't understood.
+- Reading the declarations, which includes giving each name its routine, type and bounds, and
+  stopping at a statement that isn't understood.
 - That no declaration is passed over, which file an INCLUDE finds, and that every place that's cited
   is its statement's true file and line.
 - That a chain is always found, has the refused overlay, and blames no other that was refused or
@@ -244,11 +248,12 @@ Only tested:
 - Each type's alignment, that `--align` turns padding on, and that padding counts toward the limit of
   2^63 bytes.
 - That a block has at most one warning, and that it names the first row that isn't aligned.
-- That a packed map with no warning is the same, in full, with `--align`.
+- That a full map with no warning is the same with `--align`. A narrowed one isn't tested for this.
 - That `--routine` passes its names on, and leaves the contradictions, the summary, and the blocks'
   order and sizes as they were. That choosing every routine gives the same report as choosing none.
 - The printed text, with its line numbers, headings, names, byte ranges, sizes and counts. That
-  includes writing out the flags, warnings and divisions that were proved.
+  includes which elements a row of aliases names, and writing out the flags, warnings and divisions
+  that were proved.
 - The exit codes, and that nothing overflows or panics.
 
 On generated programs, packed and padded, in full and narrowed, every row of the map and the summary
