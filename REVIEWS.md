@@ -81,3 +81,64 @@ README.md or NOTES.md names each of these gaps but the last. I tried them, and e
   stands. `PARAMETER (KA=7)`, `REAL KA`, `PARAMETER (M=KA/2*2)`, `COMMON A(M)` maps `A(6)`, as if KA
   were an integer. With `REAL KA` first, the run stops. So does a bound that's above its PARAMETER.
   Fortran 77 allows neither late declaration, so I don't count this as a bug.
+
+## 2027-01-07, a second review, at 3dd4ac3
+I looked where the review above didn't, and found one more small bug, in the places that a chain
+cites. Nothing panicked. The code is as it was, so the three bugs above are still open.
+
+### What I tried
+- The chains of 20,000 random programs, with 67,000 contradictions, against a model of my own. They
+  were in both forms, packed and padded, with continued lines, CR LF, and includes nested among
+  three folders. 8,000 were drawn with arrays of up to nearly 2^63 bytes. Every refusal, file, line,
+  distance and heading agreed, and every chain really conflicted.
+- 200,000 small sources, most of them damaged by stray quotes, marks, line ends or bytes. Each gave
+  a report, or exit code 2 with one line of message and no report.
+- Rule 11, against a build of b23b77c, from before whole files were read. It gave a report for
+  11,310 of those sources, and today's program gave the same for all of them.
+- A file cut short at every byte, an include that's replaced during the run, paths with `..` and
+  linked folders, odd file names, and closed standard streams.
+- 2,000 files that share an include of 2,000 arrays took 6 seconds, and 200,000 ENTRYs under one. A
+  statement of 200,000 lines with a CR in a string on each took 37 seconds, but no user has one.
+
+### The bug
+**A chain cites the wrong file when two files' names differ only in bytes that aren't UTF-8.** Here
+they're pkä.inc and pkö.inc in Latin-1. The map and the exit code are right.
+
+    a=$(printf 'pk\344.inc') b=$(printf 'pk\366.inc')
+    echo 'COMMON /PK/ X, Y' > "$a"; echo 'EQUIVALENCE (X, Y)' > "$b"
+    printf "INCLUDE '%s'\n" "$a" "$b" > s.f; echo END >> s.f
+    overlay s.f
+
+- Right: the COMMON is cited as `line 1 of` its own file, since it isn't in the heading's file
+  (README.md under Includes, and rule 10). With the same names in UTF-8, it is. Such names are
+  meant to work, as test/includes.sh shows.
+- Seen: `line 1: COMMON /PK/ starts Y at byte 4` and `line 1: EQUIVALENCE (X, Y) ...`, as if both
+  were on one line of one file. The heading has U+FFFD for the odd byte, so it could be either file.
+
+**Bug 1 above has a second route,** with no files joined. With `--fixed-form`, this deck gives exit
+code 0 and `A.X = MAIN.I`. It should give BLOCKDATA.I, or stop the run, since a card with a 0 in
+column 6 starts a new statement.
+
+```
+      SUBROUTINE A
+      COMMON /P/ X
+      END
+     0
+     1BLOCK DATA
+      COMMON /P/ I
+      END
+```
+
+### For the owner to decide
+- **A short included deck with no line ends is dropped, with exit code 0 and no message.** Make
+  deck.inc by `printf '%-80s%-80s' 'C     THE PK BLOCK' '      COMMON /PK/ N'`, and include it in a
+  routine in fixed form. That routine is missing from /PK/, and so is the flag for N over another
+  routine's X. The limit of 240 bytes on a comment catches a whole routine, but an include needs
+  only two cards. README.md doesn't list this under Limits.
+- **A mistyped `--include` folder isn't reported.** `--include v22 --include v1`, for v2, maps the
+  file in v1 with exit code 0. The report names no included file unless there's a contradiction.
+- **Some valid Fortran 77 stops the run,** so a user has to edit the source first. No map is wrong.
+  - In fixed form, a word that's split at column 72, even in a statement that's passed over, as with
+    `TH` and `EN`. So does a space in a number, as in `A(10 000)`.
+  - `PARAMETER (TMAX=24.0, DT=0.5, NSTEP=TMAX/DT)`, even if no declaration uses NSTEP.
+  - A substring, as in `EQUIVALENCE (C(1:4), D)`. The message is only ``expected `)` ``.
