@@ -167,6 +167,7 @@ test "another routine's variable may lie on padding, and flags go by the padded 
          8-11  S.D[0-3] = T.Y
         12-15  S.D[4-7] = T.K  ** INTEGER OVER FLOAT
       Can be divided before bytes 4, 8
+      Caution: if padded, dividing before byte 4 may move later variables
 
     1 block, 0 accepted overlays, 0 contradictions, 1 integer/float overlap, 2 safe divisions
     """
@@ -198,10 +199,73 @@ test "each type has its alignment, and no padding follows the last member" with 
         48-63  REAL*16 Q in S
         64-66  INTEGER*1 U(3) in S
       Can be divided before bytes 1, 10, 12, 24, 48, 64
+      Caution: if padded, dividing before bytes 1, 10, 12, 24 may move later variables
 
     1 block, 0 accepted overlays, 0 contradictions, 0 integer/float overlaps, 6 safe divisions
     """
   expect_map("--align", input, map)
+}
+
+test "a division that may move later variables gets a caution, packed or padded" with scenarios {
+  input = """
+    SUBROUTINE S
+    REAL*8 D
+    COMMON /B/ N, M, D
+    END
+    SUBROUTINE T
+    COMMON /B/ N, M, X, Y, K
+    END
+    """
+  map = """
+    COMMON /B/, 20 bytes
+      Variables
+         0-3   INTEGER*4 N in S, T
+         4-7   INTEGER*4 M in S, T
+         8-15  REAL*8 D in S
+         8-11  REAL*4 X in T
+        12-15  REAL*4 Y in T
+        16-19  INTEGER*4 K in T
+      Aliases
+         8-11  S.D[0-3] = T.X
+        12-15  S.D[4-7] = T.Y
+      Can be divided before bytes 4, 8, 16
+      Caution: if padded, dividing before byte 4 may move later variables
+
+    1 block, 0 accepted overlays, 0 contradictions, 0 integer/float overlaps, 3 safe divisions
+    """
+  expect_map(each("--align", ""), input, map)
+}
+
+test "several cautions share a line, and a variable that isn't aligned causes none" with scenarios {
+  input = """
+    subroutine s
+    integer*2 h, g
+    real*8 d, e
+    common /b/ h, g, x, d, n, e
+    END SUBROUTINE S
+    real function f(x)
+    end function
+    block data init
+    end block data Init
+    call s
+    end program main
+    """
+  map = """
+    COMMON /B/, 28 bytes
+      Variables
+         0-1   INTEGER*2 H in S
+         2-3   INTEGER*2 G in S
+         4-7   REAL*4 X in S
+         8-15  REAL*8 D in S
+        16-19  INTEGER*4 N in S
+        20-27  REAL*8 E in S
+      Warning: S.E at byte 20 isn't aligned, so a compiler that pads may change this map
+      Can be divided before bytes 2, 4, 8, 16, 20
+      Caution: if padded, dividing before bytes 2, 4 may move later variables
+
+    1 block, 0 accepted overlays, 0 contradictions, 0 integer/float overlaps, 5 safe divisions
+    """
+  expect_map("", input, map)
 }
 
 test "a chain goes by the padded places" with scenarios {
@@ -285,6 +349,7 @@ test "a comma may follow the length of a CHARACTER statement" with scenarios {
         10-11  CHARACTER*2 G in S
         12-15  INTEGER*4 N in S
       Can be divided before bytes 8, 10, 12
+      Caution: if padded, dividing before byte 10 may move later variables
 
     1 block, 0 accepted overlays, 0 contradictions, 0 integer/float overlaps, 3 safe divisions
     """
