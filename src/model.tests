@@ -40,6 +40,10 @@ fn counted(count: Int, noun: Str) -> Text {
   if count == 1 { "1 {noun}" } else { "{count} {noun}s" }
 }
 
+fn listed(bytes: [Int]) -> Text {
+  "{if bytes.size == 1 { "byte" } else { "bytes" }} {bytes.map(byte => "{byte}").join(", ")}"
+}
+
 type Storage = block(Text) | local(Size)
 
 // A variable's bytes. They may start below 0 in local storage.
@@ -226,9 +230,18 @@ fn Model.section(self, storage: Storage) -> Section {
   } else if safe.is_empty() {
     section.lines.push("Can't be divided")
   } else {
-    noun = if safe.size == 1 { "byte" } else { "bytes" }
-    section.lines.push("Can be divided before {noun} {safe.map(byte => "{byte}").join(", ")}")
+    section.lines.push("Can be divided before {listed(safe)}")
     section.divisions = safe.size
+    risky = safe.filter(byte => rows.any(row => {
+      alignment = alignment_of(row.variable.sort)
+      row.start >= byte and row.start % alignment == 0 and (row.start - byte) % alignment != 0
+    }))
+
+    if not risky.is_empty() {
+      section.lines.push(
+        "Caution: if padded, dividing before {listed(risky)} may move later variables"
+      )
+    }
   }
 
   section
@@ -409,7 +422,7 @@ test "the model's narrowed reports reach every kind of finding" {
   reports = List.filled_by(300, seed => compare_narrowed(u64(seed), is_padded: seed % 2 == 0))
   for finding in [
     "itself", "Aliases", "Can be", "No division", "Warning", " in R1, R2", "above\n  COMMON",
-    "\n  Local storage",
+    "\n  Local storage", "Caution",
   ] {
     expect reports.count(text => text.contains(finding)) >= 5
   }
@@ -432,12 +445,60 @@ test "a map with no warning is right for a compiler that pads" (seed: u64) {
   expect report_for(padded.program, is_padded: true) == text
 }
 
+// Returns the bytes that are listed on the line of a map that begins with `opening`.
+fn bytes_after(opening: Str, lines: [Text]) -> List<Int> {
+  line = lines.first_where(line => line.starts_with(opening)) else return []
+  line.replace(",", "").words().filter_map(word => word.to_int())
+}
+
+// Does what a user would: gives the members from `byte` on a block of their own, and pads again.
+fn Model.check_division(self, block: Str, byte: Int) {
+  var program = copy @program
+  for edit member in program.members {
+    if member.block == block and @places[member.variable].start >= byte { member.block = "REST" }
+  }
+
+  var expected = copy @places
+  for edit place in expected {
+    if place.storage == :block(block) and place.start >= byte {
+      place = Placed { storage: :block("REST"), start: place.start - byte, end: place.end - byte }
+    }
+  }
+
+  expect Model(program, is_padded: true).places == expected
+}
+
+// Divides each block at each place that's proposed with no caution. Returns how many there were.
+fn try_divisions(seed: u64) -> Int {
+  model = Model(programs.generate(seed), is_padded: true)
+  var tried = 0
+  for lines in sections_of(report_for(model.program, is_padded: true)) {
+    block = (lines[0].strip_prefix("COMMON /") else continue).cut('/').0
+    for byte in bytes_after("Can be divided", lines) {
+      if bytes_after("Caution", lines).has(byte) { continue }
+      model.check_division(block, byte)
+      tried += 1
+    }
+  }
+
+  tried
+}
+
+test "dividing a padded block where there's no caution moves no variable in its part" (seed: u64) {
+  _ = try_divisions(seed)
+}
+
+test "the model's programs reach many divisions with no caution" {
+  expect List.filled_by(300, seed => try_divisions(u64(seed))).sum() >= 50
+}
+
 test "the model's programs reach every kind of finding" {
   is_padded = each(false, true)
   reports = List.filled_by(300, seed => compare(u64(seed), is_padded))
   for finding in [
     "itself", "share storage", "before /B", "out of bounds", "FLOAT", "Can be", "Local",
     "Can't be", "No division", "COMMON //", "carrying on", " in R0, R1", "]..", " A in ", "Warning",
+    "Caution",
   ] {
     expect reports.count(text => text.contains(finding)) >= 10
   }
