@@ -24,11 +24,15 @@ Rules 1 to 6 hold whether blocks are packed or padded.
 9. No declaration is ever passed over. Apart from the places cited, a source gives the same report
    as its declarations alone, with the includes pasted in, packed or padded.
 10. Every place that's cited is the true file and line of that statement.
-11. Any input that gave a report before whole source files were read gives the same one.
+11. Any input that gave a report before whole source files were read gives the same one, apart from
+    its cautions.
 12. Every variable that the full map shows for a chosen routine is still shown, on the same bytes.
 13. Choosing every routine gives exactly the report that choosing none does.
 14. The contradictions, the summary and the exit code are those of the whole input, whichever
-    routines are chosen. So are the size, the warning and the divisions of a block that's shown.
+    routines are chosen. So are the size, the warning, the divisions and the caution of a block
+    that's shown.
+15. With `--align`, dividing a block at a proposed place that has no caution moves no variable
+    within its part.
 
 ## Other rules that a user would notice
 - The declarations are Fortran 77's: COMMON for the blocks and EQUIVALENCE for the pins, with arrays

@@ -75,8 +75,8 @@ Flagged in the full map, but not above
   storage. So a routine may have no map at all.
 - Variables and Aliases list the chosen routines' variables alone, and the aliases call a shared row
   by the first chosen routine in the input.
-- A block's size, warning and divisions still go by every routine. Above, there's no division before
-  KE, since it would cut ELIM's RATES.
+- A block's size, warning, divisions and caution still go by every routine. Above, there's no
+  division before KE, since it would cut ELIM's RATES.
 - The contradictions, the summary and the exit code are those of the whole input.
 - **Narrowing never hides an integer over a float.** If either belongs to a routine that isn't
   chosen, and no row flags those bytes, they're listed before the summary. There's a line for each
@@ -125,8 +125,15 @@ the members that its routine listed earlier in that block, and the whole report 
   may lie on it. A division is only proposed where a variable starts.
 - A map that has no warning anywhere without `--align` is the same with it.
 
-**Dividing a padded block can change its padding,** as each part starts again at byte 0. So map the
-parts again once you've divided it.
+**Dividing a padded block can change its padding,** as each part starts again at byte 0. So a line
+straight after the divisions lists each one where some variable, of any routine, starts at or after
+it and is aligned, but wouldn't be if counted from there.
+
+      Caution: if padded, dividing before bytes 2, 4 may move later variables
+
+The rule is the same packed, padded or narrowed. A caution isn't a warning, and changes no division,
+count or exit code. With `--align`, dividing where there's no caution moves no variable within its
+part. If you divide where there is one, map the parts again.
 
 ## What's read
 A declaration counts wherever it stands in its routine, even after executable statements. Outside a
@@ -219,6 +226,8 @@ Proved:
 - No division cuts through any routine's variable, chosen or not, and a block that has a
   contradiction gets none. Any other block that's shown has one at every byte inside it where some
   routine's variable starts and none is cut.
+- A division gets a caution exactly when some routine's variable starts at or after it and is
+  aligned, but wouldn't be if counted from there.
 - Every byte that two chosen variables share is in a row of aliases, unless they have the same name,
   place, type and bounds. A row has every chosen variable that's on its bytes and no other, and it's
   flagged exactly when an integer and a float are among them.
@@ -245,6 +254,7 @@ Only tested:
 - That every contradiction and every row of variables gets printed.
 - That a packed block has no unused bytes, and so no safe place but where a variable starts. That no
   division is proposed at either end of a block, or in padding where no variable starts.
+- That with `--align`, dividing where there's no caution moves no variable within its part.
 - Each type's alignment, that `--align` turns padding on, and that padding counts toward the limit of
   2^63 bytes.
 - That a block has at most one warning, and that it names the first row that isn't aligned.
@@ -252,8 +262,8 @@ Only tested:
 - That `--routine` passes its names on, and leaves the contradictions, the summary, and the blocks'
   order and sizes as they were. That choosing every routine gives the same report as choosing none.
 - The printed text, with its line numbers, headings, names, byte ranges, sizes and counts. That
-  includes which elements a row of aliases names, and writing out the flags, warnings and divisions
-  that were proved.
+  includes which elements a row of aliases names, and writing out the flags, warnings, divisions and
+  cautions that were proved.
 - The exit codes, and that nothing overflows or panics.
 
 On generated programs, packed and padded, in full and narrowed, every row of the map and the summary

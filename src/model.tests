@@ -422,7 +422,7 @@ test "the model's narrowed reports reach every kind of finding" {
   reports = List.filled_by(300, seed => compare_narrowed(u64(seed), is_padded: seed % 2 == 0))
   for finding in [
     "itself", "Aliases", "Can be", "No division", "Warning", " in R1, R2", "above\n  COMMON",
-    "\n  Local storage", "Caution",
+    "\n  Local storage",
   ] {
     expect reports.count(text => text.contains(finding)) >= 5
   }
@@ -469,10 +469,10 @@ fn Model.check_division(self, block: Str, byte: Int) {
 }
 
 // Divides each block at each place that's proposed with no caution. Returns how many there were.
-fn try_divisions(seed: u64) -> Int {
-  model = Model(programs.generate(seed), is_padded: true)
+fn try_divisions(program: Program) -> Int {
+  model = Model(program, is_padded: true)
   var tried = 0
-  for lines in sections_of(report_for(model.program, is_padded: true)) {
+  for lines in sections_of(report_for(program, is_padded: true)) {
     block = (lines[0].strip_prefix("COMMON /") else continue).cut('/').0
     for byte in bytes_after("Can be divided", lines) {
       if bytes_after("Caution", lines).has(byte) { continue }
@@ -485,11 +485,27 @@ fn try_divisions(seed: u64) -> Int {
 }
 
 test "dividing a padded block where there's no caution moves no variable in its part" (seed: u64) {
-  _ = try_divisions(seed)
+  _ = try_divisions(programs.generate(seed))
+  _ = try_divisions(programs.generate_divisible(seed))
 }
 
 test "the model's programs reach many divisions with no caution" {
-  expect List.filled_by(300, seed => try_divisions(u64(seed))).sum() >= 50
+  expect List.filled_by(100, seed => try_divisions(programs.generate_divisible(u64(seed)))).sum()
+    >= 50
+}
+
+test "the cautions agree with the model, whether a block is packed, padded or narrowed" {
+  is_padded = each(false, true)
+  chosen: List<Int> = each([], [0])
+  var cautions = 0
+  for seed in 0..200 {
+    program = programs.generate_divisible(u64(seed))
+    text = report_for(program, is_padded, chosen)
+    Model(program, is_padded, chosen).check_report(text)
+    cautions += text.count("Caution")
+  }
+
+  expect cautions >= 10
 }
 
 test "the model's programs reach every kind of finding" {
@@ -498,7 +514,6 @@ test "the model's programs reach every kind of finding" {
   for finding in [
     "itself", "share storage", "before /B", "out of bounds", "FLOAT", "Can be", "Local",
     "Can't be", "No division", "COMMON //", "carrying on", " in R0, R1", "]..", " A in ", "Warning",
-    "Caution",
   ] {
     expect reports.count(text => text.contains(finding)) >= 10
   }

@@ -59,6 +59,32 @@ pub fn generate(seed: u64) -> Program {
   program
 }
 
+// One block of scalars, with an overlay in each routine. It can be divided in far more places than
+// the blocks of `generate`, whose arrays cover most of them.
+pub fn generate_divisible(seed: u64) -> Program {
+  var rng = random.new(seed), program = Program {}
+  for routine in 0..1 + rng.below(2) {
+    program.lines.push("subroutine r{routine}")
+    local = program.variables.size
+    for at, name in names {
+      sort = any_sort(edit rng)
+      block: Text? = if at == 0 { none } else { "B" }
+      program.variables.push(Declared { routine, name, sort, dimensions: [], block })
+      program.add_statement(:typed(local + at))
+    }
+
+    members = List.filled_by(names.size - 1, at => Size(local + 1 + at))
+    pinned = [local, members[rng.below(members.size)]]
+    program.add_statement(:common(members))
+    program.add_statement(:equivalence([
+      pinned.map(variable => Named { variable, subscripts: [] }),
+    ]))
+    program.lines.push("end")
+  }
+
+  program
+}
+
 // Returns NAME(A,B), or just NAME if there are no items.
 pub fn bracketed<T: Shown>(name: Str, items: [T]) -> Text {
   if items.is_empty() { name } else { "{name}({items.map(item => "{item}").join(",")})" }

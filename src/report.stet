@@ -11,6 +11,7 @@ import ./contradictions
 import ./listing { Listing, Variable, counted, is_aligned, with_list }
 import ./overlaps { Overlaps, Run, includes, is_mixed }
 import ./resolution { Resolution, are_pins_for }
+import ./shape { ByteCount }
 import ./spans { Span }
 import ./sweep { Sweep }
 
@@ -38,7 +39,7 @@ pub fn write<E>(listing: Listing, resolved: Resolution, choice: Choice, add: fn(
   }
 
   // Only a block with no contradiction is divided, and never through any routine's variable.
-  claim before write_division_row(area, bytes, _) {
+  claim before write_division_rows(area, bytes, _, _) {
     area.root < listing.blocks.size
       and not is_disputed(listing, resolved, area.root, listing.overlays.size)
       and every byte in bytes { not cuts(listing, resolved, area.root, byte) }
@@ -52,6 +53,13 @@ pub fn write<E>(listing: Listing, resolved: Resolution, choice: Choice, add: fn(
           and is_shown(listing, resolved, choice, root_of(listing, resolved, number)) {
         wrote_division(root_of(listing, resolved, number), start_of(listing, resolved, number))
       }
+    }
+  }
+
+  // A division gets a caution exactly when it would leave some routine's variable out of alignment.
+  claim before write_division_rows(area, bytes, cautioned, _) {
+    every byte: Int {
+      cautioned.has(byte) == (bytes.has(byte) and misaligns(listing, resolved, area.root, byte))
     }
   }
 
@@ -170,6 +178,7 @@ pub fn write<E>(listing: Listing, resolved: Resolution, choice: Choice, add: fn(
       }
     }
 
+    proof misaligned_spans_are_real(listing, resolved, area)
     if area.block is not none and not area.is_disputed { divisions += area.spans.divisions().size }
     if choice.has_all() {
       proof aliases_have_two_spans(listing, resolved, choice, area)
@@ -210,7 +219,7 @@ fn write_map<E>(listing: Listing, whole: Area, chosen: Area, add: fn([u8]) fails
   flagged = write_aliases(listing, chosen, add)
   if whole.block is not none {
     if first_misaligned(listing, whole) is some(span) { write_warning(listing, whole, span, add) }
-    write_divisions(whole, add)
+    write_divisions(listing, whole, add)
   }
 
   add("\n")
@@ -337,7 +346,7 @@ fn write_warning<E>(listing: Listing, area: Area, span: Span, add: fn([u8]) fail
   )
 }
 
-fn write_divisions<E>(area: Area, add: fn([u8]) fails E) {
+fn write_divisions<E>(listing: Listing, area: Area, add: fn([u8]) fails E) {
   claim if succeeds and not area.is_disputed {
     every byte: Int {
       if is_clear_start(area, byte) { wrote_division(area.root, byte) }
@@ -347,18 +356,59 @@ fn write_divisions<E>(area: Area, add: fn([u8]) fails E) {
   if area.is_disputed {
     add("  No division is proposed until its contradictions are mended\n")
   } else {
-    write_division_row(area, area.spans.divisions(), add)
+    bytes = area.spans.divisions()
+    write_division_rows(area, bytes, needing_caution(listing, area, bytes), add)
   }
 }
 
-// The area is passed so that `write` can claim what the row is about.
-fn write_division_row<E>(_area: Area, bytes: [Int], add: fn([u8]) fails E) {
+// The part after a division starts again at byte 0, so a variable that was aligned may not be. It's
+// enough to try the last variable of each alignment, since a division affects all those alike.
+fn needing_caution(listing: Listing, area: Area, divisions: [Int]) -> List<Int> {
+  claim every byte: Int {
+    result.has(byte)
+      == (divisions.has(byte)
+        and any span in area.spans.items { misaligns_span(listing, area, span, byte) })
+  }
+
+  var last_starts = Map<ByteCount, Int>()
+  for at, span in area.spans.items {
+    invariant every alignment, start in last_starts {
+      start % alignment == 0 and any done in 0..at {
+        area.spans.items[done].start == start
+          and alignment_of(listing, area, area.spans.items[done]) == alignment
+      }
+    }
+
+    invariant every done in area.spans.items[..at] {
+      if done.start % alignment_of(listing, area, done) == 0 {
+        last_starts.get(alignment_of(listing, area, done)) is some(start) and done.start <= start
+      }
+    }
+
+    alignment = listing.variables[area.views[span.owner].variable].shape.scalar.alignment()
+    if span.start % alignment == 0 { last_starts[alignment] = span.start }
+  }
+
+  divisions.filter(byte => {
+    last_starts.any((alignment, start) => start >= byte and byte % alignment != 0)
+  })
+}
+
+// The area is passed so that `write` can claim what the rows are about.
+fn write_division_rows<E>(_area: Area, bytes: [Int], cautioned: [Int], add: fn([u8]) fails E) {
   if bytes.is_empty() {
     add("  Can't be divided\n")
   } else {
-    noun = if bytes.size == 1 { "byte" } else { "bytes" }
-    add("  Can be divided before {noun} {bytes.map(byte => "{byte}").join(", ")}\n")
+    add("  Can be divided before {bytes_text(bytes)}\n")
   }
+
+  if not cautioned.is_empty() {
+    add("  Caution: if padded, dividing before {bytes_text(cautioned)} may move later variables\n")
+  }
+}
+
+fn bytes_text(bytes: [Int]) -> Text {
+  "{if bytes.size == 1 { "byte" } else { "bytes" }} {bytes.map(byte => "{byte}").join(", ")}"
 }
 
 spec fn wrote_variables(root: Int) -> Bool {
@@ -366,7 +416,7 @@ spec fn wrote_variables(root: Int) -> Bool {
 }
 
 spec fn wrote_division(root: Int, byte: Int) -> Bool {
-  any write_division_row(area, bytes, _) returned _ {
+  any write_division_rows(area, bytes, _, _) returned _ {
     area.root == root and any each in bytes { each == byte }
   }
 }
@@ -415,6 +465,17 @@ spec fn cuts(listing: Listing, resolved: Resolution, root: Int, byte: Int) -> Bo
   any number in 0..listing.variables.size {
     is_on(listing, resolved, number, root, byte - 1)
       and is_on(listing, resolved, number, root, byte)
+  }
+}
+
+// Whether a variable from this byte on is aligned, but wouldn't be if counted from the byte.
+spec fn misaligns(listing: Listing, resolved: Resolution, root: Int, byte: Int) -> Bool {
+  any number, variable in listing.variables {
+    start = start_of(listing, resolved, number)
+    root_of(listing, resolved, number) == root
+      and start >= byte
+      and is_aligned(variable, start)
+      and not is_aligned(variable, start - byte)
   }
 }
 

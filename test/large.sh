@@ -85,8 +85,10 @@ awk 'BEGIN {
 counts="100 blocks, 0 accepted overlays, 0 contradictions, 0 integer/float overlaps, 4900 safe divisions"
 check 0 "$counts"
 [ "$(grep -c '^  Warning' out)" = 100 ]
+[ "$(grep -c '^  Caution' out)" = 100 ]
 check 0 "$counts" --align
 [ "$(grep -c '^  Warning' out)" = 0 ]
+[ "$(grep -c '^  Caution' out)" = 0 ]
 [ "$(grep -c '^COMMON .*, 400 bytes$' out)" = 100 ]
 
 # Padding brings this block right up to the limit.

@@ -7,6 +7,17 @@ spec fn is_clear_start(area: Area, byte: Int) -> Bool {
     and every span in area.spans.items { span.end <= byte or byte <= span.start }
 }
 
+spec fn alignment_of(listing: Listing, area: Area, span: Span) -> ByteCount {
+  view = area.views.get(span.owner) else return 1
+  variable = listing.variables.get(view.variable) else return 1
+  variable.shape.scalar.alignment()
+}
+
+spec fn misaligns_span(listing: Listing, area: Area, span: Span, byte: Int) -> Bool {
+  alignment = alignment_of(listing, area, span)
+  span.start >= byte and span.start % alignment == 0 and byte % alignment != 0
+}
+
 spec fn has_two_spans(area: Area, byte: Int) -> Bool {
   any one in area.spans.items {
     any other in area.spans.items {
@@ -56,6 +67,15 @@ proof fn aliases_have_two_spans(
   }
 
   claim is_shown(listing, resolved, choice, area.root) == (area.spans.items.size > 0)
+}
+
+proof fn misaligned_spans_are_real(listing: Listing, resolved: Resolution, area: Area) {
+  require is_area_of(listing, resolved, area)
+
+  claim every byte: Int {
+    misaligns(listing, resolved, area.root, byte)
+      == any span in area.spans.items { misaligns_span(listing, area, span, byte) }
+  }
 }
 
 proof fn mixed_bytes_are_real(listing: Listing, resolved: Resolution, choice: Choice, area: Area) {
