@@ -620,8 +620,7 @@ test "a file may be included twice in a row, and hold whole routines or nothing"
   })
 }
 
-test "the search ends at a file that can't be read, and goes past a folder that isn't there"
-    with scenarios {
+test "the search ends at a file that can't be read" with scenarios {
   files: List<(Text, Text)> = [
     ("s.f", "include 'b.inc'\nend\n"),
     ("lib/b.inc/inside", ""),
@@ -632,8 +631,27 @@ test "the search ends at a file that can't be read, and goes past a folder that 
       "--include lib --include old s.f",
       "s.f:1: can't include lib/b.inc: it's a folder",
     )
-    expect run_command("--include gone --include s.f --include old s.f").exit_code == 0
-    expect_refusal("s.f --include gone", "s.f:1: can't find b.inc to include")
+  })
+}
+
+test "a mistyped folder stops the run, though a later one has the file" with scenarios {
+  files: List<(Text, Text)> = [
+    ("s.f", "SUBROUTINE S\nINCLUDE 'pk.inc'\nEND\n"),
+    ("v1/pk.inc", "COMMON /PK/ CL\n"),
+    ("v2/pk.inc", "COMMON /PK/ CL, V\n"),
+  ]
+  with_files(files, () => {
+    expect_refusal("--include v22 --include v1 s.f", `--include "v22" isn't a folder`)
+  })
+}
+
+test "a file given for a folder is reported before a mistake in the input" with scenarios {
+  with_files([("lib/pk.inc", "COMMON /PK/ CL\n")], () => {
+    expect run_command("--include lib/pk.inc", input: "SUBROUTINE S\nPOINTER (P, X)\nEND\n")
+      == CommandResult {
+        exit_code: 2,
+        stderr: "overlay: --include \"lib/pk.inc\" isn't a folder\n",
+      }
   })
 }
 
