@@ -1,4 +1,5 @@
 // These tests run the real main on a simulated machine.
+import file_details
 import tasks
 import server/scenarios { CommandResult, run_command, start_command }
 import ./scope { Spacing }
@@ -652,6 +653,58 @@ test "a file given for a folder is reported before a mistake in the input" with 
         exit_code: 2,
         stderr: "overlay: --include \"lib/pk.inc\" isn't a folder\n",
       }
+  })
+}
+
+fn make_link(at: Path, target: Path) { file_details.make_symlink(target, at) }
+
+// Each is as a user might type it, with whether it's a folder.
+const typed_folders: List<(Text, Bool)> = [
+  ("lib", true),
+  ("./lib//", true),
+  ("/here/lib/.", true),
+  ("lib/..", true),
+  ("to_lib", true),
+  ("", true),
+  ("Lib", false),
+  ("lib ", false),
+  ("./gone//", false),
+  ("gone/..", false),
+  ("lib/pk.inc", false),
+  ("lib/pk.inc/", false),
+  ("lib/pk.inc/.", false),
+  ("/dev/null", false),
+  ("to_file", false),
+  ("to_gone", false),
+  ("to_itself", false),
+]
+
+test "every --include has to be a folder, wherever it's given and whatever the input"
+    with scenarios {
+  files: List<(Text, Text)> = [
+    ("lib/pk.inc", "common x\n"),
+    ("includes.f", "include 'pk.inc'\nend\n"),
+    ("plain.f", "end\n"),
+    ("wrong.f", "pointer (p, x)\n"),
+  ]
+  rest = each("includes.f", "plain.f", "wrong.f", "gone.f", "--routine none plain.f")
+  with_files(files, () => {
+    make_link("to_lib", "lib")
+    make_link("to_file", "lib/pk.inc")
+    make_link("to_gone", "gone")
+    make_link("to_itself", "to_itself")
+    usual = run_command("--include lib {rest}")
+    for (typed, is_folder) in typed_folders {
+      for folders in ["--include '{typed}' --include lib", "--include lib --include '{typed}'"] {
+        found = run_command("{folders} {rest}")
+        if is_folder {
+          expect found == usual
+        } else {
+          expect found.exit_code == 2 and found.stdout == ""
+          expect found.stderr.starts_with("overlay: --include \"{typed}\" ")
+        }
+      }
+    }
   })
 }
 
