@@ -68,6 +68,7 @@ Rules 1 to 6 hold whether blocks are packed or padded.
   spaces up to column 72. It's known in IF too, which may govern a CALL.
 - A routine's declarations are read at its END. So a mistake in its layout, in an INCLUDE, in an
   ENTRY or in a statement that's passed over is reported before an earlier one in a declaration.
+- An `--include` may be a link to a folder. Of several that aren't folders, the first is reported.
 - The search for an included file ends at the first thing of that name, even if it can't be read. A
   device or a pipe can't be included. An absolute name isn't searched for. A file includes itself
   whatever name or link leads back to it.

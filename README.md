@@ -7,8 +7,8 @@ Build it with `stet build -o tmp/overlay`, put that on your PATH, and run
     overlay [--fixed-form] [--align] [--include DIR]... [--routine NAME]... [FILE...]
 
 Give it whole source files, as they are. With no file it reads standard input. It exits with 0 if
-there's no contradiction, 1 if there is one, 2 for input that can't be read or understood or a
-routine that isn't in it, and 3 if output was lost.
+there's no contradiction, 1 if there is one, 2 for input that can't be read or understood, a routine
+that isn't in it or an `--include` that isn't a folder, and 3 if output was lost.
 
 ## The map
 examples/kinetics.f is
@@ -183,6 +183,9 @@ folder for standard input, and then in each `--include DIR`, in order. The first
 messages call it by that folder and the name, as in `lib/pk.inc`. A contradiction's heading gives
 the file of the refused overlay, and its chain cites any other as in `line 2 of lib/pk.inc`.
 
+An `--include` that isn't a folder stops the run with exit code 2, before any input is read, and
+even if nothing is included. An empty name means the current folder.
+
 An INCLUDE may name any file that you can read, and an error may quote from that file.
 
 ## Limits
@@ -247,8 +250,8 @@ Checked on every call, so that the program stops if either is ever false:
 Only tested:
 - Reading the declarations, which includes giving each name its routine, type and bounds, and
   stopping at a statement that isn't understood.
-- That no declaration is passed over, which file an INCLUDE finds, and that every place that's cited
-  is its statement's true file and line.
+- That no declaration is passed over, that each `--include` is a folder, which file an INCLUDE
+  finds, and that every place that's cited is its statement's true file and line.
 - That a chain is always found, has the refused overlay, and blames no other that was refused or
   comes later.
 - That every contradiction and every row of variables gets printed.

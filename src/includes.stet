@@ -56,6 +56,11 @@ pub fn Nest.next(edit self) -> Statement? {
   }
 }
 
+// An empty name is the current folder.
+pub fn is_folder(name: Str) -> Bool fails io.Error {
+  name.is_empty() or io.stat(system.any_path(name))?.kind == :folder
+}
+
 // Returns the paths to try, in order. Messages call the file by the one that's found.
 fn candidates(name: Str, including: Str, folders: [Text]) -> List<Text> {
   if name.starts_with("/") { return [name] }

@@ -28,6 +28,17 @@ Options is cli.Cli {
 
 data BadInput { message: Text }
 
+// If a mistyped folder were passed over, a later folder's file would be mapped.
+fn check_folder(name: Str) fails BadInput {
+  is_folder = includes.is_folder(name) catch e {
+    fail BadInput { message: "--include \"{name}\" can't be searched: {e.reason}" }
+  }
+
+  if not is_folder {
+    fail BadInput { message: "--include \"{name}\" isn't a folder" }
+  }
+}
+
 fn add_input(edit reader: Reader, file: cli.File?, form: Form) fails BadInput {
   (contents, identity) = read_input(file) catch e { fail BadInput { message: "{e}" } }
   reader.add_file(file?.text() else "stdin", contents, form, identity) catch e {
@@ -42,6 +53,7 @@ fn read_input(file: cli.File?) -> (List<u8>, Identity?) {
 }
 
 fn read_listing(options: Options) -> Listing fails BadInput {
+  for folder in options.include { check_folder(folder) }
   form: Form = if options.fixed_form { :fixed } else { :free }
   var reader = Reader(if options.align { :padded } else { :packed }, options.include)
   if options.files.is_empty() { add_input(edit reader, none, form) }
