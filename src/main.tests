@@ -708,6 +708,17 @@ test "every --include has to be a folder, wherever it's given and whatever the i
   })
 }
 
+test "a broken link ends the search for an included file" with scenarios {
+  files: List<(Text, Text)> = [
+    ("s.f", "SUBROUTINE S\nINCLUDE 'pk.inc'\nEND\n"),
+    ("lib/pk.inc", "COMMON /OLD/ X\n"),
+  ]
+  with_files(files, () => {
+    make_link("pk.inc", "gone.inc")
+    expect_refusal("--include lib s.f", "s.f:2: can't include pk.inc: it's a broken link")
+  })
+}
+
 test "a statement can't continue into or out of an included file" with scenarios {
   (form, outer, inner, message) = each(
     ("", "call f(&\ninclude 'b'\n", "x)", "s.f:1: an INCLUDE can't be part of a statement"),
