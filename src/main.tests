@@ -719,6 +719,64 @@ test "a broken link ends the search for an included file" with scenarios {
   })
 }
 
+// What a folder may have under the name that's included.
+table Thing           | is_readable: Bool {
+  file                | true
+  link_to_file        | true
+  folder              | false
+  forbidden_file      | false
+  link_to_folder      | false
+  link_to_device      | false
+  link_to_nothing     | false
+  link_to_broken_link | false
+  link_through_file   | false
+  link_to_itself      | false
+}
+
+// If it can be read, it declares a block that's named after its folder.
+fn put_thing(thing: Thing, folder: Path) {
+  at: Path = "{folder}/pk.inc"
+  text = "common /{folder}/ x"
+  io.save("{folder}/real.inc", text)
+  match thing {
+    :file => io.save(at, text)
+    :link_to_file => make_link(at, "real.inc")
+    :folder => io.make_folders(at)
+    :forbidden_file => {
+      io.save(at, text)
+      file_details.chmod(at, 0)
+    }
+    :link_to_folder => make_link(at, "/here")
+    :link_to_device => make_link(at, "/dev/null")
+    :link_to_nothing => make_link(at, "gone.inc")
+    :link_to_broken_link => {
+      make_link("{folder}/broken.inc", "gone.inc")
+      make_link(at, "broken.inc")
+    }
+    :link_through_file => make_link(at, "real.inc/inside")
+    :link_to_itself => make_link(at, "pk.inc")
+  }
+}
+
+test "a file is never taken from a later folder when an earlier one has anything of its name"
+    with scenarios {
+  folders: List<Path> = ["SRC", "LIB", "OLD"]
+  (first, thing) = (each(0..3), each(Thing.all))
+  files: List<(Text, Text)> = [("SRC/s.f", "! Top.\ninclude 'pk.inc'\nend\n")]
+  with_files(files, () => {
+    for folder in folders { io.make_folders(folder) }
+    put_thing(thing, folders[first])
+    for later in folders[first + 1..] { put_thing(:file, later) }
+    found = run_command("--include LIB --include OLD SRC/s.f")
+    if thing.is_readable {
+      expect found.exit_code == 0 and found.stdout.starts_with("COMMON /{folders[first]}/,")
+    } else {
+      expect found.exit_code == 2 and found.stdout == ""
+      expect found.stderr.starts_with("overlay: SRC/s.f:2: can't include {folders[first]}/pk.inc")
+    }
+  })
+}
+
 test "a statement can't continue into or out of an included file" with scenarios {
   (form, outer, inner, message) = each(
     ("", "call f(&\ninclude 'b'\n", "x)", "s.f:1: an INCLUDE can't be part of a statement"),
