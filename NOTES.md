@@ -7,6 +7,9 @@
   So the maps are just as the ticket says, and the bytes whose flags they leave out are listed
   before the summary, even for storage that isn't shown. If the summary's count is enough, that list
   can go.
+- Should `INCLUDE 'sub/pk.inc'` stop the run if an earlier folder's `sub` is a broken link? That
+  folder has nothing called sub/pk.inc, so the search goes on, as it does if `sub` is missing. But a
+  later folder's file is then mapped with no message.
 
 ## Rules that must always hold
 Rules 1 to 6 hold whether blocks are packed or padded.
@@ -33,6 +36,8 @@ Rules 1 to 6 hold whether blocks are packed or padded.
     that's shown.
 15. With `--align`, dividing a block at a proposed place that has no caution moves no variable
     within its part.
+16. An included file is never taken from a later folder when an earlier one has anything of that
+    name.
 
 ## Other rules that a user would notice
 - The declarations are Fortran 77's: COMMON for the blocks and EQUIVALENCE for the pins, with arrays
@@ -69,8 +74,7 @@ Rules 1 to 6 hold whether blocks are packed or padded.
 - A routine's declarations are read at its END. So a mistake in its layout, in an INCLUDE, in an
   ENTRY or in a statement that's passed over is reported before an earlier one in a declaration.
 - An `--include` may be a link to a folder. Of several that aren't folders, the first is reported.
-- The search for an included file ends at the first thing of that name, even if it can't be read. A
-  device or a pipe can't be included. An absolute name isn't searched for. A file includes itself
+- A device or a pipe can't be included. An absolute name isn't searched for. A file includes itself
   whatever name or link leads back to it.
 - Lines end with LF or CR LF. A CR or a NEL inside a line stops the run, unless it's in a string or
   a Hollerith constant. So does a comment line of over 240 bytes, since that's how a deck with no

@@ -182,6 +182,8 @@ A relative name is looked for in the folder of the file that has the line, which
 folder for standard input, and then in each `--include DIR`, in order. The first found is used, and
 messages call it by that folder and the name, as in `lib/pk.inc`. A contradiction's heading gives
 the file of the refused overlay, and its chain cites any other as in `line 2 of lib/pk.inc`.
+Links are followed. The search ends at the first thing of that name, so if that's a broken link, or
+can't be read, the run stops and cites the INCLUDE.
 
 An `--include` that isn't a folder stops the run with exit code 2, before any input is read, and
 even if nothing is included. An empty name means the current folder.

@@ -30,7 +30,10 @@ pub fn Nest.new(name: Str, identity: Identity?) -> Nest {
 // Reads the file that's named by an INCLUDE in the innermost open file.
 pub fn Nest.find(self, name: Str, folders: [Text], origin: Origin) -> Found fails Mistake {
   for candidate in candidates(name, @levels.last()?.name else @outermost, folders) {
-    found = load(candidate) catch e { fail mistake(origin, "can't include {e.unquoted()}") }
+    found = load(candidate, origin) catch io.Error(e) {
+      fail mistake(origin, "can't include {e.unquoted()}")
+    }
+
     file = found else continue
     if @open.has(file.identity) { fail mistake(origin, "{file.name} includes itself") }
     return file
@@ -72,10 +75,12 @@ fn joined(folder: Str, name: Str) -> Text {
   if folder.is_empty() or folder.ends_with("/") { folder + name } else { "{folder}/{name}" }
 }
 
-// As for a compiler, a source may name any file, such as ../lib/pk.inc.
-fn load(name: Str) -> Found? fails io.Error {
+// Returns none only if nothing has this name, not even a link. As for a compiler, a source may name
+// any file, such as ../lib/pk.inc.
+fn load(name: Str, origin: Origin) -> Found? fails io.Error | Mistake {
   path = system.any_path(name)
-  stat = try io.stat(path)
+  if not io.exists(path) { return none }
+  stat = io.stat(path) else fail mistake(origin, "can't include {name}: it's a broken link")
 
   // A device such as /dev/zero would fill the memory, and a pipe might never end.
   if stat.kind is not :file | :folder { fail io.error(path, :not_file) }

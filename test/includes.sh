@@ -21,6 +21,10 @@ ln -s s.f soft.inc
 refuses a.inc "a.inc:1: hard.inc includes itself"
 refuses soft.inc "s.f:2: soft.inc includes itself"
 
+# A broken link isn't the same as no file.
+ln -s gone.inc broken.inc
+refuses broken.inc "s.f:2: can't include broken.inc: it's a broken link"
+
 mkfifo pipe
 refuses pipe "s.f:2: can't include pipe"
 refuses /dev/null "s.f:2: can't include /dev/null"
