@@ -959,6 +959,87 @@ test "the contradictions and the exit code are those of the whole input" with sc
   expect_map("--routine ELIM", input, map, exit_code: 1)
 }
 
+test "--routine doesn't hide that padding matters" with scenarios {
+  input = """
+    SUBROUTINE A
+    COMMON /OK/ X, Y
+    END
+    SUBROUTINE B
+    REAL*8 D
+    COMMON /PK/ N, D
+    END
+    SUBROUTINE C
+    COMMON /PK/ N, P, Q, M
+    END
+    """
+  map = """
+    COMMON /OK/, 8 bytes
+      Variables
+        0-3  REAL*4 X in A
+        4-7  REAL*4 Y in A
+      Can be divided before byte 4
+
+    Warning in the full map, but not above: /PK/
+
+    2 blocks, 0 accepted overlays, 0 contradictions, 0 integer/float overlaps, 3 safe divisions
+    """
+  expect_map("--routine A", input, map)
+}
+
+test "the hidden blocks that have warnings are named in order, just before the summary"
+    with scenarios {
+  input = """
+    SUBROUTINE S
+    REAL*8 D, E, F
+    COMMON /PK/ L, E /B/ N, M, D // J, F /OK/ P, Q
+    END
+    SUBROUTINE T
+    COMMON /B/ N, M, X, Y, K
+    END
+    SUBROUTINE U
+    COMMON /PK/ Z
+    END
+    """
+  map = """
+    COMMON /B/, 20 bytes
+      Variables
+         0-3   INTEGER*4 N in T
+         4-7   INTEGER*4 M in T
+         8-11  REAL*4 X in T
+        12-15  REAL*4 Y in T
+        16-19  INTEGER*4 K in T
+      Can be divided before bytes 4, 8, 16
+      Caution: if padded, dividing before byte 4 may move later variables
+
+    Flagged in the full map, but not above
+      COMMON /PK/, bytes 0-3  ** INTEGER OVER FLOAT
+
+    Warning in the full map, but not above: /PK/, //
+
+    4 blocks, 0 accepted overlays, 0 contradictions, 1 integer/float overlap, 6 safe divisions
+    """
+  expect_map("--routine T", input, map)
+}
+
+test "with --align a hidden block is named if an overlay causes its warning" with scenarios {
+  input = """
+    SUBROUTINE S
+    REAL*8 D, E, F
+    COMMON /B/ X, Y /C/ N, E
+    DIMENSION R(3)
+    EQUIVALENCE (D, Y), (R(2), F)
+    END
+    SUBROUTINE T
+    END
+    """
+  map = """
+    Warning in the full map, but not above: /B/
+
+    2 blocks, 2 accepted overlays, 0 contradictions, 0 integer/float overlaps, 2 safe divisions
+    """
+  expect_map("--align --routine T", input, map)
+}
+
 test "--routine works with the other options" with scenarios {
   simulation = """
           SUBROUTINE ABSORB
