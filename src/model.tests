@@ -255,8 +255,8 @@ fn Model.has_map(self, storage: Storage) -> Bool {
   }
 }
 
-// Returns the lines of each area's map, of the flags that those leave out and of the summary, in
-// sorted order.
+// Returns the lines of each area's map, of the flags and warnings that those leave out and of the
+// summary, in sorted order.
 fn Model.maps(self) -> List<List<Text>> {
   storages = Set.of(@places.map(place => place.storage)).filter(storage => {
     storage is :block(_) or @places.count(place => place.storage == storage) > 1
@@ -277,6 +277,16 @@ fn Model.maps(self) -> List<List<Text>> {
 
   left_out = sections.filter_map(section => section.left_out)
   if not left_out.is_empty() { maps.push([left_out_heading] + left_out.sorted()) }
+  hidden = Set.of(@program.members.map(member => member.block)).filter(name => {
+    not @has_map(:block(name))
+      and @section(:block(name)).lines.any(line => line.starts_with("Warning"))
+  })
+
+  if not hidden.is_empty() {
+    names = hidden.map(name => "/{name}/")
+    maps.push(["Warning in the full map, but not above: {names.join(", ")}"])
+  }
+
   maps.sorted()
 }
 
@@ -421,8 +431,8 @@ test "a narrowed report agrees with the model" (seed: u64) {
 test "the model's narrowed reports reach every kind of finding" {
   reports = List.filled_by(300, seed => compare_narrowed(u64(seed), is_padded: seed % 2 == 0))
   for finding in [
-    "itself", "Aliases", "Can be", "No division", "Warning", " in R1, R2", "above\n  COMMON",
-    "\n  Local storage",
+    "itself", "Aliases", "Can be", "No division", "Warning:", " in R1, R2", "above\n  COMMON",
+    "\n  Local storage", "above: /",
   ] {
     expect reports.count(text => text.contains(finding)) >= 5
   }
@@ -437,12 +447,18 @@ test "choosing every routine gives the report that choosing none does" (
   expect report_for(program, is_padded, everyone) == report_for(program, is_padded)
 }
 
-test "a map with no warning is right for a compiler that pads" (seed: u64) {
-  padded = Model(programs.generate(seed), is_padded: true)
-  text = report_for(padded.program, is_padded: false)
-  if text.contains("Warning") { return }
-  padded.check_report(text)
-  expect report_for(padded.program, is_padded: true) == text
+test "a report with no warning is right for a compiler that pads, whichever routines are chosen" (
+  seed: u64,
+) {
+  program = programs.generate(seed)
+  routines = List.filled_by(routine_count(program), routine => Int(routine))
+  for bits in 0..1 << routines.size {
+    chosen = routines.filter(routine => ((bits >> routine) & 1) == 1)
+    text = report_for(program, is_padded: false, chosen)
+    if text.contains("Warning") { continue }
+    Model(program, is_padded: true, chosen).check_report(text)
+    expect report_for(program, is_padded: true, chosen) == text
+  }
 }
 
 // Returns the bytes that are listed on the line of a map that begins with `opening`.

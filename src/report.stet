@@ -115,6 +115,15 @@ pub fn write<E>(listing: Listing, resolved: Resolution, choice: Choice, add: fn(
     }
   }
 
+  // No such variable goes without a warning, whichever routines are chosen.
+  claim if succeeds {
+    every number in 0..listing.variables.size {
+      if needs_warning(listing, resolved, number) {
+        wrote_warning(root_of(listing, resolved, number))
+      }
+    }
+  }
+
   // A warning is about such a variable of its own block, so local storage gets none.
   claim before write_warning(_, area, span, _) {
     area.views.get(span.owner) is some(view)
