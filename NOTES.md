@@ -1,12 +1,6 @@
 # Notes
 
 ## Open questions about the spec
-- Should `--routine` be allowed to hide an integer over a float? Its ticket lists only the chosen
-  routines' aliases, which would drop the flag wherever another routine has the integer or the
-  float. But SPEC.md says that these are always flagged (rule 4), and the ticket doesn't lift that.
-  So the maps are just as the ticket says, and the bytes whose flags they leave out are listed
-  before the summary, even for storage that isn't shown. If the summary's count is enough, that list
-  can go.
 - Should `INCLUDE 'sub/pk.inc'` stop the run if an earlier folder's `sub` is a broken link? That
   folder has nothing called sub/pk.inc, so the search goes on, as it does if `sub` is missing. But a
   later folder's file is then mapped with no message.
@@ -23,7 +17,8 @@ Rules 1 to 6 hold whether blocks are packed or padded.
    Without `--routine`, every routine is chosen.
 6. A statement that isn't understood stops the run. It's never skipped to give a wrong map.
 7. With `--align`, every COMMON member is aligned, with the least padding that does it.
-8. A map that's printed with no warning anywhere and without `--align` is the same with it.
+8. A report that's printed with no warning and without `--align` is the same with it, whichever
+   routines are chosen.
 9. No declaration is ever passed over. Apart from the places cited, a source gives the same report
    as its declarations alone, with the includes pasted in, packed or padded.
 10. Every place that's cited is the true file and line of that statement.

@@ -81,6 +81,9 @@ Flagged in the full map, but not above
 - **Narrowing never hides an integer over a float.** If either belongs to a routine that isn't
   chosen, and no row flags those bytes, they're listed before the summary. There's a line for each
   block or local storage that has any, even one that isn't shown. The full map names the variables.
+- **Nor does it hide that padding matters.** If any block that isn't shown has a warning in the full
+  map, one line names them all, in the full map's order. It comes last before the summary, with or
+  without `--align`, as in `Warning in the full map, but not above: /PK/, //`.
 
 ## Contradictions
 An overlay is refused if it would put a variable in two places, join two blocks, start a variable
@@ -123,7 +126,7 @@ the members that its routine listed earlier in that block, and the whole report 
   padded.
 - Padding has no row, and none follows the last member. An overlay, or another routine's variable,
   may lie on it. A division is only proposed where a variable starts.
-- A map that has no warning anywhere without `--align` is the same with it.
+- A report that has no warning without `--align` is the same with it, whichever routines are chosen.
 
 **Dividing a padded block can change its padding,** as each part starts again at byte 0. So a line
 straight after the divisions lists each one where some variable, of any routine, starts at or after
@@ -239,9 +242,8 @@ Proved:
 - No integer over a float is missed, whichever routines are chosen. The list "Flagged in the full
   map, but not above" has exactly the bytes where there's one that no row flags.
 - A block that's shown gets a warning exactly when some routine's variable in it isn't aligned, and
-  the warning is about such a variable. Local storage gets none. This says nothing of a block that
-  `--routine` hides, so look at the full map to learn whether `--align` could change the flags or
-  the contradictions.
+  the warning is about such a variable. Local storage gets none. "Warning in the full map, but not
+  above" names exactly the blocks that have such a variable and aren't shown.
 - Given a byte of an array, the program finds the subscripts of the element that holds it.
 
 Checked on every call, so that the program stops if either is ever false:
@@ -262,8 +264,9 @@ Only tested:
 - That with `--align`, dividing where there's no caution moves no variable within its part.
 - Each type's alignment, that `--align` turns padding on, and that padding counts toward the limit of
   2^63 bytes.
-- That a block has at most one warning, and that it names the first row that isn't aligned.
-- That a full map with no warning is the same with `--align`. A narrowed one isn't tested for this.
+- That a block has at most one warning, and that it names the first row that isn't aligned. That the
+  hidden blocks with warnings are named once each, and in order.
+- That a report with no warning is the same with `--align`, whichever routines are chosen.
 - That `--routine` passes its names on, and leaves the contradictions, the summary, and the blocks'
   order and sizes as they were. That choosing every routine gives the same report as choosing none.
 - The printed text, with its line numbers, headings, names, byte ranges, sizes and counts. That

@@ -1,5 +1,5 @@
 // Writes the whole report: the contradictions, a map of each area that a chosen routine has
-// variables in, any flags that those maps leave out, and a summary.
+// variables in, any flags and warnings that those maps leave out, and a summary.
 part proofs/report
 
 import ./areas {
@@ -120,7 +120,15 @@ pub fn write<E>(listing: Listing, resolved: Resolution, choice: Choice, add: fn(
     every number in 0..listing.variables.size {
       if needs_warning(listing, resolved, number) {
         wrote_warning(root_of(listing, resolved, number))
+          or wrote_hidden_warning(root_of(listing, resolved, number))
       }
+    }
+  }
+
+  // The blocks that are named apart are those that have such a variable, and aren't shown.
+  claim before write_hidden_warnings(_, blocks, _) {
+    every root: Size {
+      blocks.has(root) == is_warning_hidden(listing, resolved, choice, root)
     }
   }
 
@@ -134,7 +142,7 @@ pub fn write<E>(listing: Listing, resolved: Resolution, choice: Choice, add: fn(
 
   contradictions.write(listing, resolved, add)
 
-  var flagged = 0, divisions = 0, left_out = List<LeftOut>()
+  var flagged = 0, divisions = 0, left_out = List<LeftOut>(), hidden_warnings = List<Size>()
   groups = areas.groups(listing, resolved)
   for at, group in groups {
     invariant every done in 0..at {
@@ -179,6 +187,12 @@ pub fn write<E>(listing: Listing, resolved: Resolution, choice: Choice, add: fn(
       }
     }
 
+    invariant every root: Size {
+      hidden_warnings.has(root)
+        == (is_warning_hidden(listing, resolved, choice, root)
+          and any done in 0..at { groups[done].root == root })
+    }
+
     area = Area(listing, resolved, group)
     prove every number in 0..listing.variables.size {
       if is_boundary(listing, resolved, number)
@@ -205,9 +219,14 @@ pub fn write<E>(listing: Listing, resolved: Resolution, choice: Choice, add: fn(
     if not found.left_out.is_empty() {
       left_out.push(LeftOut { root: area.root, title: title(listing, area), runs: found.left_out })
     }
+
+    if narrowed.spans.items.is_empty() and first_misaligned(listing, area) is not none {
+      hidden_warnings.push(area.root)
+    }
   }
 
   write_left_out(left_out, add)
+  write_hidden_warnings(listing, hidden_warnings, add)
   refused = resolved.refused_count()
   counts = [
     counted(listing.blocks.size, "block"),
@@ -226,11 +245,8 @@ fn write_map<E>(listing: Listing, whole: Area, chosen: Area, add: fn([u8]) fails
   add("{title(listing, whole)}, {counted(whole.size, "byte")}\n")
   write_variables(listing, chosen, add)
   flagged = write_aliases(listing, chosen, add)
-  if whole.block is not none {
-    if first_misaligned(listing, whole) is some(span) { write_warning(listing, whole, span, add) }
-    write_divisions(listing, whole, add)
-  }
-
+  if first_misaligned(listing, whole) is some(span) { write_warning(listing, whole, span, add) }
+  if whole.block is not none { write_divisions(listing, whole, add) }
   add("\n")
   flagged
 }
@@ -245,6 +261,13 @@ fn write_left_out<E>(left_out: [LeftOut], add: fn([u8]) fails E) {
   }
 
   add("\n")
+}
+
+// Padding a block that isn't shown could still change the flags, the contradictions or the summary.
+fn write_hidden_warnings<E>(listing: Listing, blocks: [Size], add: fn([u8]) fails E) {
+  if blocks.is_empty() { return }
+  names = blocks.map(block => listing.block_text(block))
+  add("Warning in the full map, but not above: {names.join(", ")}\n\n")
 }
 
 fn title(listing: Listing, area: Area) -> Text {
@@ -340,7 +363,9 @@ fn add_element(edit row: Text, variable: Variable, offset: Int, first_byte: Int,
   }
 }
 
+// Returns the row that an area's warning is about. Local storage isn't padded, so it has none.
 fn first_misaligned(listing: Listing, area: Area) -> Span? {
+  if area.block is none { return none }
   area.spans.items.first_where(span => {
     variable = listing.variables[area.views[span.owner].variable]
     span.start % variable.shape.scalar.alignment() != 0
@@ -448,6 +473,12 @@ spec fn wrote_warning(root: Int) -> Bool {
   any write_warning(_, area, _, _) returned _ { area.root == root }
 }
 
+spec fn wrote_hidden_warning(root: Int) -> Bool {
+  any write_hidden_warnings(_, blocks, _) returned _ {
+    any block in blocks { block == root }
+  }
+}
+
 // Whether a chosen routine has a variable in the area that has this root.
 spec fn is_shown(listing: Listing, resolved: Resolution, choice: Choice, root: Int) -> Bool {
   any number in 0..listing.variables.size {
@@ -460,6 +491,18 @@ spec fn needs_warning(listing: Listing, resolved: Resolution, number: Int) -> Bo
   variable = listing.variables.get(number) else return false
   root_of(listing, resolved, number) < listing.blocks.size
     and not is_aligned(variable, start_of(listing, resolved, number))
+}
+
+// Whether the block that has this root isn't shown, and has a variable that isn't aligned.
+spec fn is_warning_hidden(
+  listing: Listing,
+  resolved: Resolution,
+  choice: Choice,
+  root: Int,
+) -> Bool {
+  not is_shown(listing, resolved, choice, root) and any number in 0..listing.variables.size {
+    root_of(listing, resolved, number) == root and needs_warning(listing, resolved, number)
+  }
 }
 
 // Whether a variable takes up a byte of the area that has this root.

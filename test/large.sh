@@ -86,6 +86,8 @@ counts="100 blocks, 0 accepted overlays, 0 contradictions, 0 integer/float overl
 check 0 "$counts"
 [ "$(grep -c '^  Warning' out)" = 100 ]
 [ "$(grep -c '^  Caution' out)" = 100 ]
+check 0 "$counts" "--routine r19999"
+[ "$(grep '^Warning in the full map' out | grep -o '/B[0-9]*/' | wc -l)" -eq 99 ]
 check 0 "$counts" --align
 [ "$(grep -c '^  Warning' out)" = 0 ]
 [ "$(grep -c '^  Caution' out)" = 0 ]
