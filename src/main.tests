@@ -442,8 +442,39 @@ test "statements that are joined by ; stop the run" with scenarios {
   })
 }
 
-fn expect_refusal(args: Str, message: Str) {
-  expect run_command(args) == CommandResult { exit_code: 2, stderr: "overlay: {message}\n" }
+fn expect_refusal(args: Str, message: Str, input: Str = "") {
+  expect run_command(args, input) == CommandResult { exit_code: 2, stderr: "overlay: {message}\n" }
+}
+
+test "an END doesn't swallow the header of a file that's joined to it" with scenarios {
+  input = """
+          SUBROUTINE A
+          COMMON /P/ X
+          END      BLOCK DATA INIT
+          COMMON /P/ I
+          END
+    """
+  message = "stdin:3: END BLOCK DATA INIT can't end SUBROUTINE A"
+  with_tool(() => expect_refusal(each("", "--fixed-form"), message, input))
+}
+
+test "an END can't name another routine" with scenarios {
+  input = "SUBROUTINE A\nCOMMON /P/ X\nX = 0\nEND SUBROUTINE B\nCOMMON /P/ I\nEND\n"
+  with_tool(() => expect_refusal("", "stdin:4: END SUBROUTINE B can't end SUBROUTINE A", input))
+}
+
+test "an END doesn't swallow a header that starts on a bare card" with scenarios {
+  input = """
+          {each("SUBROUTINE A", "BLOCK DATA A")}
+          COMMON /P/ X
+          END
+         0
+         1BLOCK DATA
+          COMMON /P/ I
+          END
+    """
+  message = "stdin:3: this statement is continued past a card with a label or a 0 and no code"
+  with_tool(() => expect_refusal("--fixed-form", message, input))
 }
 
 test "a whole simulation is read as it is" with scenarios {
@@ -648,11 +679,8 @@ test "a mistyped folder stops the run, though a later one has the file" with sce
 
 test "a file given for a folder is reported before a mistake in the input" with scenarios {
   with_files([("lib/pk.inc", "COMMON /PK/ CL\n")], () => {
-    expect run_command("--include lib/pk.inc", input: "SUBROUTINE S\nPOINTER (P, X)\nEND\n")
-      == CommandResult {
-        exit_code: 2,
-        stderr: "overlay: --include \"lib/pk.inc\" isn't a folder\n",
-      }
+    input = "SUBROUTINE S\nPOINTER (P, X)\nEND\n"
+    expect_refusal("--include lib/pk.inc", `--include "lib/pk.inc" isn't a folder`, input)
   })
 }
 
