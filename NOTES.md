@@ -23,7 +23,7 @@ Rules 1 to 6 hold whether blocks are packed or padded.
    as its declarations alone, with the includes pasted in, packed or padded.
 10. Every place that's cited is the true file and line of that statement.
 11. Any input that gave a report before whole source files were read gives the same one, apart from
-    its cautions.
+    its cautions, unless it has an END that now stops the run.
 12. Every variable that the full map shows for a chosen routine is still shown, on the same bytes.
 13. Choosing every routine gives exactly the report that choosing none does.
 14. The contradictions, the summary and the exit code are those of the whole input, whichever
@@ -67,7 +67,8 @@ Rules 1 to 6 hold whether blocks are packed or padded.
 - A Hollerith constant is counted in bytes, and in fixed form a short line counts as if it had
   spaces up to column 72. It's known in IF too, which may govern a CALL.
 - A routine's declarations are read at its END. So a mistake in its layout, in an INCLUDE, in an
-  ENTRY or in a statement that's passed over is reported before an earlier one in a declaration.
+  ENTRY or in a statement that's passed over is reported before an earlier one in a declaration. An
+  END's kind and name are checked after the declarations. An ENTRY's name won't do there.
 - An `--include` may be a link to a folder. Of several that aren't folders, the first is reported.
 - A device or a pipe can't be included. An absolute name isn't searched for. A file includes itself
   whatever name or link leads back to it.
@@ -81,7 +82,8 @@ Rules 1 to 6 hold whether blocks are packed or padded.
   other code past column 72 stops the run, and so does a label on a line that continues a statement.
   A tab after column 6 takes one column.
 - A card that has only a label, or a 0 in column 6, is skipped. If the next card would then continue
-  a statement that's passed over, the run stops, since a compiler starts a new statement there.
+  a statement that's passed over, or an END that gives a kind, even the right one, the run stops,
+  since a compiler starts a new statement there.
 - All routines' variables together must take under 2^63 bytes. With `--align` each routine's
   padding counts too, even where another variable lies on it.
 - An expression nests at most 1,000 deep.

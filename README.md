@@ -145,6 +145,7 @@ routine, a statement that isn't a header starts a main program called MAIN, whic
 | Statement | Example |
 |-|-|
 | A routine | `SUBROUTINE`, `FUNCTION`, `PROGRAM` or `BLOCK DATA`, up to `END` |
+| `END` | `END`, `END SUBROUTINE` or `END SUBROUTINE DOSE`. A main program with no header is a PROGRAM called MAIN |
 | `ENTRY` | `ENTRY RESET(P, M)`. Its name and arguments are its routine's arguments, even above it |
 | `INCLUDE` | `INCLUDE 'pk.inc'`, with either kind of quote |
 | A type | `REAL*8 A(0:9, N)`, or `INTEGER`, `DOUBLE PRECISION`, `COMPLEX`, `DOUBLE COMPLEX`, `LOGICAL`, `CHARACTER*8` or `BYTE` |
@@ -177,6 +178,10 @@ includes POINTER, STRUCTURE, USE, `INTEGER N = 5`, a header inside a routine, st
 `;`, a string that isn't closed, and fixed-form code past column 72. So does an included file that's
 missing, can't be read, or includes itself by any route.
 
+So does an END that gives a kind or a name that isn't its routine's, as `END      BLOCK DATA INIT`
+does when files are joined and the first has no last line end. In fixed form, so does an END that
+gives a kind and is continued past a card with only a label, or a 0 in column 6.
+
 ### Includes
 An included file is read in place of its line, in the same form, inside a routine or outside.
 Includes may nest, but a statement can't continue into or out of one. The name keeps its case.
@@ -201,6 +206,8 @@ The input can't show what was meant in these cases, so each can give a wrong map
 - Without `--fixed-form`, a continuation line that's marked by `!` is a comment.
 - A line that continues a passed-over statement by mistake, after a stray `&` or by starting in
   column 6, is passed over with it.
+- If a BLOCK DATA's END has no line end, and an unnamed BLOCK DATA is joined to it, they read as
+  `END BLOCK DATA`. The second one's variables are then shown as MAIN's.
 
 A million COMMON members take under a second and about 280 MB. Each row of aliases names all that's
 on its bytes, so if many routines lay a block out differently, the map grows with the square of
@@ -253,7 +260,7 @@ Checked on every call, so that the program stops if either is ever false:
 
 Only tested:
 - Reading the declarations, which includes giving each name its routine, type and bounds, and
-  stopping at a statement that isn't understood.
+  stopping at a statement that isn't understood or an END that isn't its routine's.
 - That no declaration is passed over, that each `--include` is a folder, which file an INCLUDE
   finds, and that every place that's cited is its statement's true file and line.
 - That a chain is always found, has the refused overlay, and blames no other that was refused or

@@ -19,9 +19,19 @@ pub type Reader {
   total_bytes: Int = 0,
 }
 
+table RoutineKind | keyword: Str {
+  subroutine      | "SUBROUTINE"
+  function        | "FUNCTION"
+  program         | "PROGRAM"
+  block_data      | "BLOCK DATA"
+}
+
+// What an END says of the routine that it ends.
+data Ending { kind: RoutineKind?, name: Text? }
+
 // A routine that hasn't ended. Its declarations wait for its END, since an ENTRY below them may
 // make arguments of their names.
-type Unfinished { scope: Scope, waiting: List<Statement> = [] }
+type Unfinished { kind: RoutineKind, scope: Scope, waiting: List<Statement> = [] }
 
 pub fn Reader.new(spacing: Spacing = :packed, take folders: List<Text> = []) -> Reader {
   Reader { spacing, folders }
@@ -100,17 +110,12 @@ fn Reader.include(edit self, edit nest: Nest, name: Str, origin: Origin, form: F
 
 fn Reader.add_statement(edit self, edit open: Unfinished?, statement: Statement) {
   is_passed_over = statements.is_passed_over(statement.text)
-  if is_passed_over and statement.has_gap {
-    fail mistake(
-      statement.origin,
-      "this statement is continued past a card with a label or a 0 and no code",
-    )
-  }
+  if is_passed_over and statement.has_gap { fail continued_past_gap(statement) }
 
   var input = scan.new(statement.text)
   if open is none {
-    if not is_passed_over and eat_header(edit input, statement.origin, @listing) is some(scope) {
-      open = @start(scope)
+    if not is_passed_over and eat_header(edit input, statement.origin, @listing) is some(started) {
+      open = @start(started)
       return expect_end(edit input)
     }
 
@@ -119,9 +124,10 @@ fn Reader.add_statement(edit self, edit open: Unfinished?, statement: Statement)
 
   if is_passed_over { return }
   edit current = open else panic("a routine has been started")
-  if is_end(input) {
+  if ending_of(input) is some(ending) {
     current.read_declarations(edit @blocks)
     current.scope.finish(@spacing, edit @listing, edit @total_bytes)
+    current.check_ending(ending, statement)
     open = none
   } else if eat_keyword(edit input, "ENTRY") {
     read_entry(edit input, statement.origin, edit current.scope)
@@ -130,19 +136,20 @@ fn Reader.add_statement(edit self, edit open: Unfinished?, statement: Statement)
   }
 }
 
-fn Reader.start(edit self, take scope: Scope) -> Unfinished {
-  name = scope.routine.name
+fn Reader.start(edit self, take started: Unfinished) -> Unfinished {
+  name = started.scope.routine.name
   if @routine_names.has(name) {
-    fail mistake(scope.origin, "there's already a routine called {name}")
+    fail mistake(started.scope.origin, "there's already a routine called {name}")
   }
 
   @routine_names.add(name)
-  Unfinished { scope }
+  started
 }
 
 // The statement may be one that isn't understood, so the message says what else would do.
 fn Reader.start_main(edit self, origin: Origin) -> Unfinished {
-  @start(Scope(Routine { name: "MAIN" }, origin, @listing)) catch e {
+  scope = Scope(Routine { name: "MAIN" }, origin, @listing)
+  @start(Unfinished { kind: :program, scope }) catch e {
     fail mistake(origin, "expected SUBROUTINE, FUNCTION, PROGRAM or BLOCK DATA, as {e.message}")
   }
 }
@@ -162,28 +169,34 @@ fn expect_end(edit input: Scanner) {
   if input.skip_to_token() is not none { fail input.error("unexpected text: {input.rest.trim()}") }
 }
 
+fn eat_kind(edit input: Scanner) -> RoutineKind? {
+  if eat_keyword(edit input, "SUBROUTINE") { return :subroutine }
+  if eat_keyword(edit input, "FUNCTION") { return :function }
+  if eat_keyword(edit input, "PROGRAM") { return :program }
+  if eat_keywords(edit input, "BLOCK", "DATA") { :block_data } else { none }
+}
+
 // Returns none, and eats nothing, if the statement isn't a header.
-fn eat_header(edit input: Scanner, origin: Origin, so_far: Listing) -> Scope? {
-  if eat_keywords(edit input, "BLOCK", "DATA") {
+fn eat_header(edit input: Scanner, origin: Origin, so_far: Listing) -> Unfinished? {
+  var ahead = copy input
+  has_type = syntax.eat_type(edit ahead, Map()) is not none
+  kind = try eat_kind(edit ahead)
+
+  // A type may begin a declaration of a variable that's called FUNCTION, or PROGRAM.
+  if kind is :function and not syntax.is_at_name(edit ahead) { return none }
+  if kind is not :function and has_type { return none }
+  input = ahead
+
+  if kind is :block_data {
     name = if syntax.is_at_name(edit input) { syntax.name(edit input) } else { "BLOCKDATA" }
-    return Scope(Routine { name }, origin, so_far)
-  }
-
-  is_function = not eat_keyword(edit input, "SUBROUTINE") and not eat_keyword(edit input, "PROGRAM")
-  if is_function {
-    var ahead = copy input
-    _ = syntax.eat_type(edit ahead, Map())
-
-    // With no name after it, FUNCTION is a variable of that type.
-    if not (eat_keyword(edit ahead, "FUNCTION") and syntax.is_at_name(edit ahead)) { return none }
-    input = ahead
+    return Unfinished { kind, scope: Scope(Routine { name }, origin, so_far) }
   }
 
   name = syntax.name(edit input)
-  var started = Scope(Routine { name }, origin, so_far)
-  if is_function { started.set_role(name, :argument, origin) }
-  each_argument(edit input, argument => started.set_role(argument, :argument, origin))
-  started
+  var scope = Scope(Routine { name }, origin, so_far)
+  if kind is :function { scope.set_role(name, :argument, origin) }
+  each_argument(edit input, argument => scope.set_role(argument, :argument, origin))
+  Unfinished { kind, scope }
 }
 
 // An ENTRY may repeat the arguments of its routine, or of another ENTRY.
@@ -205,14 +218,30 @@ fn each_argument<E>(edit input: Scanner, handle: fn(Str) fails E) {
   })
 }
 
-// Whether a statement is END, or a longer form such as END SUBROUTINE DOSE. END SELECT isn't.
-fn is_end(start: Scanner) -> Bool {
+// Reads END, or a longer form such as END SUBROUTINE DOSE. Returns none for any other statement,
+// even END SELECT.
+fn ending_of(start: Scanner) -> Ending? {
   var input = copy start
-  if not eat_keyword(edit input, "END") { return false }
-  has_kind = eat_keyword(edit input, "SUBROUTINE")
-    or eat_keyword(edit input, "FUNCTION")
-    or eat_keyword(edit input, "PROGRAM")
-    or eat_keywords(edit input, "BLOCK", "DATA")
-  if has_kind { _ = syntax.eat_name(edit input) }
-  input.skip_to_token() is none
+  if not eat_keyword(edit input, "END") { return none }
+  kind = eat_kind(edit input)
+  name = if kind is none { none } else { syntax.eat_name(edit input) }
+  if input.skip_to_token() is none { Ending { kind, name } } else { none }
+}
+
+// What follows an END may really be the next routine's header, run into it by mistake.
+fn Unfinished.check_ending(self, ending: Ending, statement: Statement) fails Mistake {
+  kind = ending.kind else return
+  if statement.has_gap { fail continued_past_gap(statement) }
+  own_name = @scope.routine.name
+  if kind != @kind or (ending.name is some(name) and name != own_name) {
+    written = statement.text.words().list().join(" ")
+    fail mistake(statement.origin, "{written} can't end {@kind.keyword} {own_name}")
+  }
+}
+
+fn continued_past_gap(statement: Statement) -> Mistake {
+  mistake(
+    statement.origin,
+    "this statement is continued past a card with a label or a 0 and no code",
+  )
 }

@@ -59,7 +59,16 @@ test "a declaration counts after other statements, and they don't end its routin
 }
 
 test "outside a routine, a statement that isn't a header starts MAIN" {
-  first = each("real*8 y", "real function", "real function(2)", "subroutine = 1", "save", "end if")
+  first = each(
+    "real*8 y",
+    "real function",
+    "real function(2)",
+    "real program",
+    "real blockdata",
+    "subroutine = 1",
+    "save",
+    "end if",
+  )
   found = read("subroutine s; end; {first}; common x; end; block data; end")
   expect found.routines.map(routine => routine.name) == ["S", "MAIN", "BLOCKDATA"]
   expect found.variables[0].routine == 1
