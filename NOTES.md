@@ -23,7 +23,8 @@ Rules 1 to 6 hold whether blocks are packed or padded.
    as its declarations alone, with the includes pasted in, packed or padded.
 10. Every place that's cited is the true file and line of that statement.
 11. Any input that gave a report before whole source files were read gives the same one, apart from
-    its cautions, unless it has an END that now stops the run.
+    its cautions. The exception is an END that gives a kind or a name that isn't its routine's, or
+    gives a kind and is continued past a card that has only a label or a 0. That stops the run.
 12. Every variable that the full map shows for a chosen routine is still shown, on the same bytes.
 13. Choosing every routine gives exactly the report that choosing none does.
 14. The contradictions, the summary and the exit code are those of the whole input, whichever
