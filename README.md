@@ -139,8 +139,9 @@ count or exit code. With `--align`, dividing where there's no caution moves no v
 part. If you divide where there is one, map the parts again.
 
 ## What's read
-A declaration counts wherever it stands in its routine, even after executable statements. Outside a
-routine, a statement that isn't a header starts a main program called MAIN, which needs its END.
+A routine's declarations may come in any order, even after executable statements, except that a
+PARAMETER needs its type before its value, and its value before its use. Outside a routine, a
+statement that isn't a header starts a main program called MAIN, which needs its END.
 
 | Statement | Example |
 |-|-|
@@ -179,8 +180,11 @@ includes POINTER, STRUCTURE, USE, `INTEGER N = 5`, a header inside a routine, st
 missing, can't be read, or includes itself by any route.
 
 So does an END that gives a kind or a name that isn't its routine's, as `END      BLOCK DATA INIT`
-does when files are joined and the first has no last line end. In fixed form, so does an END that
-gives a kind and is continued past a card with only a label, or a 0 in column 6.
+does when files are joined and the first has no last line end.
+
+In fixed form, a **bare card** is one that has only a label, or a 0 in column 6. It's skipped, but a
+compiler would start a new statement there. So the run stops if the next card continues a statement
+that's passed over, or an END that gives a kind, even the right one.
 
 ### Includes
 An included file is read in place of its line, in the same form, inside a routine or outside.
@@ -199,15 +203,32 @@ even if nothing is included. An empty name means the current folder.
 An INCLUDE may name any file that you can read, and an error may quote from that file.
 
 ## Limits
-The input can't show what was meant in these cases, so each can give a wrong map with no message:
+Each of these can give a wrong map with no message:
 - In fixed form, a name that runs past column 72 and ends with a digit in column 80 is cut, since
   its end looks like a sequence number.
 - In fixed form, COMMON in column 1 is a comment, like any line that starts with C.
+- In fixed form, an included deck of up to three cards with no line ends is dropped if it starts
+  with a comment.
+- In fixed form, an unnamed BLOCK DATA, a bare card and a continuation card with SAVE give a routine
+  called SAVE.
 - Without `--fixed-form`, a continuation line that's marked by `!` is a comment.
 - A line that continues a passed-over statement by mistake, after a stray `&` or by starting in
   column 6, is passed over with it.
 - If a BLOCK DATA's END has no line end, and an unnamed BLOCK DATA is joined to it, they read as
   `END BLOCK DATA`. The second one's variables are then shown as MAIN's.
+- A PARAMETER needs its type before its value, or it takes the type that its first letter implies.
+  It also needs its value before its use, or the run stops.
+- For `INCLUDE 'sub/pk.inc'`, the search goes on past a folder whose `sub` is a broken link, so a
+  later folder's file may be read.
+
+A chain can't tell apart two files whose names differ only in bytes that aren't UTF-8, so it cites
+their lines as if they were in one file.
+
+Some valid Fortran 77 stops the run, so you have to edit it first:
+- An integer PARAMETER that's worked out from reals, as in `PARAMETER (NSTEP = TMAX/DT)`.
+- A word that's split at column 72.
+- A space in a number, as in `A(10 000)`.
+- A substring in EQUIVALENCE, as in `EQUIVALENCE (C(1:4), D)`.
 
 A million COMMON members take under a second and about 280 MB. Each row of aliases names all that's
 on its bytes, so if many routines lay a block out differently, the map grows with the square of
