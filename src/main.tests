@@ -94,6 +94,92 @@ fn expect_map(args: Str, input: Str, map: Str, exit_code: u8 = 0) {
   })
 }
 
+test "an overlay can't join two blocks or start before one, and other blocks are still divided"
+    with scenarios {
+  input = """
+    SUBROUTINE S
+    REAL W(3)
+    COMMON /B/ X, Y /C/ P, Q /D/ R, T
+    EQUIVALENCE (X, P)
+    EQUIVALENCE (W(3), Y)
+    END
+    """
+  map = """
+    stdin:4: contradiction in S: /B/ and /C/ would share storage
+      line 3: COMMON /B/ starts X at byte 0
+      line 4: EQUIVALENCE (X, P) starts P at the same byte as X  (refused)
+      line 3: COMMON /C/ starts P at byte 0
+
+    stdin:5: contradiction in S: W would start 4 bytes before /B/
+      line 3: COMMON /B/ starts Y at byte 4
+      line 5: EQUIVALENCE (W(3), Y) starts W 8 bytes before Y  (refused)
+
+    COMMON /B/, 8 bytes
+      Variables
+        0-3  REAL*4 X in S
+        4-7  REAL*4 Y in S
+      No division is proposed until its contradictions are mended
+
+    COMMON /C/, 8 bytes
+      Variables
+        0-3  REAL*4 P in S
+        4-7  REAL*4 Q in S
+      No division is proposed until its contradictions are mended
+
+    COMMON /D/, 8 bytes
+      Variables
+        0-3  REAL*4 R in S
+        4-7  REAL*4 T in S
+      Can be divided before byte 4
+
+    3 blocks, 0 accepted overlays, 2 contradictions, 0 integer/float overlaps, 1 safe division
+    """
+  expect_map("", input, map, exit_code: 1)
+}
+
+test "a group pins arrays of different types and bounds, and may lengthen a block" with scenarios {
+  input = """
+    SUBROUTINE S
+    PARAMETER (N = 2**2 - 1)
+    REAL*8 D(0:1, N)
+    INTEGER*2 H(-1:2)
+    DIMENSION W(4)
+    COMMON /G/ D
+    EQUIVALENCE (D(1, 3), W(2), H(0))
+    END
+    """
+  map = """
+    COMMON /G/, 52 bytes
+      Variables
+         0-47  REAL*8 D(0:1,3) in S
+        36-51  REAL*4 W(4) in S
+        38-45  INTEGER*2 H(-1:2) in S
+      Aliases
+        36-37  S.D(0,3)[4-5] = S.W(1)[0-1]
+        38-45  S.D(0,3)[6-7]..D(1,3)[0-5] = S.W(1)[2-3]..W(3)[0-1] = S.H(-1)..H(2)  ** INTEGER OVER FLOAT
+        46-47  S.D(1,3)[6-7] = S.W(3)[2-3]
+      Can't be divided
+
+    1 block, 2 accepted overlays, 0 contradictions, 1 integer/float overlap, 0 safe divisions
+    """
+  expect_map("", input, map)
+}
+
+test "all routines' variables together have to take under 2**63 bytes" with scenarios {
+  input = """
+    SUBROUTINE S
+    BYTE A(2**62)
+    COMMON A
+    END
+    SUBROUTINE T
+    BYTE B(2**62)
+    COMMON B
+    END
+    """
+  message = "stdin:7: with B, the variables take 2**63 bytes or more"
+  with_tool(() => expect_refusal("", message, input))
+}
+
 test "a block that isn't aligned gets one warning, for its first such row" with scenarios {
   input = """
     subroutine s
@@ -446,6 +532,40 @@ fn expect_refusal(args: Str, message: Str, input: Str = "") {
   expect run_command(args, input) == CommandResult { exit_code: 2, stderr: "overlay: {message}\n" }
 }
 
+test "a declaration may be continued past a bare card, in a numbered deck" with scenarios {
+  cards: List<Text> = [
+    "      SUBROUTINE S".pad_end(72) + "PK000010",
+    "      COMMON /P/ X,".pad_end(72) + "PK000020",
+    "   10",
+    "     1 N".pad_end(72) + "PK000040",
+    "      END".pad_end(72) + "PK000050",
+  ]
+  map = """
+    COMMON /P/, 8 bytes
+      Variables
+        0-3  REAL*4 X in S
+        4-7  INTEGER*4 N in S
+      Can be divided before byte 4
+
+    1 block, 0 accepted overlays, 0 contradictions, 0 integer/float overlaps, 1 safe division
+    """
+  expect_map("--fixed-form", cards.join("\r\n") + "\r", map)
+}
+
+test "a SAVE that's continued past a bare card is reported before an earlier declaration"
+    with scenarios {
+  input = """
+          SUBROUTINE S
+          REAL*3 X
+          SAVE
+       10
+         1COMMON /P/ Y
+          END
+    """
+  message = "stdin:3: this statement is continued past a card with a label or a 0 and no code"
+  with_tool(() => expect_refusal("--fixed-form", message, input))
+}
+
 test "an END doesn't swallow the header of a file that's joined to it" with scenarios {
   input = """
           SUBROUTINE A
@@ -475,6 +595,17 @@ test "an END doesn't swallow a header that starts on a bare card" with scenarios
     """
   message = "stdin:3: this statement is continued past a card with a label or a 0 and no code"
   with_tool(() => expect_refusal("--fixed-form", message, input))
+}
+
+test "an END that's continued past a bare card is reported after the declarations" with scenarios {
+  input = """
+          SUBROUTINE S
+          REAL*3 X
+          END
+       10
+         1SUBROUTINE
+    """
+  with_tool(() => expect_refusal("--fixed-form", "stdin:2: there's no type REAL*3", input))
 }
 
 test "a whole simulation is read as it is" with scenarios {
@@ -577,6 +708,26 @@ test "the first file that's found is included, starting beside the one that name
   with_files(files, () => {
     expect run_command("--align --include lib --include old src/a.f b.f")
       == CommandResult { stdout: "{map}\n" }
+  })
+}
+
+test "an empty --include is the current folder" with scenarios {
+  files: List<(Text, Text)> = [
+    ("src/s.f", "SUBROUTINE S\nINCLUDE 'pk.inc'\nEND\n"),
+    ("pk.inc", "COMMON /PK/ CL, V\n"),
+    ("lib/pk.inc", "COMMON /OLD/ X\n"),
+  ]
+  map = """
+    COMMON /PK/, 8 bytes
+      Variables
+        0-3  REAL*4 CL in S
+        4-7  REAL*4 V in S
+      Can be divided before byte 4
+
+    1 block, 0 accepted overlays, 0 contradictions, 0 integer/float overlaps, 1 safe division
+    """
+  with_files(files, () => {
+    expect run_command("--include '' --include lib src/s.f") == CommandResult { stdout: "{map}\n" }
   })
 }
 
@@ -912,6 +1063,11 @@ test "a mistake in a routine that isn't chosen still stops the run" with scenari
   })
 }
 
+test "a declaration's mistake is reported before a wrong END or --routine" with scenarios {
+  input = "SUBROUTINE S\nREAL*3 X\nEND FUNCTION\n"
+  with_tool(() => expect_refusal("--routine NONE", "stdin:2: there's no type REAL*3", input))
+}
+
 test "a row of aliases isn't broken by a routine that isn't chosen" with scenarios {
   input = """
     SUBROUTINE FIT
@@ -985,6 +1141,35 @@ test "the contradictions and the exit code are those of the whole input" with sc
     2 blocks, 0 accepted overlays, 1 contradiction, 0 integer/float overlaps, 1 safe division
     """
   expect_map("--routine ELIM", input, map, exit_code: 1)
+}
+
+test "--routine doesn't hide an integer over a float" with scenarios {
+  input = """
+    SUBROUTINE FIT
+    COMMON /B/ X(5)
+    EQUIVALENCE (X(3), K)
+    END
+    SUBROUTINE TALLY
+    COMMON /B/ I, J, M, Y, N
+    EQUIVALENCE (T, L)
+    END
+    """
+  map = """
+    COMMON /B/, 20 bytes
+      Variables
+         0-19  REAL*4 X(5) in FIT
+         8-11  INTEGER*4 K in FIT
+      Aliases
+         8-11  FIT.X(3) = FIT.K  ** INTEGER OVER FLOAT
+      Can't be divided
+
+    Flagged in the full map, but not above
+      COMMON /B/, bytes 0-7, 16-19  ** INTEGER OVER FLOAT
+      Local storage in TALLY, bytes 0-3  ** INTEGER OVER FLOAT
+
+    1 block, 2 accepted overlays, 0 contradictions, 5 integer/float overlaps, 0 safe divisions
+    """
+  expect_map("--routine FIT", input, map)
 }
 
 test "--routine doesn't hide that padding matters" with scenarios {

@@ -107,6 +107,14 @@ test "an ENTRY excuses the bounds of its own arguments alone" {
   expect refusal("subroutine s; entry e(p) q; end") == "2: unexpected text: Q"
 }
 
+test "a header's arguments are checked in order, then its name, and then what follows them" {
+  expect refusal("program p; end; subroutine p(a, a, 1) z; end") == "3: A is already in use"
+  expect refusal("program p; end; subroutine p(a, 1) z; end") == "3: expected a name"
+  expect refusal("program p; end; subroutine p(a) z; end")
+    == "3: there's already a routine called P"
+  expect refusal("block data init(a); end") == "1: unexpected text: (A)"
+}
+
 test "a statement that isn't understood is refused, and never skipped" {
   unknown = "2: expected a declaration, a statement that can be passed over, or END"
   expect refusal("program p; {each("include b.inc", "use state", "subroutine s")}; end") == unknown
