@@ -1,7 +1,7 @@
 // Gathers the solved variables into areas: one for each block, and one for each group of local
 // variables that overlays join.
 import ./choice { Choice }
-import ./listing { Listing }
+import ./listing { Listing, Variable }
 import ./resolution { Resolution }
 import ./shape { Shape }
 import ./spans { Span, Spans }
@@ -125,6 +125,11 @@ pub fn Area.narrowed(
 
   (views, spans) = views_of(listing, resolved, group, choice)
   Area { ..self, views, spans: Spans(spans) }
+}
+
+// Returns the first of the variables that one of the area's spans stands for.
+pub fn Area.variable_of(self, listing: Listing, span: Span) -> read Variable {
+  listing.variables[@views[span.owner].variable]
 }
 
 fn views_of(

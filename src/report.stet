@@ -10,8 +10,8 @@ import ./choice { Choice }
 import ./contradictions
 import ./listing { Listing, Variable, counted, is_aligned, with_list }
 import ./overlaps { Overlaps, Run, includes, is_mixed }
+import ./padding
 import ./resolution { Resolution, are_pins_for }
-import ./shape { ByteCount }
 import ./spans { Span }
 import ./sweep { Sweep }
 
@@ -220,7 +220,7 @@ pub fn write<E>(listing: Listing, resolved: Resolution, choice: Choice, add: fn(
       left_out.push(LeftOut { root: area.root, title: title(listing, area), runs: found.left_out })
     }
 
-    if narrowed.spans.items.is_empty() and first_misaligned(listing, area) is not none {
+    if narrowed.spans.items.is_empty() and padding.first_misaligned(listing, area) is not none {
       hidden_warnings.push(area.root)
     }
   }
@@ -245,7 +245,10 @@ fn write_map<E>(listing: Listing, whole: Area, chosen: Area, add: fn([u8]) fails
   add("{title(listing, whole)}, {counted(whole.size, "byte")}\n")
   write_variables(listing, chosen, add)
   flagged = write_aliases(listing, chosen, add)
-  if first_misaligned(listing, whole) is some(span) { write_warning(listing, whole, span, add) }
+  if padding.first_misaligned(listing, whole) is some(span) {
+    write_warning(listing, whole, span, add)
+  }
+
   if whole.block is not none { write_divisions(listing, whole, add) }
   add("\n")
   flagged
@@ -332,7 +335,7 @@ fn write_alias_row<E>(
 ) {
   var row = row_start(area, stretch.start, stretch.end)
   for at, span in stretch.covering {
-    variable = listing.variables[area.views[span.owner].variable]
+    variable = area.variable_of(listing, span)
     if at > 0 { row.add(" = ") }
     row.add("{listing.routines[variable.routine].name}.")
     add_part(edit row, variable, stretch.start - span.start, stretch.end - span.start)
@@ -363,17 +366,8 @@ fn add_element(edit row: Text, variable: Variable, offset: Int, first_byte: Int,
   }
 }
 
-// Returns the row that an area's warning is about. Local storage isn't padded, so it has none.
-fn first_misaligned(listing: Listing, area: Area) -> Span? {
-  if area.block is none { return none }
-  area.spans.items.first_where(span => {
-    variable = listing.variables[area.views[span.owner].variable]
-    span.start % variable.shape.scalar.alignment() != 0
-  })
-}
-
 fn write_warning<E>(listing: Listing, area: Area, span: Span, add: fn([u8]) fails E) {
-  variable = listing.variables[area.views[span.owner].variable]
+  variable = area.variable_of(listing, span)
   add(
     "  Warning: {listing.routines[variable.routine].name}.{variable.name} at byte {span.start} "
       + "isn't aligned, so a compiler that pads may change this map\n"
@@ -391,41 +385,8 @@ fn write_divisions<E>(listing: Listing, area: Area, add: fn([u8]) fails E) {
     add("  No division is proposed until its contradictions are mended\n")
   } else {
     bytes = area.spans.divisions()
-    write_division_rows(area, bytes, needing_caution(listing, area, bytes), add)
+    write_division_rows(area, bytes, padding.needing_caution(listing, area, bytes), add)
   }
-}
-
-// The part after a division starts again at byte 0, so a variable that was aligned may not be. It's
-// enough to try the last variable of each alignment, since a division affects all those alike.
-fn needing_caution(listing: Listing, area: Area, divisions: [Int]) -> List<Int> {
-  claim every byte: Int {
-    result.has(byte)
-      == (divisions.has(byte)
-        and any span in area.spans.items { misaligns_span(listing, area, span, byte) })
-  }
-
-  var last_starts = Map<ByteCount, Int>()
-  for at, span in area.spans.items {
-    invariant every alignment, start in last_starts {
-      start % alignment == 0 and any done in 0..at {
-        area.spans.items[done].start == start
-          and alignment_of(listing, area, area.spans.items[done]) == alignment
-      }
-    }
-
-    invariant every done in area.spans.items[..at] {
-      if done.start % alignment_of(listing, area, done) == 0 {
-        last_starts.get(alignment_of(listing, area, done)) is some(start) and done.start <= start
-      }
-    }
-
-    alignment = listing.variables[area.views[span.owner].variable].shape.scalar.alignment()
-    if span.start % alignment == 0 { last_starts[alignment] = span.start }
-  }
-
-  divisions.filter(byte => {
-    last_starts.any((alignment, start) => start >= byte and byte % alignment != 0)
-  })
 }
 
 // The area is passed so that `write` can claim what the rows are about.

@@ -1,21 +1,12 @@
 // The report's rules in terms of one area's spans, which is how its loops keep them.
 part of report
 
+import ../padding
+
 spec fn is_clear_start(area: Area, byte: Int) -> Bool {
   byte > 0
     and (any span in area.spans.items { span.start == byte })
     and every span in area.spans.items { span.end <= byte or byte <= span.start }
-}
-
-spec fn alignment_of(listing: Listing, area: Area, span: Span) -> ByteCount {
-  view = area.views.get(span.owner) else return 1
-  variable = listing.variables.get(view.variable) else return 1
-  variable.shape.scalar.alignment()
-}
-
-spec fn misaligns_span(listing: Listing, area: Area, span: Span, byte: Int) -> Bool {
-  alignment = alignment_of(listing, area, span)
-  span.start >= byte and span.start % alignment == 0 and byte % alignment != 0
 }
 
 spec fn has_two_spans(area: Area, byte: Int) -> Bool {
@@ -74,7 +65,7 @@ proof fn misaligned_spans_are_real(listing: Listing, resolved: Resolution, area:
 
   claim every byte: Int {
     misaligns(listing, resolved, area.root, byte)
-      == any span in area.spans.items { misaligns_span(listing, area, span, byte) }
+      == any span in area.spans.items { padding.misaligns_span(listing, area, span, byte) }
   }
 }
 
