@@ -8,15 +8,13 @@ import ./areas {
 }
 import ./choice { Choice }
 import ./contradictions
-import ./listing { Listing, Variable, counted, is_aligned, with_list }
-import ./overlaps { Overlaps, Run, includes, is_mixed }
+import ./listing { Listing, is_aligned }
+import ./overlaps { Overlaps, includes, is_mixed }
 import ./padding
 import ./resolution { Resolution, are_pins_for }
 import ./spans { Span }
 import ./sweep { Sweep }
-
-// Bytes of an area that the full map flags, and the narrowed one doesn't.
-data LeftOut { root: Size, title: Text, runs: List<Run> }
+import ./wording { LeftOut }
 
 // Passes on a line at a time, since the aliases can be far longer than the input.
 pub fn write<E>(listing: Listing, resolved: Resolution, choice: Choice, add: fn([u8]) fails E) {
@@ -25,7 +23,7 @@ pub fn write<E>(listing: Listing, resolved: Resolution, choice: Choice, add: fn(
 
   // A map has every variable that the chosen routines have in its area, at its solved place and
   // full size, and no other. It has at least one.
-  claim before write_variables(_, area, _) {
+  claim before wording.write_variables(_, area, _) {
     shows_chosen(listing, resolved, choice, area) and is_shown(listing, resolved, choice, area.root)
   }
 
@@ -39,7 +37,7 @@ pub fn write<E>(listing: Listing, resolved: Resolution, choice: Choice, add: fn(
   }
 
   // Only a block with no contradiction is divided, and never through any routine's variable.
-  claim before write_division_rows(area, bytes, _, _) {
+  claim before wording.write_division_rows(area, bytes, _, _) {
     area.root < listing.blocks.size
       and not is_disputed(listing, resolved, area.root, listing.overlays.size)
       and every byte in bytes { not cuts(listing, resolved, area.root, byte) }
@@ -57,7 +55,7 @@ pub fn write<E>(listing: Listing, resolved: Resolution, choice: Choice, add: fn(
   }
 
   // A division gets a caution exactly when it would leave some routine's variable out of alignment.
-  claim before write_division_rows(area, bytes, cautioned, _) {
+  claim before wording.write_division_rows(area, bytes, cautioned, _) {
     every byte: Int {
       cautioned.has(byte) == (bytes.has(byte) and misaligns(listing, resolved, area.root, byte))
     }
@@ -65,7 +63,7 @@ pub fn write<E>(listing: Listing, resolved: Resolution, choice: Choice, add: fn(
 
   // A row of aliases has every chosen variable that's on its bytes, and no other. It's flagged
   // exactly when an integer and a float are among them.
-  claim before write_alias_row(_, area, stretch, is_flagged, _) {
+  claim before wording.write_alias_row(_, area, stretch, is_flagged, _) {
     every byte in stretch.start..stretch.end {
       lists_all_on(listing, resolved, choice, area, stretch.covering, byte)
         and is_flagged == has_integer_and_float(listing, resolved, choice, area.root, byte)
@@ -97,7 +95,7 @@ pub fn write<E>(listing: Listing, resolved: Resolution, choice: Choice, add: fn(
   }
 
   // The bytes that are listed apart have an integer and a float, but not of the chosen routines.
-  claim before write_left_out(listed, _) {
+  claim before wording.write_left_out(listed, _) {
     every root: Size {
       every byte: Int {
         if lists(listed, root, byte) { is_left_out(listing, resolved, choice, root, byte) }
@@ -126,14 +124,14 @@ pub fn write<E>(listing: Listing, resolved: Resolution, choice: Choice, add: fn(
   }
 
   // The blocks that are named apart are those that have such a variable, and aren't shown.
-  claim before write_hidden_warnings(_, blocks, _) {
+  claim before wording.write_hidden_warnings(_, blocks, _) {
     every root: Size {
       blocks.has(root) == is_warning_hidden(listing, resolved, choice, root)
     }
   }
 
   // A warning is about such a variable of its own block, so local storage gets none.
-  claim before write_warning(_, area, span, _) {
+  claim before wording.write_warning(_, area, span, _) {
     area.views.get(span.owner) is some(view)
       and needs_warning(listing, resolved, view.variable)
       and root_of(listing, resolved, view.variable) == area.root
@@ -217,7 +215,11 @@ pub fn write<E>(listing: Listing, resolved: Resolution, choice: Choice, add: fn(
     found = Overlaps(area, choice)
     flagged += found.row_count
     if not found.left_out.is_empty() {
-      left_out.push(LeftOut { root: area.root, title: title(listing, area), runs: found.left_out })
+      left_out.push(LeftOut {
+        root: area.root,
+        title: wording.title(listing, area),
+        runs: found.left_out,
+      })
     }
 
     if narrowed.spans.items.is_empty() and padding.first_misaligned(listing, area) is not none {
@@ -225,77 +227,25 @@ pub fn write<E>(listing: Listing, resolved: Resolution, choice: Choice, add: fn(
     }
   }
 
-  write_left_out(left_out, add)
-  write_hidden_warnings(listing, hidden_warnings, add)
-  refused = resolved.refused_count()
-  counts = [
-    counted(listing.blocks.size, "block"),
-    counted(resolved.outcomes.size - refused, "accepted overlay"),
-    counted(refused, "contradiction"),
-    counted(flagged, "integer/float overlap"),
-    counted(divisions, "safe division"),
-  ]
-  add("{counts.join(", ")}\n")
+  wording.write_left_out(left_out, add)
+  wording.write_hidden_warnings(listing, hidden_warnings, add)
+  wording.write_summary(listing, resolved, flagged, divisions, add)
 }
 
 // The rows come from `chosen`. All else is about the whole area, whoever has variables in it.
 // Returns how many rows were flagged.
 fn write_map<E>(listing: Listing, whole: Area, chosen: Area, add: fn([u8]) fails E) -> Int {
   if chosen.spans.items.is_empty() { return 0 }
-  add("{title(listing, whole)}, {counted(whole.size, "byte")}\n")
-  write_variables(listing, chosen, add)
+  wording.write_heading(listing, whole, add)
+  wording.write_variables(listing, chosen, add)
   flagged = write_aliases(listing, chosen, add)
   if padding.first_misaligned(listing, whole) is some(span) {
-    write_warning(listing, whole, span, add)
+    wording.write_warning(listing, whole, span, add)
   }
 
   if whole.block is not none { write_divisions(listing, whole, add) }
   add("\n")
   flagged
-}
-
-// An integer over a float is always flagged, so narrowing the map mustn't hide one.
-fn write_left_out<E>(left_out: [LeftOut], add: fn([u8]) fails E) {
-  if left_out.is_empty() { return }
-  add("Flagged in the full map, but not above\n")
-  for area in left_out {
-    ranges = area.runs.map(run => "{run.start}-{run.end - 1}")
-    add("  {area.title}, bytes {ranges.join(", ")}  ** INTEGER OVER FLOAT\n")
-  }
-
-  add("\n")
-}
-
-// Padding a block that isn't shown could still change the flags, the contradictions or the summary.
-fn write_hidden_warnings<E>(listing: Listing, blocks: [Size], add: fn([u8]) fails E) {
-  if blocks.is_empty() { return }
-  names = blocks.map(block => listing.block_text(block))
-  add("Warning in the full map, but not above: {names.join(", ")}\n\n")
-}
-
-fn title(listing: Listing, area: Area) -> Text {
-  if area.block is some(block) { return "COMMON {listing.block_text(block)}" }
-  "Local storage in {listing.routines[area.views[0].routines[0]].name}"
-}
-
-// Starts a row with a range of bytes, in a column that's wide enough for any in the area.
-fn row_start(area: Area, start: Int, end: Int) -> Text {
-  width = "{area.size - 1}".size
-  "    {"{start}".pad_start(width)}-{"{end - 1}".pad_end(width)}  "
-}
-
-fn write_variables<E>(listing: Listing, area: Area, add: fn([u8]) fails E) {
-  add("  Variables\n")
-  for span in area.spans.items {
-    view = area.views[span.owner]
-    var row = row_start(area, span.start, span.end)
-    row.add(listing.variables[view.variable].declaration())
-    for at, routine in view.routines {
-      row.add("{if at == 0 { " in" } else { "," }} {listing.routines[routine].name}")
-    }
-
-    add(row + "\n")
-  }
 }
 
 // Returns how many rows were flagged.
@@ -313,65 +263,17 @@ fn write_aliases<E>(listing: Listing, area: Area, add: fn([u8]) fails E) -> Int 
     }
 
     if stretch.covering.size < 2 { continue }
-    if not replace(edit has_heading, true) { add("  Aliases\n") }
+    if not replace(edit has_heading, true) { wording.write_aliases_heading(add) }
     is_flagged = stretch.has_integer_over_float()
     prove every byte in stretch.start..stretch.end {
       is_row_for(area, stretch.covering, is_flagged, byte)
     }
 
-    write_alias_row(listing, area, stretch, is_flagged, add)
+    wording.write_alias_row(listing, area, stretch, is_flagged, add)
     if is_flagged { flagged += 1 }
   }
 
   flagged
-}
-
-fn write_alias_row<E>(
-  listing: Listing,
-  area: Area,
-  stretch: Sweep,
-  is_flagged: Bool,
-  add: fn([u8]) fails E,
-) {
-  var row = row_start(area, stretch.start, stretch.end)
-  for at, span in stretch.covering {
-    variable = area.variable_of(listing, span)
-    if at > 0 { row.add(" = ") }
-    row.add("{listing.routines[variable.routine].name}.")
-    add_part(edit row, variable, stretch.start - span.start, stretch.end - span.start)
-  }
-
-  if is_flagged { row.add("  ** INTEGER OVER FLOAT") }
-  add(row + "\n")
-}
-
-// Names some of a variable's bytes, as X, X(2) or X(2)..X(5). An element that's only partly
-// included is followed by which of its bytes are, as in X(2)[4-7].
-fn add_part(edit row: Text, variable: Variable, start: Int, end: Int) {
-  size = variable.shape.scalar.size
-  (first_byte, last_byte) = (start % size, (end - 1) % size)
-  if start / size == (end - 1) / size {
-    add_element(edit row, variable, start, first_byte, last_byte)
-  } else {
-    add_element(edit row, variable, start, first_byte, size - 1)
-    row.add("..")
-    add_element(edit row, variable, end - 1, 0, last_byte)
-  }
-}
-
-fn add_element(edit row: Text, variable: Variable, offset: Int, first_byte: Int, last_byte: Int) {
-  row.add(with_list(variable.name, variable.shape.subscripts_at(offset)))
-  if last_byte - first_byte + 1 < variable.shape.scalar.size {
-    row.add("[{first_byte}-{last_byte}]")
-  }
-}
-
-fn write_warning<E>(listing: Listing, area: Area, span: Span, add: fn([u8]) fails E) {
-  variable = area.variable_of(listing, span)
-  add(
-    "  Warning: {listing.routines[variable.routine].name}.{variable.name} at byte {span.start} "
-      + "isn't aligned, so a compiler that pads may change this map\n"
-  )
 }
 
 fn write_divisions<E>(listing: Listing, area: Area, add: fn([u8]) fails E) {
@@ -382,48 +284,31 @@ fn write_divisions<E>(listing: Listing, area: Area, add: fn([u8]) fails E) {
   }
 
   if area.is_disputed {
-    add("  No division is proposed until its contradictions are mended\n")
+    wording.write_disputed(add)
   } else {
     bytes = area.spans.divisions()
-    write_division_rows(area, bytes, padding.needing_caution(listing, area, bytes), add)
+    wording.write_division_rows(area, bytes, padding.needing_caution(listing, area, bytes), add)
   }
-}
-
-// The area is passed so that `write` can claim what the rows are about.
-fn write_division_rows<E>(_area: Area, bytes: [Int], cautioned: [Int], add: fn([u8]) fails E) {
-  if bytes.is_empty() {
-    add("  Can't be divided\n")
-  } else {
-    add("  Can be divided before {bytes_text(bytes)}\n")
-  }
-
-  if not cautioned.is_empty() {
-    add("  Caution: if padded, dividing before {bytes_text(cautioned)} may move later variables\n")
-  }
-}
-
-fn bytes_text(bytes: [Int]) -> Text {
-  "{if bytes.size == 1 { "byte" } else { "bytes" }} {bytes.map(byte => "{byte}").join(", ")}"
 }
 
 spec fn wrote_variables(root: Int) -> Bool {
-  any write_variables(_, area, _) returned _ { area.root == root }
+  any wording.write_variables(_, area, _) returned _ { area.root == root }
 }
 
 spec fn wrote_division(root: Int, byte: Int) -> Bool {
-  any write_division_rows(area, bytes, _, _) returned _ {
+  any wording.write_division_rows(area, bytes, _, _) returned _ {
     area.root == root and any each in bytes { each == byte }
   }
 }
 
 spec fn wrote_alias(root: Int, byte: Int) -> Bool {
-  any write_alias_row(_, area, stretch, _, _) returned _ {
+  any wording.write_alias_row(_, area, stretch, _, _) returned _ {
     area.root == root and stretch.start <= byte < stretch.end
   }
 }
 
 spec fn wrote_left_out(root: Int, byte: Int) -> Bool {
-  any write_left_out(left_out, _) returned _ { lists(left_out, root, byte) }
+  any wording.write_left_out(left_out, _) returned _ { lists(left_out, root, byte) }
 }
 
 spec fn lists(left_out: [LeftOut], root: Int, byte: Int) -> Bool {
@@ -431,11 +316,11 @@ spec fn lists(left_out: [LeftOut], root: Int, byte: Int) -> Bool {
 }
 
 spec fn wrote_warning(root: Int) -> Bool {
-  any write_warning(_, area, _, _) returned _ { area.root == root }
+  any wording.write_warning(_, area, _, _) returned _ { area.root == root }
 }
 
 spec fn wrote_hidden_warning(root: Int) -> Bool {
-  any write_hidden_warnings(_, blocks, _) returned _ {
+  any wording.write_hidden_warnings(_, blocks, _) returned _ {
     any block in blocks { block == root }
   }
 }
