@@ -148,7 +148,10 @@ fn views_of(
     }
   }
 
-  claim every span in result.1 { is_real(listing, resolved, result.0, span, group.root) }
+  claim every span in result.1 {
+    shows_only_declared(listing, resolved, result.0, span, group.root)
+  }
+
   claim every view in result.0 { names_only_chosen(listing, choice, view) }
 
   var views = List<View>(), spans = List<Span>(), known = Map<(Text, Int, Shape), Size>()
@@ -169,7 +172,10 @@ fn views_of(
       }
     }
 
-    invariant every span in spans { is_real(listing, resolved, views, span, group.root) }
+    invariant every span in spans {
+      shows_only_declared(listing, resolved, views, span, group.root)
+    }
+
     invariant every view in views { names_only_chosen(listing, choice, view) }
 
     variable = listing.variables[number]
@@ -239,7 +245,9 @@ pub spec fn is_area_of(listing: Listing, resolved: Resolution, area: Area) -> Bo
         any span in area.spans.items { shows(listing, resolved, area.views, span, number) }
       }
     })
-    and every span in area.spans.items { is_real(listing, resolved, area.views, span, area.root) }
+    and every span in area.spans.items {
+      shows_only_declared(listing, resolved, area.views, span, area.root)
+    }
 }
 
 pub spec fn is_chosen(listing: Listing, choice: Choice, number: Int) -> Bool {
@@ -263,7 +271,9 @@ pub spec fn shows_chosen(
       any span in area.spans.items { shows(listing, resolved, area.views, span, number) }
     }
   })
-    and (every span in area.spans.items { is_real(listing, resolved, area.views, span, area.root) })
+    and (every span in area.spans.items {
+      shows_only_declared(listing, resolved, area.views, span, area.root)
+    })
     and every view in area.views { names_only_chosen(listing, choice, view) }
 }
 
@@ -288,7 +298,7 @@ pub spec fn shows(
 }
 
 // Whether a span shows a variable with this root for each routine that its view names.
-pub spec fn is_real(
+pub spec fn shows_only_declared(
   listing: Listing,
   resolved: Resolution,
   views: [View],

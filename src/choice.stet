@@ -2,7 +2,7 @@
 import ./listing { Routine }
 
 // It keeps the routines that aren't chosen, so `Choice {}` has them all.
-pub data Choice { left_out: Set<Size> = Set() }
+pub data Choice { unchosen: Set<Size> = Set() }
 
 // The names are sorted, and none is repeated.
 pub data UnknownRoutines { names: List<Text> }
@@ -32,14 +32,14 @@ pub fn Choice.of(routines: [Routine], names: [Text]) -> Choice fails UnknownRout
   }
 
   wanted = Set.of(names.map(name => name.upper_ascii()))
-  var left_out = Set<Size>()
+  var unchosen = Set<Size>()
   for number, routine in routines {
-    if not wanted.has(routine.name) { left_out.add(number) }
+    if not wanted.has(routine.name) { unchosen.add(number) }
   }
 
-  Choice { left_out }
+  Choice { unchosen }
 }
 
-pub fn Choice.has_all(self) -> Bool { @left_out.is_empty() }
+pub fn Choice.has_all(self) -> Bool { @unchosen.is_empty() }
 
-pub fn Choice.has(self, routine: Size) -> Bool { not @left_out.has(routine) }
+pub fn Choice.has(self, routine: Size) -> Bool { not @unchosen.has(routine) }

@@ -167,11 +167,11 @@ fn is_mixed(rows: [Row], byte: Int) -> Bool {
   here.any(row => row.variable.sort.is_integer) and here.any(row => row.variable.sort.is_float)
 }
 
-// The counts are those of the full map. `left_out` lists the flagged bytes that `lines` doesn't
+// The counts are those of the full map. `hidden_flags` lists the flagged bytes that `lines` doesn't
 // flag.
-data Section { lines: List<Text>, left_out: Text? = none, flagged: Int = 0, divisions: Int = 0 }
+data Section { lines: List<Text>, hidden_flags: Text? = none, flagged: Int = 0, divisions: Int = 0 }
 
-const left_out_heading = "Flagged in the full map, but not above"
+const hidden_flags_heading = "Flagged in the full map, but not above"
 
 fn Model.section(self, storage: Storage) -> Section {
   rows = @rows(storage, _ => true)
@@ -209,7 +209,7 @@ fn Model.section(self, storage: Storage) -> Section {
       .chunks_by(byte => hidden.has(byte))
       .filter(run => hidden.has(run[0]))
       .map(run => "{run[0]}-{run[run.size - 1]}")
-    section.left_out = "{title}, bytes {ranges.join(", ")} ** INTEGER OVER FLOAT"
+    section.hidden_flags = "{title}, bytes {ranges.join(", ")} ** INTEGER OVER FLOAT"
   }
 
   if storage is :local(_) { return section }
@@ -255,7 +255,7 @@ fn Model.has_map(self, storage: Storage) -> Bool {
   }
 }
 
-// Returns the lines of each area's map, of the flags and warnings that those leave out and of the
+// Returns the lines of each area's map, of the flags and warnings that are hidden and of the
 // summary, in sorted order.
 fn Model.maps(self) -> List<List<Text>> {
   storages = Set.of(@places.map(place => place.storage)).filter(storage => {
@@ -275,8 +275,8 @@ fn Model.maps(self) -> List<List<Text>> {
     if @has_map(storage) { maps.push(sections[at].lines) }
   }
 
-  left_out = sections.filter_map(section => section.left_out)
-  if not left_out.is_empty() { maps.push([left_out_heading] + left_out.sorted()) }
+  hidden_flags = sections.filter_map(section => section.hidden_flags)
+  if not hidden_flags.is_empty() { maps.push([hidden_flags_heading] + hidden_flags.sorted()) }
   hidden = Set.of(@program.members.map(member => member.block)).filter(name => {
     not @has_map(:block(name))
       and @section(:block(name)).lines.any(line => line.starts_with("Warning"))
@@ -392,7 +392,7 @@ fn sections_of(text: Str) -> List<List<Text>> {
 fn Model.check_report(self, text: Str) {
   var sections = sections_of(text)
   for edit lines in sections {
-    if lines[0] == left_out_heading { lines[1..].sort() }  // The model's areas have no order.
+    if lines[0] == hidden_flags_heading { lines[1..].sort() }  // The model's areas have no order.
   }
 
   refused = @refused()

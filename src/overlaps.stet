@@ -8,8 +8,8 @@ import ./sweep { Sweep }
 pub data Run { start: Int, end: Int } where start < end
 
 pub data Overlaps {
-  row_count: Int = 0,        // how many rows the full map flags
-  left_out: List<Run> = [],  // the bytes of those that the chosen routines' own rows don't flag
+  row_count: Int = 0,      // how many rows the full map flags
+  hidden: List<Run> = [],  // the bytes of those that the chosen routines' own rows don't flag
 }
 
 pub fn Overlaps.new(area: Area, choice: Choice) -> Overlaps {
@@ -18,7 +18,7 @@ pub fn Overlaps.new(area: Area, choice: Choice) -> Overlaps {
   }
 
   claim every byte: Int {
-    includes(result.left_out, byte)
+    covers(result.hidden, byte)
       == (is_mixed(area, Choice {}, byte) and not is_mixed(area, choice, byte))
   }
 
@@ -30,7 +30,7 @@ pub fn Overlaps.new(area: Area, choice: Choice) -> Overlaps {
   var stretch = Sweep(area.spans), found = Overlaps {}
   while stretch.advance() {
     invariant every byte: Int {
-      includes(found.left_out, byte)
+      covers(found.hidden, byte)
         == (byte < stretch.end
           and is_mixed(area, Choice {}, byte)
           and not is_mixed(area, choice, byte))
@@ -40,10 +40,13 @@ pub fn Overlaps.new(area: Area, choice: Choice) -> Overlaps {
     prove every byte in stretch.start..stretch.end { is_flagged == is_mixed(area, Choice {}, byte) }
     if not is_flagged { continue }
     found.row_count += 1
-    is_shown = stretch.covering.any(span => span.kind is :integer and is_chosen[span.owner])
+    is_still_flagged = stretch.covering.any(span => span.kind is :integer and is_chosen[span.owner])
       and stretch.covering.any(span => span.kind.is_float and is_chosen[span.owner])
-    prove every byte in stretch.start..stretch.end { is_shown == is_mixed(area, choice, byte) }
-    if not is_shown { add_run(edit found.left_out, stretch.start, stretch.end) }
+    prove every byte in stretch.start..stretch.end {
+      is_still_flagged == is_mixed(area, choice, byte)
+    }
+
+    if not is_still_flagged { add_run(edit found.hidden, stretch.start, stretch.end) }
   }
 
   found
@@ -53,7 +56,7 @@ pub fn Overlaps.new(area: Area, choice: Choice) -> Overlaps {
 fn add_run(edit runs: List<Run>, start: Int, end: Int) {
   require start < end
   claim every byte: Int {
-    includes(runs, byte) == (includes(old runs, byte) or start <= byte < end)
+    covers(runs, byte) == (covers(old runs, byte) or start <= byte < end)
   }
 
   if runs.last()?.end == start {
@@ -63,7 +66,7 @@ fn add_run(edit runs: List<Run>, start: Int, end: Int) {
   }
 }
 
-pub spec fn includes(runs: [Run], byte: Int) -> Bool {
+pub spec fn covers(runs: [Run], byte: Int) -> Bool {
   any run in runs { run.start <= byte < run.end }
 }
 

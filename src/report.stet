@@ -1,20 +1,20 @@
 // Writes the whole report: the contradictions, a map of each area that a chosen routine has
-// variables in, any flags and warnings that those maps leave out, and a summary.
+// variables in, any flags and warnings that the choice hides, and a summary.
 part proofs/report
 
 import ./areas {
-  Area, is_area_of, is_chosen, is_disputed, is_real, is_shared, names_only_chosen, root_of, shows,
-  shows_chosen, start_of,
+  Area, is_area_of, is_chosen, is_disputed, shows_only_declared, is_shared, names_only_chosen,
+  root_of, shows, shows_chosen, start_of,
 }
 import ./choice { Choice }
 import ./contradictions
 import ./listing { Listing, is_aligned }
-import ./overlaps { Overlaps, includes, is_mixed }
+import ./overlaps { Overlaps, covers, is_mixed }
 import ./padding
 import ./resolution { Resolution, are_pins_for }
 import ./spans { Span }
 import ./sweep { Sweep }
-import ./wording { LeftOut }
+import ./wording { HiddenFlags }
 
 // Passes on a line at a time, since the aliases can be far longer than the input.
 pub fn write<E>(listing: Listing, resolved: Resolution, choice: Choice, add: fn([u8]) fails E) {
@@ -24,7 +24,8 @@ pub fn write<E>(listing: Listing, resolved: Resolution, choice: Choice, add: fn(
   // A map has every variable that the chosen routines have in its area, at its solved place and
   // full size, and no other. It has at least one.
   claim before wording.write_variables(_, area, _) {
-    shows_chosen(listing, resolved, choice, area) and is_shown(listing, resolved, choice, area.root)
+    shows_chosen(listing, resolved, choice, area)
+      and has_chosen_variable(listing, resolved, choice, area.root)
   }
 
   // Wherever a chosen routine has a variable in a block, or joined to another, there's a map.
@@ -48,7 +49,7 @@ pub fn write<E>(listing: Listing, resolved: Resolution, choice: Choice, add: fn(
   claim if succeeds {
     every number in 0..listing.variables.size {
       if is_boundary(listing, resolved, number)
-          and is_shown(listing, resolved, choice, root_of(listing, resolved, number)) {
+          and has_chosen_variable(listing, resolved, choice, root_of(listing, resolved, number)) {
         wrote_division(root_of(listing, resolved, number), start_of(listing, resolved, number))
       }
     }
@@ -87,7 +88,7 @@ pub fn write<E>(listing: Listing, resolved: Resolution, choice: Choice, add: fn(
           if has_integer_and_float(listing, resolved, choice, root, byte) {
             wrote_alias(root, byte)
           } else {
-            wrote_left_out(root, byte)
+            wrote_hidden_flag(root, byte)
           }
         }
       }
@@ -95,10 +96,10 @@ pub fn write<E>(listing: Listing, resolved: Resolution, choice: Choice, add: fn(
   }
 
   // The bytes that are listed apart have an integer and a float, but not of the chosen routines.
-  claim before wording.write_left_out(listed, _) {
+  claim before wording.write_hidden_flags(listed, _) {
     every root: Size {
       every byte: Int {
-        if lists(listed, root, byte) { is_left_out(listing, resolved, choice, root, byte) }
+        if lists(listed, root, byte) { is_flag_hidden(listing, resolved, choice, root, byte) }
       }
     }
   }
@@ -107,7 +108,7 @@ pub fn write<E>(listing: Listing, resolved: Resolution, choice: Choice, add: fn(
   claim if succeeds {
     every number in 0..listing.variables.size {
       if needs_warning(listing, resolved, number)
-          and is_shown(listing, resolved, choice, root_of(listing, resolved, number)) {
+          and has_chosen_variable(listing, resolved, choice, root_of(listing, resolved, number)) {
         wrote_warning(root_of(listing, resolved, number))
       }
     }
@@ -140,14 +141,14 @@ pub fn write<E>(listing: Listing, resolved: Resolution, choice: Choice, add: fn(
 
   contradictions.write(listing, resolved, add)
 
-  var flagged = 0, divisions = 0, left_out = List<LeftOut>(), hidden_warnings = List<Size>()
+  var flagged = 0, divisions = 0, hidden_flags = List<HiddenFlags>(), hidden_warnings = List<Size>()
   groups = areas.groups(listing, resolved)
   for at, group in groups {
     invariant every done in 0..at {
       every number in 0..listing.variables.size {
         if is_boundary(listing, resolved, number)
             and root_of(listing, resolved, number) == groups[done].root
-            and is_shown(listing, resolved, choice, groups[done].root) {
+            and has_chosen_variable(listing, resolved, choice, groups[done].root) {
           wrote_division(groups[done].root, start_of(listing, resolved, number))
         }
       }
@@ -165,22 +166,22 @@ pub fn write<E>(listing: Listing, resolved: Resolution, choice: Choice, add: fn(
       every number in 0..listing.variables.size {
         if needs_warning(listing, resolved, number)
             and root_of(listing, resolved, number) == groups[done].root
-            and is_shown(listing, resolved, choice, groups[done].root) {
+            and has_chosen_variable(listing, resolved, choice, groups[done].root) {
           wrote_warning(groups[done].root)
         }
       }
     }
 
     invariant every done in 0..at {
-      if is_shown(listing, resolved, choice, groups[done].root) {
+      if has_chosen_variable(listing, resolved, choice, groups[done].root) {
         wrote_variables(groups[done].root)
       }
     }
 
     invariant every root: Size {
       every byte: Int {
-        lists(left_out, root, byte)
-          == (is_left_out(listing, resolved, choice, root, byte)
+        lists(hidden_flags, root, byte)
+          == (is_flag_hidden(listing, resolved, choice, root, byte)
             and any done in 0..at { groups[done].root == root })
       }
     }
@@ -199,7 +200,7 @@ pub fn write<E>(listing: Listing, resolved: Resolution, choice: Choice, add: fn(
       }
     }
 
-    proof misaligned_spans_are_real(listing, resolved, area)
+    proof spans_misalign_as_variables_do(listing, resolved, area)
     if area.block is not none and not area.is_disputed { divisions += area.spans.divisions().size }
     if choice.has_all() {
       proof aliases_have_two_spans(listing, resolved, choice, area)
@@ -210,15 +211,15 @@ pub fn write<E>(listing: Listing, resolved: Resolution, choice: Choice, add: fn(
     narrowed = area.narrowed(listing, resolved, group, choice)
     proof aliases_have_two_spans(listing, resolved, choice, narrowed)
     _ = write_map(listing, area, narrowed, add)  // The summary counts the full map's flagged rows.
-    proof mixed_bytes_are_real(listing, resolved, choice, area)
-    proof mixed_bytes_are_real(listing, resolved, Choice {}, area)
+    proof spans_mix_as_variables_do(listing, resolved, choice, area)
+    proof spans_mix_as_variables_do(listing, resolved, Choice {}, area)
     found = Overlaps(area, choice)
     flagged += found.row_count
-    if not found.left_out.is_empty() {
-      left_out.push(LeftOut {
+    if not found.hidden.is_empty() {
+      hidden_flags.push(HiddenFlags {
         root: area.root,
         title: wording.title(listing, area),
-        runs: found.left_out,
+        runs: found.hidden,
       })
     }
 
@@ -227,7 +228,7 @@ pub fn write<E>(listing: Listing, resolved: Resolution, choice: Choice, add: fn(
     }
   }
 
-  wording.write_left_out(left_out, add)
+  wording.write_hidden_flags(hidden_flags, add)
   wording.write_hidden_warnings(listing, hidden_warnings, add)
   wording.write_summary(listing, resolved, flagged, divisions, add)
 }
@@ -307,12 +308,12 @@ spec fn wrote_alias(root: Int, byte: Int) -> Bool {
   }
 }
 
-spec fn wrote_left_out(root: Int, byte: Int) -> Bool {
-  any wording.write_left_out(left_out, _) returned _ { lists(left_out, root, byte) }
+spec fn wrote_hidden_flag(root: Int, byte: Int) -> Bool {
+  any wording.write_hidden_flags(hidden_flags, _) returned _ { lists(hidden_flags, root, byte) }
 }
 
-spec fn lists(left_out: [LeftOut], root: Int, byte: Int) -> Bool {
-  any area in left_out { area.root == root and includes(area.runs, byte) }
+spec fn lists(hidden_flags: [HiddenFlags], root: Int, byte: Int) -> Bool {
+  any area in hidden_flags { area.root == root and covers(area.runs, byte) }
 }
 
 spec fn wrote_warning(root: Int) -> Bool {
@@ -326,7 +327,12 @@ spec fn wrote_hidden_warning(root: Int) -> Bool {
 }
 
 // Whether a chosen routine has a variable in the area that has this root.
-spec fn is_shown(listing: Listing, resolved: Resolution, choice: Choice, root: Int) -> Bool {
+spec fn has_chosen_variable(
+  listing: Listing,
+  resolved: Resolution,
+  choice: Choice,
+  root: Int,
+) -> Bool {
   any number in 0..listing.variables.size {
     root_of(listing, resolved, number) == root and is_chosen(listing, choice, number)
   }
@@ -346,9 +352,10 @@ spec fn is_warning_hidden(
   choice: Choice,
   root: Int,
 ) -> Bool {
-  not is_shown(listing, resolved, choice, root) and any number in 0..listing.variables.size {
-    root_of(listing, resolved, number) == root and needs_warning(listing, resolved, number)
-  }
+  not has_chosen_variable(listing, resolved, choice, root)
+    and any number in 0..listing.variables.size {
+      root_of(listing, resolved, number) == root and needs_warning(listing, resolved, number)
+    }
 }
 
 // Whether a variable takes up a byte of the area that has this root.
@@ -428,7 +435,7 @@ spec fn has_integer_and_float(
 }
 
 // Whether a byte has an integer and a float, but the chosen routines alone don't put both there.
-spec fn is_left_out(
+spec fn is_flag_hidden(
   listing: Listing,
   resolved: Resolution,
   choice: Choice,
@@ -455,7 +462,7 @@ spec fn lists_all_on(
   })
     and every span in covering {
       span.start <= byte < span.end
-        and is_real(listing, resolved, area.views, span, area.root)
+        and shows_only_declared(listing, resolved, area.views, span, area.root)
         and area.views.get(span.owner) is some(view)
         and names_only_chosen(listing, choice, view)
     }

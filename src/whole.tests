@@ -49,8 +49,8 @@ fn tree_for(lines: [Text], form: Form, edit rng: Rng) -> Tree {
   for line in lines {
     while rng.below(4) == 0 { tree.open_include(edit rng) }
     if line == "end" { _ = tree.write("entry other(p, m)", edit rng) }
-    is_left_out = line == "program main"
-    tree.places.push(tree.write(if is_left_out { "continue" } else { line }, edit rng))
+    has_no_header = line == "program main"
+    tree.places.push(tree.write(if has_no_header { "continue" } else { line }, edit rng))
     if line.starts_with("subroutine") { _ = tree.write("real p(m)", edit rng) }
     while line != "end" and rng.below(2) == 0 {
       _ = tree.write(samples.passed_over[rng.below(samples.passed_over.size)], edit rng)

@@ -8,7 +8,7 @@ import ./spans { Span }
 import ./sweep { Sweep }
 
 // Bytes of an area that the full map flags, and the narrowed one doesn't.
-pub data LeftOut { root: Size, title: Text, runs: List<Run> }
+pub data HiddenFlags { root: Size, title: Text, runs: List<Run> }
 
 pub fn write_heading<E>(listing: Listing, area: Area, add: fn([u8]) fails E) {
   add("{title(listing, area)}, {counted(area.size, "byte")}\n")
@@ -111,10 +111,10 @@ fn bytes_text(bytes: [Int]) -> Text {
 }
 
 // An integer over a float is always flagged, so narrowing the map mustn't hide one.
-pub fn write_left_out<E>(left_out: [LeftOut], add: fn([u8]) fails E) {
-  if left_out.is_empty() { return }
+pub fn write_hidden_flags<E>(hidden: [HiddenFlags], add: fn([u8]) fails E) {
+  if hidden.is_empty() { return }
   add("Flagged in the full map, but not above\n")
-  for area in left_out {
+  for area in hidden {
     ranges = area.runs.map(run => "{run.start}-{run.end - 1}")
     add("  {area.title}, bytes {ranges.join(", ")}  ** INTEGER OVER FLOAT\n")
   }

@@ -57,10 +57,10 @@ proof fn aliases_have_two_spans(
     if is_aliased(listing, resolved, choice, area.root, byte) { has_two_spans(area, byte) }
   }
 
-  claim is_shown(listing, resolved, choice, area.root) == (area.spans.items.size > 0)
+  claim has_chosen_variable(listing, resolved, choice, area.root) == (area.spans.items.size > 0)
 }
 
-proof fn misaligned_spans_are_real(listing: Listing, resolved: Resolution, area: Area) {
+proof fn spans_misalign_as_variables_do(listing: Listing, resolved: Resolution, area: Area) {
   require is_area_of(listing, resolved, area)
 
   claim every byte: Int {
@@ -69,7 +69,12 @@ proof fn misaligned_spans_are_real(listing: Listing, resolved: Resolution, area:
   }
 }
 
-proof fn mixed_bytes_are_real(listing: Listing, resolved: Resolution, choice: Choice, area: Area) {
+proof fn spans_mix_as_variables_do(
+  listing: Listing,
+  resolved: Resolution,
+  choice: Choice,
+  area: Area,
+) {
   require is_area_of(listing, resolved, area)
 
   claim every byte: Int {
