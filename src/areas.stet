@@ -236,18 +236,11 @@ pub spec fn is_group_of(listing: Listing, resolved: Resolution, group: Group) ->
     }
 }
 
-// Whether an area shows every variable with its root, and no other.
+// Whether an area is the whole of what has its root, with every routine's variables and no others.
 pub spec fn is_area_of(listing: Listing, resolved: Resolution, area: Area) -> Bool {
   area.is_disputed == is_disputed(listing, resolved, area.root, listing.overlays.size)
     and area.block == (if area.root < listing.blocks.size { some(area.root) } else { none })
-    and (every number in 0..listing.variables.size {
-      if root_of(listing, resolved, number) == area.root {
-        any span in area.spans.items { shows(listing, resolved, area.views, span, number) }
-      }
-    })
-    and every span in area.spans.items {
-      shows_only_declared(listing, resolved, area.views, span, area.root)
-    }
+    and shows_chosen(listing, resolved, Choice {}, area)
 }
 
 pub spec fn is_chosen(listing: Listing, choice: Choice, number: Int) -> Bool {

@@ -204,12 +204,14 @@ pub fn write<E>(listing: Listing, resolved: Resolution, choice: Choice, add: fn(
     if area.block is not none and not area.is_disputed { divisions += area.spans.divisions().size }
     if choice.has_all() {
       proof aliases_have_two_spans(listing, resolved, choice, area)
+      proof chosen_variables_have_spans(listing, resolved, choice, area)
       flagged += write_map(listing, area, area, add)
       continue
     }
 
     narrowed = area.narrowed(listing, resolved, group, choice)
     proof aliases_have_two_spans(listing, resolved, choice, narrowed)
+    proof chosen_variables_have_spans(listing, resolved, choice, narrowed)
     _ = write_map(listing, area, narrowed, add)  // The summary counts the full map's flagged rows.
     proof spans_mix_as_variables_do(listing, resolved, choice, area)
     proof spans_mix_as_variables_do(listing, resolved, Choice {}, area)

@@ -56,6 +56,15 @@ proof fn aliases_have_two_spans(
   claim every byte: Int {
     if is_aliased(listing, resolved, choice, area.root, byte) { has_two_spans(area, byte) }
   }
+}
+
+proof fn chosen_variables_have_spans(
+  listing: Listing,
+  resolved: Resolution,
+  choice: Choice,
+  area: Area,
+) {
+  require shows_chosen(listing, resolved, choice, area)
 
   claim has_chosen_variable(listing, resolved, choice, area.root) == (area.spans.items.size > 0)
 }
