@@ -22,6 +22,9 @@ pub data Area {
   is_disputed: Bool,
 }
 
+// Whether an area can be divided, and before which bytes. A block may have no such bytes.
+pub type Divisions = not_a_block | disputed | proposed(bytes: List<Int>)
+
 // Returns the blocks and then the local groups.
 pub fn groups(listing: Listing, resolved: Resolution) -> List<Group> {
   proved require resolved.solution.places.size == listing.blocks.size + listing.variables.size
@@ -113,18 +116,28 @@ pub fn Area.new(listing: Listing, resolved: Resolution, group: Group) -> Area {
 }
 
 // Returns the area with only the chosen routines' variables, if any. It keeps its whole size.
+// Returns none if every routine is chosen, as the area then needn't be built again.
 pub fn Area.narrowed(
   self,
   listing: Listing,
   resolved: Resolution,
   group: Group,
   choice: Choice,
-) -> Area {
+) -> Area? {
   proved require is_group_of(listing, resolved, group) and @root == group.root
-  claim result.root == @root and shows_chosen(listing, resolved, choice, result)
+  claim (result is none) == choice.has_all()
+  claim if result is some(area) {
+    area.root == @root and shows_chosen(listing, resolved, choice, area)
+  }
 
+  if choice.has_all() { return none }
   (views, spans) = views_of(listing, resolved, group, choice)
   Area { ..self, views, spans: Spans(spans) }
+}
+
+pub fn Area.divisions(self) -> Divisions {
+  if @block is none { return :not_a_block }
+  if @is_disputed { :disputed } else { :proposed(@spans.divisions()) }
 }
 
 // Returns the first of the variables that one of the area's spans stands for.

@@ -24,3 +24,9 @@ test "a block is disputed even if it's joined to the refused overlay later" {
   lines = "program p; real w(3); common /b/ x /c/ y; equivalence (t, w(4)), (w, x); end"
   expect areas_of(lines).map(area => area.is_disputed) == [true, false]
 }
+
+test "only a block that isn't disputed is divided" {
+  lines = "common /b/ x, y /c/ p, q /d/ z; equivalence (x, y), (a, i); end"
+  expect areas_of(lines).map(area => area.divisions())
+    == [:disputed, :proposed([4]), :proposed([]), :not_a_block]
+}

@@ -3,8 +3,8 @@
 part proofs/report
 
 import ./areas {
-  Area, is_area_of, is_chosen, is_disputed, shows_only_declared, is_shared, names_only_chosen,
-  root_of, shows, shows_chosen, start_of,
+  Area, Divisions, is_area_of, is_chosen, is_disputed, shows_only_declared, is_shared,
+  names_only_chosen, root_of, shows, shows_chosen, start_of,
 }
 import ./choice { Choice }
 import ./contradictions
@@ -141,7 +141,10 @@ pub fn write<E>(listing: Listing, resolved: Resolution, choice: Choice, add: fn(
 
   contradictions.write(listing, resolved, add)
 
-  var flagged = 0, divisions = 0, hidden_flags = List<HiddenFlags>(), hidden_warnings = List<Size>()
+  var flag_count = 0
+  var division_count = 0
+  var hidden_flags = List<HiddenFlags>()
+  var hidden_warnings = List<Size>()
   groups = areas.groups(listing, resolved)
   for at, group in groups {
     invariant every done in 0..at {
@@ -201,22 +204,22 @@ pub fn write<E>(listing: Listing, resolved: Resolution, choice: Choice, add: fn(
     }
 
     proof spans_misalign_as_variables_do(listing, resolved, area)
-    if area.block is not none and not area.is_disputed { divisions += area.spans.divisions().size }
-    if choice.has_all() {
-      proof aliases_have_two_spans(listing, resolved, choice, area)
-      proof chosen_variables_have_spans(listing, resolved, choice, area)
-      flagged += write_map(listing, area, area, add)
-      continue
+    narrowed = area.narrowed(listing, resolved, group, choice)
+    shown = narrowed else area
+    proof aliases_have_two_spans(listing, resolved, choice, shown)
+    proof chosen_variables_have_spans(listing, resolved, choice, shown)
+    divisions = area.divisions()
+    if divisions is :proposed(bytes) { division_count += bytes.size }
+    if not shown.spans.items.is_empty() {
+      write_map(listing, area, shown, divisions, add)
+    } else if padding.first_misaligned(listing, area) is not none {
+      hidden_warnings.push(area.root)
     }
 
-    narrowed = area.narrowed(listing, resolved, group, choice)
-    proof aliases_have_two_spans(listing, resolved, choice, narrowed)
-    proof chosen_variables_have_spans(listing, resolved, choice, narrowed)
-    _ = write_map(listing, area, narrowed, add)  // The summary counts the full map's flagged rows.
     proof spans_mix_as_variables_do(listing, resolved, choice, area)
     proof spans_mix_as_variables_do(listing, resolved, Choice {}, area)
     found = Overlaps(area, choice)
-    flagged += found.row_count
+    flag_count += found.row_count
     if not found.hidden.is_empty() {
       hidden_flags.push(HiddenFlags {
         root: area.root,
@@ -224,42 +227,46 @@ pub fn write<E>(listing: Listing, resolved: Resolution, choice: Choice, add: fn(
         runs: found.hidden,
       })
     }
-
-    if narrowed.spans.items.is_empty() and padding.first_misaligned(listing, area) is not none {
-      hidden_warnings.push(area.root)
-    }
   }
 
   wording.write_hidden_flags(hidden_flags, add)
   wording.write_hidden_warnings(listing, hidden_warnings, add)
-  wording.write_summary(listing, resolved, flagged, divisions, add)
+  wording.write_summary(listing, resolved, flag_count, division_count, add)
 }
 
-// The rows come from `chosen`. All else is about the whole area, whoever has variables in it.
-// Returns how many rows were flagged.
-fn write_map<E>(listing: Listing, whole: Area, chosen: Area, add: fn([u8]) fails E) -> Int {
-  if chosen.spans.items.is_empty() { return 0 }
+// The rows come from `shown`. All else is about the whole area, whoever has variables in it.
+fn write_map<E>(
+  listing: Listing,
+  whole: Area,
+  shown: Area,
+  divisions: Divisions,
+  add: fn([u8]) fails E,
+) {
   wording.write_heading(listing, whole, add)
-  wording.write_variables(listing, chosen, add)
-  flagged = write_aliases(listing, chosen, add)
+  wording.write_variables(listing, shown, add)
+  write_aliases(listing, shown, add)
   if padding.first_misaligned(listing, whole) is some(span) {
     wording.write_warning(listing, whole, span, add)
   }
 
-  if whole.block is not none { write_divisions(listing, whole, add) }
+  match divisions {
+    :not_a_block => {}
+    :disputed => wording.write_disputed(add)
+    :proposed(bytes) =>
+      wording.write_division_rows(whole, bytes, padding.needing_caution(listing, whole, bytes), add)
+  }
+
   add("\n")
-  flagged
 }
 
-// Returns how many rows were flagged.
-fn write_aliases<E>(listing: Listing, area: Area, add: fn([u8]) fails E) -> Int {
+fn write_aliases<E>(listing: Listing, area: Area, add: fn([u8]) fails E) {
   claim if succeeds {
     every byte: Int {
       if has_two_spans(area, byte) { wrote_alias(area.root, byte) }
     }
   }
 
-  var stretch = Sweep(area.spans), has_heading = false, flagged = 0
+  var stretch = Sweep(area.spans), has_heading = false
   while stretch.advance() {
     invariant every byte: Int {
       if byte < stretch.end and has_two_spans(area, byte) { wrote_alias(area.root, byte) }
@@ -273,24 +280,6 @@ fn write_aliases<E>(listing: Listing, area: Area, add: fn([u8]) fails E) -> Int 
     }
 
     wording.write_alias_row(listing, area, stretch, is_flagged, add)
-    if is_flagged { flagged += 1 }
-  }
-
-  flagged
-}
-
-fn write_divisions<E>(listing: Listing, area: Area, add: fn([u8]) fails E) {
-  claim if succeeds and not area.is_disputed {
-    every byte: Int {
-      if is_clear_start(area, byte) { wrote_division(area.root, byte) }
-    }
-  }
-
-  if area.is_disputed {
-    wording.write_disputed(add)
-  } else {
-    bytes = area.spans.divisions()
-    wording.write_division_rows(area, bytes, padding.needing_caution(listing, area, bytes), add)
   }
 }
 

@@ -3,7 +3,7 @@
 import ./spans { Span, Spans }
 
 pub type Sweep {
-  pub readonly spans: Spans,
+  pub readonly spans: read Spans,
   pub readonly start: Int,
   pub readonly end: Int,
   pub readonly covering: List<Span>,  // the spans on this stretch, in the order of their starts
@@ -19,8 +19,8 @@ pub type Sweep {
   }
 
 // The first stretch is empty, and comes before the area's first byte.
-pub fn Sweep.new(take spans: Spans) -> Sweep {
-  claim result.spans == old spans and result.end == 0
+pub fn Sweep.new(spans: Spans) -> Sweep {
+  claim result.spans == spans and result.end == 0
 
   Sweep { spans, start: 0, end: 0, covering: [], reached: 0 }
 }
