@@ -57,15 +57,22 @@ pub fn Listing.element_text(self, element: Element) -> Text {
 
 // Such as REAL*8 CONC(0:4,2).
 pub fn Variable.declaration(self) -> Text {
-  "{@shape.scalar} {with_list(@name, @shape.dimensions)}"
+  var text = "{@shape.scalar} "
+  add_with_list(edit text, @name, @shape.dimensions)
+  text
 }
 
 // Returns NAME(A,B), or just NAME if there are no items.
 pub fn with_list<T: Shown>(name: Str, items: [T]) -> Text {
-  var text = "{name}"
+  var text = ""
+  add_with_list(edit text, name, items)
+  text
+}
+
+pub fn add_with_list<T: Shown>(edit text: Text, name: Str, items: [T]) {
+  text.add(name)
   for at, item in items { text.add("{if at == 0 { "(" } else { "," }}{item}") }
   if not items.is_empty() { text.push(')') }
-  text
 }
 
 // Unlike `with_noun`, it puts no commas in the number, as counts are printed in lists.

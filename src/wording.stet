@@ -1,7 +1,7 @@
 // Words the lines of a report, apart from its contradictions. report.stet decides which lines there
 // are, and its claims are about the arguments that it passes to these functions.
 import ./areas { Area }
-import ./listing { Listing, Variable, counted, with_list }
+import ./listing { Listing, Variable, add_with_list, counted }
 import ./overlaps { Run }
 import ./resolution { Resolution }
 import ./spans { Span }
@@ -21,8 +21,13 @@ pub fn title(listing: Listing, area: Area) -> Text {
 
 // Starts a row with a range of bytes, in a column that's wide enough for any in the area.
 fn row_start(area: Area, start: Int, end: Int) -> Text {
-  width = "{area.size - 1}".size
-  "    {"{start}".pad_start(width)}-{"{end - 1}".pad_end(width)}  "
+  width = digit_count(area.size - 1)
+  (before, after) = (width - digit_count(start), width - digit_count(end - 1))
+  "    {" ".repeat(before)}{start}-{end - 1}{" ".repeat(after)}  "
+}
+
+fn digit_count(byte: Int) -> Int {
+  if byte == 0 { 1 } else { byte.ilog10() + 1 }
 }
 
 pub fn write_variables<E>(listing: Listing, area: Area, add: fn([u8]) fails E) {
@@ -75,7 +80,7 @@ fn add_part(edit row: Text, variable: Variable, start: Int, end: Int) {
 }
 
 fn add_element(edit row: Text, variable: Variable, offset: Int, first_byte: Int, last_byte: Int) {
-  row.add(with_list(variable.name, variable.shape.subscripts_at(offset)))
+  add_with_list(edit row, variable.name, variable.shape.subscripts_at(offset))
   if last_byte - first_byte + 1 < variable.shape.scalar.size {
     row.add("[{first_byte}-{last_byte}]")
   }
