@@ -1,7 +1,8 @@
-// The terms that report.stet's claims are stated in. They go by each variable's solved place, and
-// not by the spans and sweeps that the report is made from, so that one slip can't change both.
+// The terms that report.stet's claims are stated in. What ought to be written is worked out here
+// from each variable's solved place, apart from the code, so that one slip can't change both.
 import ./areas {
-  Area, is_chosen, is_disputed, names_only_chosen, root_of, shows, shows_only_declared, start_of,
+  Area, is_chosen, is_disputed, is_shared, names_only_chosen, root_of, shows, shows_only_declared,
+  start_of,
 }
 import ./choice { Choice }
 import ./listing { Listing, is_aligned }
@@ -9,6 +10,54 @@ import ./overlaps { covers }
 import ./resolution { Resolution }
 import ./spans { Span }
 import ./wording { HiddenFlags }
+
+pub spec fn wrote_every_map(listing: Listing, resolved: Resolution, choice: Choice) -> Bool {
+  every number in 0..listing.variables.size {
+    if is_shared(listing, resolved, number) and is_chosen(listing, choice, number) {
+      wrote_variables(root_of(listing, resolved, number))
+    }
+  }
+}
+
+pub spec fn wrote_every_division(listing: Listing, resolved: Resolution, choice: Choice) -> Bool {
+  every number in 0..listing.variables.size {
+    if is_boundary(listing, resolved, number)
+        and has_chosen_variable(listing, resolved, choice, root_of(listing, resolved, number)) {
+      wrote_division(root_of(listing, resolved, number), start_of(listing, resolved, number))
+    }
+  }
+}
+
+pub spec fn wrote_every_alias(listing: Listing, resolved: Resolution, choice: Choice) -> Bool {
+  every root: Size {
+    every byte: Int {
+      if is_aliased(listing, resolved, choice, root, byte) { wrote_alias(root, byte) }
+    }
+  }
+}
+
+pub spec fn wrote_every_flag(listing: Listing, resolved: Resolution, choice: Choice) -> Bool {
+  every root: Size {
+    every byte: Int {
+      if has_integer_and_float(listing, resolved, Choice {}, root, byte) {
+        if has_integer_and_float(listing, resolved, choice, root, byte) {
+          wrote_alias(root, byte)
+        } else {
+          wrote_hidden_flag(root, byte)
+        }
+      }
+    }
+  }
+}
+
+pub spec fn wrote_every_warning(listing: Listing, resolved: Resolution) -> Bool {
+  every number in 0..listing.variables.size {
+    if needs_warning(listing, resolved, number) {
+      wrote_warning(root_of(listing, resolved, number))
+        or wrote_hidden_warning(root_of(listing, resolved, number))
+    }
+  }
+}
 
 pub spec fn wrote_variables(root: Int) -> Bool {
   any wording.write_variables(_, area, _) returned _ { area.root == root }
@@ -26,7 +75,7 @@ pub spec fn wrote_alias(root: Int, byte: Int) -> Bool {
   }
 }
 
-pub spec fn wrote_hidden_flag(root: Int, byte: Int) -> Bool {
+spec fn wrote_hidden_flag(root: Int, byte: Int) -> Bool {
   any wording.write_hidden_flags(hidden_flags, _) returned _ { lists(hidden_flags, root, byte) }
 }
 
@@ -38,7 +87,7 @@ pub spec fn wrote_warning(root: Int) -> Bool {
   any wording.write_warning(_, area, _, _) returned _ { area.root == root }
 }
 
-pub spec fn wrote_hidden_warning(root: Int) -> Bool {
+spec fn wrote_hidden_warning(root: Int) -> Bool {
   any wording.write_hidden_warnings(_, blocks, _) returned _ {
     any block in blocks { block == root }
   }

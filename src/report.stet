@@ -3,7 +3,8 @@
 part proofs/report
 
 import ./areas {
-  Area, Divisions, is_area_of, is_chosen, is_disputed, is_shared, root_of, shows_chosen, start_of,
+  Area, Divisions, Group, is_area_of, is_disputed, is_group_of, is_shared, root_of, shows_chosen,
+  start_of,
 }
 import ./choice { Choice }
 import ./contradictions
@@ -13,12 +14,21 @@ import ./padding
 import ./promises {
   cuts, has_chosen_variable, has_integer_and_float, is_aliased, is_boundary, is_flag_hidden,
   is_warning_hidden, lists, lists_all_on, misaligns, needs_warning, wrote_alias, wrote_division,
-  wrote_hidden_flag, wrote_hidden_warning, wrote_variables, wrote_warning,
+  wrote_every_alias, wrote_every_division, wrote_every_flag, wrote_every_map, wrote_every_warning,
+  wrote_variables, wrote_warning,
 }
 import ./resolution { Resolution, are_pins_for }
 import ./spans { Span }
 import ./sweep { Sweep }
 import ./wording { HiddenFlags }
+
+// What the end of the report says about the areas. The counts are those of the full map.
+data Tally {
+  flag_count: Int = 0,
+  division_count: Int = 0,
+  hidden_flags: List<HiddenFlags> = [],
+  hidden_warnings: List<Size> = [],  // the blocks that aren't shown, and would have a warning
+}
 
 // Passes on a line at a time, since the aliases can be far longer than the input.
 pub fn write<E>(listing: Listing, resolved: Resolution, choice: Choice, add: fn([u8]) fails E) {
@@ -33,13 +43,7 @@ pub fn write<E>(listing: Listing, resolved: Resolution, choice: Choice, add: fn(
   }
 
   // Wherever a chosen routine has a variable in a block, or joined to another, there's a map.
-  claim if succeeds {
-    every number in 0..listing.variables.size {
-      if is_shared(listing, resolved, number) and is_chosen(listing, choice, number) {
-        wrote_variables(root_of(listing, resolved, number))
-      }
-    }
-  }
+  claim if succeeds { wrote_every_map(listing, resolved, choice) }
 
   // Only a block with no contradiction is divided, and never through any routine's variable.
   claim before wording.write_division_rows(area, bytes, _, _) {
@@ -50,14 +54,7 @@ pub fn write<E>(listing: Listing, resolved: Resolution, choice: Choice, add: fn(
 
   // In a block that's shown, there's a division wherever any routine's variable starts inside it
   // and no other is cut.
-  claim if succeeds {
-    every number in 0..listing.variables.size {
-      if is_boundary(listing, resolved, number)
-          and has_chosen_variable(listing, resolved, choice, root_of(listing, resolved, number)) {
-        wrote_division(root_of(listing, resolved, number), start_of(listing, resolved, number))
-      }
-    }
-  }
+  claim if succeeds { wrote_every_division(listing, resolved, choice) }
 
   // A division gets a caution exactly when it would leave some routine's variable out of alignment.
   claim before wording.write_division_rows(area, bytes, cautioned, _) {
@@ -76,28 +73,10 @@ pub fn write<E>(listing: Listing, resolved: Resolution, choice: Choice, add: fn(
   }
 
   // Every byte that two unlike chosen variables share is in a row.
-  claim if succeeds {
-    every root: Size {
-      every byte: Int {
-        if is_aliased(listing, resolved, choice, root, byte) { wrote_alias(root, byte) }
-      }
-    }
-  }
+  claim if succeeds { wrote_every_alias(listing, resolved, choice) }
 
   // No integer over a float is missed, whichever routines are chosen.
-  claim if succeeds {
-    every root: Size {
-      every byte: Int {
-        if has_integer_and_float(listing, resolved, Choice {}, root, byte) {
-          if has_integer_and_float(listing, resolved, choice, root, byte) {
-            wrote_alias(root, byte)
-          } else {
-            wrote_hidden_flag(root, byte)
-          }
-        }
-      }
-    }
-  }
+  claim if succeeds { wrote_every_flag(listing, resolved, choice) }
 
   // The bytes that are listed apart have an integer and a float, but not of the chosen routines.
   claim before wording.write_hidden_flags(listed, _) {
@@ -108,25 +87,8 @@ pub fn write<E>(listing: Listing, resolved: Resolution, choice: Choice, add: fn(
     }
   }
 
-  // A block that's shown gets a warning if any routine's variable in it isn't aligned.
-  claim if succeeds {
-    every number in 0..listing.variables.size {
-      if needs_warning(listing, resolved, number)
-          and has_chosen_variable(listing, resolved, choice, root_of(listing, resolved, number)) {
-        wrote_warning(root_of(listing, resolved, number))
-      }
-    }
-  }
-
-  // No such variable goes without a warning, whichever routines are chosen.
-  claim if succeeds {
-    every number in 0..listing.variables.size {
-      if needs_warning(listing, resolved, number) {
-        wrote_warning(root_of(listing, resolved, number))
-          or wrote_hidden_warning(root_of(listing, resolved, number))
-      }
-    }
-  }
+  // No variable in a block is out of alignment without a warning, whichever routines are chosen.
+  claim if succeeds { wrote_every_warning(listing, resolved) }
 
   // The blocks that are named apart are those that have such a variable, and aren't shown.
   claim before wording.write_hidden_warnings(_, blocks, _) {
@@ -144,98 +106,99 @@ pub fn write<E>(listing: Listing, resolved: Resolution, choice: Choice, add: fn(
   }
 
   contradictions.write(listing, resolved, add)
+  tally = write_areas(listing, resolved, choice, add)
+  wording.write_hidden_flags(tally.hidden_flags, add)
+  wording.write_hidden_warnings(listing, tally.hidden_warnings, add)
+  wording.write_summary(listing, resolved, tally.flag_count, tally.division_count, add)
+}
 
-  var flag_count = 0
-  var division_count = 0
-  var hidden_flags = List<HiddenFlags>()
-  var hidden_warnings = List<Size>()
-  groups = areas.groups(listing, resolved)
-  for at, group in groups {
-    invariant every done in 0..at {
-      every number in 0..listing.variables.size {
-        if is_boundary(listing, resolved, number)
-            and root_of(listing, resolved, number) == groups[done].root
-            and has_chosen_variable(listing, resolved, choice, groups[done].root) {
-          wrote_division(groups[done].root, start_of(listing, resolved, number))
-        }
+fn write_areas<E>(
+  listing: Listing,
+  resolved: Resolution,
+  choice: Choice,
+  add: fn([u8]) fails E,
+) -> Tally {
+  proved require resolved.solution.places.size == listing.blocks.size + listing.variables.size
+  claim if succeeds {
+    every number in 0..listing.variables.size {
+      if is_shared(listing, resolved, number) {
+        is_mapped_if_chosen(listing, resolved, choice, root_of(listing, resolved, number))
       }
-    }
-
-    invariant every done in 0..at {
-      every byte: Int {
-        if is_aliased(listing, resolved, choice, groups[done].root, byte) {
-          wrote_alias(groups[done].root, byte)
-        }
-      }
-    }
-
-    invariant every done in 0..at {
-      every number in 0..listing.variables.size {
-        if needs_warning(listing, resolved, number)
-            and root_of(listing, resolved, number) == groups[done].root
-            and has_chosen_variable(listing, resolved, choice, groups[done].root) {
-          wrote_warning(groups[done].root)
-        }
-      }
-    }
-
-    invariant every done in 0..at {
-      if has_chosen_variable(listing, resolved, choice, groups[done].root) {
-        wrote_variables(groups[done].root)
-      }
-    }
-
-    invariant every root: Size {
-      every byte: Int {
-        lists(hidden_flags, root, byte)
-          == (is_flag_hidden(listing, resolved, choice, root, byte)
-            and any done in 0..at { groups[done].root == root })
-      }
-    }
-
-    invariant every root: Size {
-      hidden_warnings.has(root)
-        == (is_warning_hidden(listing, resolved, choice, root)
-          and any done in 0..at { groups[done].root == root })
-    }
-
-    area = Area(listing, resolved, group)
-    prove every number in 0..listing.variables.size {
-      if is_boundary(listing, resolved, number)
-          and root_of(listing, resolved, number) == area.root {
-        is_clear_start(area, start_of(listing, resolved, number))
-      }
-    }
-
-    proof spans_misalign_as_variables_do(listing, resolved, area)
-    narrowed = area.narrowed(listing, resolved, group, choice)
-    shown = narrowed else area
-    proof aliases_have_two_spans(listing, resolved, choice, shown)
-    proof chosen_variables_have_spans(listing, resolved, choice, shown)
-    divisions = area.divisions()
-    if divisions is :proposed(bytes) { division_count += bytes.size }
-    if not shown.spans.items.is_empty() {
-      write_map(listing, area, shown, divisions, add)
-    } else if padding.first_misaligned(listing, area) is not none {
-      hidden_warnings.push(area.root)
-    }
-
-    proof spans_mix_as_variables_do(listing, resolved, choice, area)
-    proof spans_mix_as_variables_do(listing, resolved, Choice {}, area)
-    found = Overlaps(area, choice)
-    flag_count += found.row_count
-    if not found.hidden.is_empty() {
-      hidden_flags.push(HiddenFlags {
-        root: area.root,
-        title: wording.title(listing, area),
-        runs: found.hidden,
-      })
     }
   }
 
-  wording.write_hidden_flags(hidden_flags, add)
-  wording.write_hidden_warnings(listing, hidden_warnings, add)
-  wording.write_summary(listing, resolved, flag_count, division_count, add)
+  claim if succeeds {
+    every root: Size { is_tallied_if(true, listing, resolved, choice, result, root) }
+  }
+
+  groups = areas.groups(listing, resolved)
+  var tally = Tally {}
+  for at, group in groups {
+    invariant every done in 0..at {
+      is_mapped_if_chosen(listing, resolved, choice, groups[done].root)
+    }
+
+    invariant every root: Size {
+      is_done = any done in 0..at { groups[done].root == root }
+      is_tallied_if(is_done, listing, resolved, choice, tally, root)
+    }
+
+    write_area(listing, resolved, choice, group, edit tally, add)
+  }
+
+  proof hidden_areas_have_groups(listing, resolved, choice, groups)
+  tally
+}
+
+// Writes an area's map if a chosen routine has variables in it, and tallies the area in any case.
+fn write_area<E>(
+  listing: Listing,
+  resolved: Resolution,
+  choice: Choice,
+  group: Group,
+  edit tally: Tally,
+  add: fn([u8]) fails E,
+) {
+  proved require is_group_of(listing, resolved, group)
+  claim if succeeds { is_mapped_if_chosen(listing, resolved, choice, group.root) }
+  claim if succeeds {
+    gains_what_is_hidden(listing, resolved, choice, old tally, tally, group.root)
+  }
+
+  whole = Area(listing, resolved, group)
+  narrowed = whole.narrowed(listing, resolved, group, choice)
+  shown = narrowed else whole
+  proof chosen_variables_have_spans(listing, resolved, choice, shown)
+  proof aliases_have_two_spans(listing, resolved, choice, shown)
+  proof boundaries_are_clear_starts(listing, resolved, whole)
+  proof spans_misalign_as_variables_do(listing, resolved, whole)
+  proof spans_mix_as_variables_do(listing, resolved, choice, whole)
+  proof spans_mix_as_variables_do(listing, resolved, Choice {}, whole)
+
+  divisions = whole.divisions()
+  is_hidden = shown.spans.items.is_empty()
+  if not is_hidden { write_map(listing, whole, shown, divisions, add) }
+  tally.add(listing, whole, Overlaps(whole, choice), divisions, is_hidden)
+}
+
+fn Tally.add(
+  edit self,
+  listing: Listing,
+  area: Area,
+  take overlaps: Overlaps,
+  divisions: Divisions,
+  is_hidden: Bool,
+) {
+  @flag_count += overlaps.row_count
+  if divisions is :proposed(bytes) { @division_count += bytes.size }
+  if not overlaps.hidden.is_empty() {
+    title = wording.title(listing, area)
+    @hidden_flags.push(HiddenFlags { root: area.root, title, runs: overlaps.hidden })
+  }
+
+  if is_hidden and padding.first_misaligned(listing, area) is not none {
+    @hidden_warnings.push(area.root)
+  }
 }
 
 // The rows come from `shown`. All else is about the whole area, whoever has variables in it.

@@ -3,6 +3,68 @@ part of report
 
 import ../padding
 
+// Whether the area that has this root, if it's shown, has had all that its map should have.
+spec fn is_mapped_if_chosen(
+  listing: Listing,
+  resolved: Resolution,
+  choice: Choice,
+  root: Int,
+) -> Bool {
+  if has_chosen_variable(listing, resolved, choice, root) {
+    wrote_variables(root)
+      and (every byte: Int {
+        if is_aliased(listing, resolved, choice, root, byte) { wrote_alias(root, byte) }
+      })
+      and every number in 0..listing.variables.size {
+        if root_of(listing, resolved, number) == root {
+          (if needs_warning(listing, resolved, number) { wrote_warning(root) })
+            and if is_boundary(listing, resolved, number) {
+              wrote_division(root, start_of(listing, resolved, number))
+            }
+        }
+      }
+  }
+}
+
+// Whether a tally has just what's hidden of the area that has this root, or nothing if it isn't
+// done.
+spec fn is_tallied_if(
+  is_done: Bool,
+  listing: Listing,
+  resolved: Resolution,
+  choice: Choice,
+  tally: Tally,
+  root: Size,
+) -> Bool {
+  tally.hidden_warnings.has(root)
+      == (is_done and is_warning_hidden(listing, resolved, choice, root))
+    and every byte: Int {
+      lists(tally.hidden_flags, root, byte)
+        == (is_done and is_flag_hidden(listing, resolved, choice, root, byte))
+    }
+}
+
+// Whether a tally gains what's hidden of the area that has the root `added`, and nothing else.
+spec fn gains_what_is_hidden(
+  listing: Listing,
+  resolved: Resolution,
+  choice: Choice,
+  earlier: Tally,
+  later: Tally,
+  added: Size,
+) -> Bool {
+  every root: Size {
+    later.hidden_warnings.has(root)
+        == (earlier.hidden_warnings.has(root)
+          or (root == added and is_warning_hidden(listing, resolved, choice, root)))
+      and every byte: Int {
+        lists(later.hidden_flags, root, byte)
+          == (lists(earlier.hidden_flags, root, byte)
+            or (root == added and is_flag_hidden(listing, resolved, choice, root, byte)))
+      }
+  }
+}
+
 spec fn is_clear_start(area: Area, byte: Int) -> Bool {
   byte > 0
     and (any span in area.spans.items { span.start == byte })
@@ -67,6 +129,36 @@ proof fn chosen_variables_have_spans(
   require shows_chosen(listing, resolved, choice, area)
 
   claim has_chosen_variable(listing, resolved, choice, area.root) == (area.spans.items.size > 0)
+}
+
+proof fn hidden_areas_have_groups(
+  listing: Listing,
+  resolved: Resolution,
+  choice: Choice,
+  groups: [Group],
+) {
+  require every number in 0..listing.variables.size {
+    if is_shared(listing, resolved, number) {
+      any group in groups { group.root == root_of(listing, resolved, number) }
+    }
+  }
+
+  claim every root: Size {
+    if is_warning_hidden(listing, resolved, choice, root)
+        or any byte: Int { is_flag_hidden(listing, resolved, choice, root, byte) } {
+      any group in groups { group.root == root }
+    }
+  }
+}
+
+proof fn boundaries_are_clear_starts(listing: Listing, resolved: Resolution, area: Area) {
+  require is_area_of(listing, resolved, area)
+
+  claim every number in 0..listing.variables.size {
+    if is_boundary(listing, resolved, number) and root_of(listing, resolved, number) == area.root {
+      is_clear_start(area, start_of(listing, resolved, number))
+    }
+  }
 }
 
 proof fn spans_misalign_as_variables_do(listing: Listing, resolved: Resolution, area: Area) {
