@@ -1,5 +1,4 @@
 // Which routines the map is narrowed to.
-import ./listing { Routine }
 
 // It keeps the routines that aren't chosen, so `Choice {}` has them all.
 pub data Choice { unchosen: Set<Size> = Set() }
@@ -8,9 +7,9 @@ pub data Choice { unchosen: Set<Size> = Set() }
 pub data UnknownRoutines { names: List<Text> }
 
 // Case is ignored. With no names, every routine is chosen.
-pub fn Choice.of(routines: [Routine], names: [Text]) -> Choice fails UnknownRoutines {
+pub fn Choice.of(routines: [Text], names: [Text]) -> Choice fails UnknownRoutines {
   claim fails == any name in names {
-    every routine in routines { routine.name != name.upper_ascii() }
+    every routine in routines { routine != name.upper_ascii() }
   }
 
   claim if succeeds {
@@ -18,12 +17,12 @@ pub fn Choice.of(routines: [Routine], names: [Text]) -> Choice fails UnknownRout
       result.has(number)
         == (names.is_empty()
           or number >= routines.size
-          or any name in names { name.upper_ascii() == routines[number].name })
+          or any name in names { name.upper_ascii() == routines[number] })
     }
   }
 
   if names.is_empty() { return Choice {} }
-  known = Set.of(routines.map(routine => routine.name))
+  known = Set.of(routines)
   var unknown = names.filter(name => not known.has(name.upper_ascii()))
   if not unknown.is_empty() {
     unknown.sort()
@@ -34,7 +33,7 @@ pub fn Choice.of(routines: [Routine], names: [Text]) -> Choice fails UnknownRout
   wanted = Set.of(names.map(name => name.upper_ascii()))
   var unchosen = Set<Size>()
   for number, routine in routines {
-    if not wanted.has(routine.name) { unchosen.add(number) }
+    if not wanted.has(routine) { unchosen.add(number) }
   }
 
   Choice { unchosen }

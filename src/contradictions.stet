@@ -77,7 +77,7 @@ spec fn keeps(listing: Listing, layout: [TruePlace], statement: Statement) -> Bo
 fn heading(listing: Listing, overlay: Overlay, problem: Str) -> Text {
   routine = listing.routines[listing.variables[overlay.first.variable].routine]
   Origin { file, line } = overlay.origin
-  "{listing.files[file]}:{line}: contradiction in {routine.name}: {problem}\n"
+  "{listing.files[file]}:{line}: contradiction in {routine}: {problem}\n"
 }
 
 // `home` is the file that the heading names, which goes without saying.

@@ -3,7 +3,7 @@ import ./shape { ByteCount, Shape, element_count }
 
 pub data Listing {
   files: List<Text> = [],  // as messages call them
-  routines: List<Routine> = [],
+  routines: List<Text> = [],
   blocks: List<Text> = [],  // Blank COMMON has an empty name.
   variables: List<Variable> = [],
   members: List<Member> = [],
@@ -12,8 +12,6 @@ pub data Listing {
 
 // Where a statement starts. A routine's statements may come from several files.
 pub data Origin { file: Size, line: Int }
-
-pub data Routine { name: Text }
 
 // A variable that's named by COMMON or EQUIVALENCE. `bounds_origin` is none unless it's an array.
 pub type Variable {

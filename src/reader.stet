@@ -3,7 +3,7 @@ import printf
 import scan { Scanner }
 import ./declarations { BlockNumbers }
 import ./includes { Identity, Nest }
-import ./listing { Listing, Origin, Routine }
+import ./listing { Listing, Origin }
 import ./scope { Scope, Spacing }
 import ./source { Form, Mistake, Statement, mistake }
 import ./statements
@@ -57,7 +57,7 @@ pub fn Reader.add_file(edit self, file: Str, contents: [u8], form: Form, identit
 
   if edit open is some(current) {
     current.read_declarations(edit @blocks)
-    fail mistake(current.scope.origin, "{current.scope.routine.name} has no END")
+    fail mistake(current.scope.origin, "{current.scope.routine} has no END")
   }
 }
 
@@ -137,7 +137,7 @@ fn Reader.add_statement(edit self, edit open: Unfinished?, statement: Statement)
 }
 
 fn Reader.start(edit self, take started: Unfinished) -> Unfinished {
-  name = started.scope.routine.name
+  name = started.scope.routine
   if @routine_names.has(name) {
     fail mistake(started.scope.origin, "there's already a routine called {name}")
   }
@@ -148,7 +148,7 @@ fn Reader.start(edit self, take started: Unfinished) -> Unfinished {
 
 // The statement may be one that isn't understood, so the message says what else would do.
 fn Reader.start_main(edit self, origin: Origin) -> Unfinished {
-  scope = Scope(Routine { name: "MAIN" }, origin, @listing)
+  scope = Scope("MAIN", origin, @listing)
   @start(Unfinished { kind: :program, scope }) catch e {
     fail mistake(origin, "expected SUBROUTINE, FUNCTION, PROGRAM or BLOCK DATA, as {e.message}")
   }
@@ -189,11 +189,11 @@ fn eat_header(edit input: Scanner, origin: Origin, so_far: Listing) -> Unfinishe
 
   if kind is :block_data {
     name = if syntax.is_at_name(edit input) { syntax.name(edit input) } else { "BLOCKDATA" }
-    return Unfinished { kind, scope: Scope(Routine { name }, origin, so_far) }
+    return Unfinished { kind, scope: Scope(name, origin, so_far) }
   }
 
   name = syntax.name(edit input)
-  var scope = Scope(Routine { name }, origin, so_far)
+  var scope = Scope(name, origin, so_far)
   if kind is :function { scope.set_role(name, :argument, origin) }
   each_argument(edit input, argument => scope.set_role(argument, :argument, origin))
   Unfinished { kind, scope }
@@ -232,7 +232,7 @@ fn ending_of(start: Scanner) -> Ending? {
 fn Unfinished.check_ending(self, ending: Ending, statement: Statement) fails Mistake {
   kind = ending.kind else return
   if statement.has_gap { fail continued_past_gap(statement) }
-  own_name = @scope.routine.name
+  own_name = @scope.routine
   if kind != @kind or (ending.name is some(name) and name != own_name) {
     written = statement.text.words().list().join(" ")
     fail mistake(statement.origin, "{written} can't end {@kind.keyword} {own_name}")

@@ -37,8 +37,8 @@ test "IMPLICIT, PARAMETER, DIMENSION and lengths all set sizes" {
 test "routines share blocks, but not names, types or constants" {
   lines = "real*8 function f(); integer x; common /b/ x, y; end; block data; common /b/ x; end"
   expect members(lines) == ["/B/ 0 INTEGER*4 X", "/B/ 4 REAL*4 Y", "/B/ 0 REAL*4 X"]
-  expect read(lines).routines.map(routine => routine.name) == ["F", "BLOCKDATA"]
-  expect read("block data init; end block data init").routines[0].name == "INIT"
+  expect read(lines).routines == ["F", "BLOCKDATA"]
+  expect read("block data init; end block data init").routines[0] == "INIT"
 }
 
 test "each later element of a group is pinned onto the first" {
@@ -70,10 +70,10 @@ test "outside a routine, a statement that isn't a header starts MAIN" {
     "end if",
   )
   found = read("subroutine s; end; {first}; common x; end; block data; end")
-  expect found.routines.map(routine => routine.name) == ["S", "MAIN", "BLOCKDATA"]
+  expect found.routines == ["S", "MAIN", "BLOCKDATA"]
   expect found.variables[0].routine == 1
   expect members("common a, b; end") == ["// 0 REAL*4 A", "// 4 REAL*4 B"]
-  expect read("end").routines[0].name == "MAIN"
+  expect read("end").routines[0] == "MAIN"
 }
 
 test "MAIN needs its END, and a name of its own" {
@@ -90,7 +90,7 @@ test "an ENTRY's name and arguments are its routine's arguments, even above it" 
     entry h; entry k(); entry j(q, p); common /b/ z; end; subroutine s; common /b/ p(2); end
     """
   expect members(lines) == ["/B/ 0 REAL*4 Y", "/B/ 4 REAL*4 Z", "/B/ 0 REAL*4 P"]
-  expect read(lines).routines.map(routine => routine.name) == ["F", "S"]
+  expect read(lines).routines == ["F", "S"]
 
   name = each("E", "P")
   refused = "{name} is an argument or a result, so it can't share storage"

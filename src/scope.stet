@@ -1,6 +1,6 @@
 // Collects what one routine says about its names. A type or bounds may come after the COMMON that
 // lists a variable, so no size is known until the routine ends.
-import ./listing { Element, Listing, Member, Origin, Overlay, Routine, Variable, is_aligned }
+import ./listing { Element, Listing, Member, Origin, Overlay, Variable, is_aligned }
 import ./shape { Bounds, Scalar, Shape }
 import ./source { Mistake, mistake }
 import ./syntax { Constants, Type }
@@ -24,7 +24,7 @@ data Mention { name: Text, origin: Origin }
 data Listed { block: Size, number: Size, origin: Origin }
 
 pub type Scope {
-  pub readonly routine: Routine,
+  pub readonly routine: Text,
   pub readonly origin: Origin,
   pub readonly constants: Constants = Map(),
   first_variable: Size,
@@ -37,7 +37,7 @@ pub type Scope {
 }
 
 // The routine's variables will follow those that the listing has.
-pub fn Scope.new(take routine: Routine, origin: Origin, listing: Listing) -> Scope {
+pub fn Scope.new(take routine: Text, origin: Origin, listing: Listing) -> Scope {
   Scope { routine, origin, first_variable: listing.variables.size }
 }
 

@@ -1,6 +1,6 @@
 fn at(line: Int) -> Origin { Origin { file: 0, line } }
 
-fn new_scope() -> Scope { Scope(Routine { name: "R" }, at(1), Listing {}) }
+fn new_scope() -> Scope { Scope("R", at(1), Listing {}) }
 
 fn finished(scope: Scope) -> Listing {
   var listing = Listing {}, total_bytes = 0

@@ -16,7 +16,7 @@ pub fn write_heading<E>(listing: Listing, area: Area, add: fn([u8]) fails E) {
 
 pub fn title(listing: Listing, area: Area) -> Text {
   if area.block is some(block) { return "COMMON {listing.block_text(block)}" }
-  "Local storage in {listing.routines[area.views[0].routines[0]].name}"
+  "Local storage in {listing.routines[area.views[0].routines[0]]}"
 }
 
 // Starts a row with a range of bytes, in a column that's wide enough for any in the area.
@@ -37,7 +37,7 @@ pub fn write_variables<E>(listing: Listing, area: Area, add: fn([u8]) fails E) {
     var row = row_start(area, span.start, span.end)
     row.add(listing.variables[view.variable].declaration())
     for at, routine in view.routines {
-      row.add("{if at == 0 { " in" } else { "," }} {listing.routines[routine].name}")
+      row.add("{if at == 0 { " in" } else { "," }} {listing.routines[routine]}")
     }
 
     add(row + "\n")
@@ -57,7 +57,7 @@ pub fn write_alias_row<E>(
   for at, span in stretch.covering {
     variable = area.variable_of(listing, span)
     if at > 0 { row.add(" = ") }
-    row.add("{listing.routines[variable.routine].name}.")
+    row.add("{listing.routines[variable.routine]}.")
     add_part(edit row, variable, stretch.start - span.start, stretch.end - span.start)
   }
 
@@ -89,7 +89,7 @@ fn add_element(edit row: Text, variable: Variable, offset: Int, first_byte: Int,
 pub fn write_warning<E>(listing: Listing, area: Area, span: Span, add: fn([u8]) fails E) {
   variable = area.variable_of(listing, span)
   add(
-    "  Warning: {listing.routines[variable.routine].name}.{variable.name} at byte {span.start} "
+    "  Warning: {listing.routines[variable.routine]}.{variable.name} at byte {span.start} "
       + "isn't aligned, so a compiler that pads may change this map\n"
   )
 }
