@@ -2,12 +2,13 @@
 import printf
 import scan { Scanner }
 import ./declarations { BlockNumbers }
+import ./headers { Ending, RoutineKind }
 import ./includes { Identity, Nest }
 import ./listing { Listing, Origin }
 import ./scope { Scope, Spacing }
 import ./source { Form, Mistake, Statement, mistake }
 import ./statements
-import ./syntax { eat_keyword, eat_keywords }
+import ./syntax { eat_keyword, expect_end }
 
 pub type Reader {
   spacing: Spacing,
@@ -18,16 +19,6 @@ pub type Reader {
   routine_names: Set<Text> = Set(),
   total_bytes: Int = 0,
 }
-
-table RoutineKind | keyword: Str {
-  subroutine      | "SUBROUTINE"
-  function        | "FUNCTION"
-  program         | "PROGRAM"
-  block_data      | "BLOCK DATA"
-}
-
-// What an END says of the routine that it ends.
-data Ending { kind: RoutineKind?, name: Text? }
 
 // A routine that hasn't ended. Its declarations wait for its END, since an ENTRY below them may
 // make arguments of their names.
@@ -114,8 +105,10 @@ fn Reader.add_statement(edit self, edit open: Unfinished?, statement: Statement)
 
   var input = scan.new(statement.text)
   if open is none {
-    if not is_passed_over and eat_header(edit input, statement.origin, @listing) is some(started) {
-      open = @start(started)
+    if not is_passed_over and headers.eat_header(edit input) is some(header) {
+      var scope = Scope(header.name, statement.origin, @listing)
+      header.each_argument(edit input, name => scope.set_role(name, :argument, statement.origin))
+      open = @start(Unfinished { kind: header.kind, scope })
       return expect_end(edit input)
     }
 
@@ -124,13 +117,13 @@ fn Reader.add_statement(edit self, edit open: Unfinished?, statement: Statement)
 
   if is_passed_over { return }
   edit current = open else panic("a routine has been started")
-  if ending_of(input) is some(ending) {
+  if headers.ending_of(input) is some(ending) {
     current.read_declarations(edit @blocks)
     current.scope.finish(@spacing, edit @listing, edit @total_bytes)
     current.check_ending(ending, statement)
     open = none
-  } else if eat_keyword(edit input, "ENTRY") {
-    read_entry(edit input, statement.origin, edit current.scope)
+  } else if headers.eat_entry(edit input) is some(names) {
+    current.add_entry(names, statement.origin)
   } else {
     current.waiting.push(statement)
   }
@@ -165,67 +158,11 @@ fn Unfinished.read_declarations(edit self, edit blocks: BlockNumbers) fails Mist
   }
 }
 
-fn expect_end(edit input: Scanner) {
-  if input.skip_to_token() is not none { fail input.error("unexpected text: {input.rest.trim()}") }
-}
-
-fn eat_kind(edit input: Scanner) -> RoutineKind? {
-  if eat_keyword(edit input, "SUBROUTINE") { return :subroutine }
-  if eat_keyword(edit input, "FUNCTION") { return :function }
-  if eat_keyword(edit input, "PROGRAM") { return :program }
-  if eat_keywords(edit input, "BLOCK", "DATA") { :block_data } else { none }
-}
-
-// Returns none, and eats nothing, if the statement isn't a header.
-fn eat_header(edit input: Scanner, origin: Origin, so_far: Listing) -> Unfinished? {
-  var ahead = copy input
-  has_type = syntax.eat_type(edit ahead, Map()) is not none
-  kind = try eat_kind(edit ahead)
-
-  // A type may begin a declaration of a variable that's called FUNCTION, or PROGRAM.
-  if kind is :function and not syntax.is_at_name(edit ahead) { return none }
-  if kind is not :function and has_type { return none }
-  input = ahead
-
-  if kind is :block_data {
-    name = if syntax.is_at_name(edit input) { syntax.name(edit input) } else { "BLOCKDATA" }
-    return Unfinished { kind, scope: Scope(name, origin, so_far) }
-  }
-
-  name = syntax.name(edit input)
-  var scope = Scope(name, origin, so_far)
-  if kind is :function { scope.set_role(name, :argument, origin) }
-  each_argument(edit input, argument => scope.set_role(argument, :argument, origin))
-  Unfinished { kind, scope }
-}
-
 // An ENTRY may repeat the arguments of its routine, or of another ENTRY.
-fn read_entry(edit input: Scanner, origin: Origin, edit scope: Scope) {
-  var names: List<Text> = [syntax.name(edit input)]
-  each_argument(edit input, argument => names.push(argument))
-  expect_end(edit input)
+fn Unfinished.add_entry(edit self, names: [Text], origin: Origin) {
   for name in names {
-    if not scope.is_argument(name) { scope.set_role(name, :argument, origin) }
+    if not @scope.is_argument(name) { @scope.set_role(name, :argument, origin) }
   }
-}
-
-fn each_argument<E>(edit input: Scanner, handle: fn(Str) fails E) {
-  if input.skip_to_token() != '(' { return }
-  declarations.each_in_brackets(edit input, (edit item) => {
-    // A * is an alternate return, and a function may have no arguments.
-    if item.eat_token("*") or item.skip_to_token() == ')' { return }
-    handle(syntax.name(edit item))
-  })
-}
-
-// Reads END, or a longer form such as END SUBROUTINE DOSE. Returns none for any other statement,
-// even END SELECT.
-fn ending_of(start: Scanner) -> Ending? {
-  var input = copy start
-  if not eat_keyword(edit input, "END") { return none }
-  kind = eat_kind(edit input)
-  name = if kind is none { none } else { syntax.eat_name(edit input) }
-  if input.skip_to_token() is none { Ending { kind, name } } else { none }
 }
 
 // What follows an END may really be the next routine's header, run into it by mistake.

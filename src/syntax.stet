@@ -23,6 +23,10 @@ pub fn eat_keywords(edit input: Scanner, first: Str, second: Str) -> Bool {
   is_found
 }
 
+pub fn expect_end(edit input: Scanner) {
+  if input.skip_to_token() is not none { fail input.error("unexpected text: {input.rest.trim()}") }
+}
+
 pub fn is_at_name(edit input: Scanner) -> Bool {
   input.skip_to_token() is some(byte) and byte.is_letter()
 }
