@@ -1,8 +1,11 @@
-// Finds the files that INCLUDE lines name, and keeps track of those that are being read.
+// Follows INCLUDE lines, so that an input's statements come with the included ones in their places.
 import io
+import printf
+import scan
 import system
 import ./listing { Origin }
-import ./source { Mistake, Statement, mistake }
+import ./source { Form, Mistake, Statement, blame, mistake }
+import ./syntax
 
 // This is the same for a file whatever name or link leads to it.
 pub data Identity { device: Int, inode: Int }
@@ -11,24 +14,88 @@ pub fn Identity.of(stat: io.Stat) -> Identity {
   Identity { device: stat.device, inode: stat.inode }
 }
 
-pub data Found { name: Text, identity: Identity, contents: List<u8> }
+// The files that are read. Each has a number, which is how an Origin names it.
+pub type Sources {
+  folders: List<Text>,  // where else to look for an included file
+  numbers: Map<Text, Size> = Map(),
+}
+
+pub fn Sources.new(take folders: List<Text>) -> Sources { Sources { folders } }
+
+// Returns what messages call the files, in the order of their numbers.
+pub fn Sources.names(self) -> List<Text> { @numbers.keys() }
+
+// Whatever `handle` fails with is blamed on the statement that it was given.
+pub fn Sources.each_statement(
+  edit self,
+  file: Str,
+  contents: [u8],
+  form: Form,
+  identity: Identity?,
+  handle: fn(Statement) fails Mistake | scan.ParseError | TooDeep,
+) fails Mistake {
+  var nest = Nest(file, identity)
+  source.each_statement(@number_of(file), contents, form, (take outer) => {
+    var next: Statement? = outer
+    while next is some(statement) {
+      blame(statement.origin, () => {
+        if included_name(statement.text) is some(name) {
+          @include(edit nest, name, statement.origin, form)
+        } else {
+          handle(statement)
+        }
+      })
+
+      next = nest.next()
+    }
+  })
+}
+
+fn Sources.number_of(edit self, file: Str) -> Size {
+  next_number = @numbers.size
+  @numbers.get_or_insert(printf.replace_control_chars(file), next_number)
+}
+
+// Returns none if the statement isn't an INCLUDE.
+fn included_name(text: Str) -> Text? {
+  var input = scan.new(text)
+  if not syntax.eat_keyword(edit input, "INCLUDE") { return none }
+  name = try syntax.eat_string(edit input)
+  syntax.expect_end(edit input)
+  name
+}
+
+// The file is split by itself, so no statement can continue into or out of it.
+fn Sources.include(edit self, edit nest: Nest, name: Str, origin: Origin, form: Form) {
+  file = nest.find(name, @folders, origin)
+  var inside = List<Statement>()
+  source.each_statement(
+    @number_of(file.name),
+    file.contents,
+    form,
+    (take statement) => inside.push(statement),
+  )
+  nest.enter(file, inside)
+}
+
+data Found { name: Text, identity: Identity, contents: List<u8> }
 
 // `unread` has the next statement last.
 type Level { name: Text, identity: Identity, unread: List<Statement> }
 
 // One input, and the included files that are open inside it. They're kept in a list, and not on the
 // stack, so that there's no limit to how deep they nest.
-pub type Nest { outermost: Text, levels: List<Level> = [], open: Set<Identity> = Set() }
+type Nest { outermost: Text, levels: List<Level> = [], open: Set<Identity> = Set() }
 
 // Standard input has no identity, and no folder in its name.
-pub fn Nest.new(name: Str, identity: Identity?) -> Nest {
+fn Nest.new(name: Str, identity: Identity?) -> Nest {
   var nest = Nest { outermost: name }
   if identity is some(known) { nest.open.add(known) }
   nest
 }
 
 // Reads the file that's named by an INCLUDE in the innermost open file.
-pub fn Nest.find(self, name: Str, folders: [Text], origin: Origin) -> Found fails Mistake {
+fn Nest.find(self, name: Str, folders: [Text], origin: Origin) -> Found fails Mistake {
   for candidate in candidates(name, @levels.last()?.name else @outermost, folders) {
     found = load(candidate, origin) catch io.Error(e) {
       fail mistake(origin, "can't include {e.unquoted()}")
@@ -43,14 +110,14 @@ pub fn Nest.find(self, name: Str, folders: [Text], origin: Origin) -> Found fail
 }
 
 // A file stays open until `next` is called after its last statement, which may be an INCLUDE.
-pub fn Nest.enter(edit self, file: Found, take statements: List<Statement>) {
+fn Nest.enter(edit self, file: Found, take statements: List<Statement>) {
   statements.reverse()
   @open.add(file.identity)
   @levels.push(Level { name: file.name, identity: file.identity, unread: statements })
 }
 
 // Returns none once every included file has been read.
-pub fn Nest.next(edit self) -> Statement? {
+fn Nest.next(edit self) -> Statement? {
   loop {
     edit level = try @levels.last()
     if level.unread.pop() is some(statement) { return statement }

@@ -1,20 +1,19 @@
 // Reads files of routines into one listing.
-import printf
-import scan { Scanner }
+import scan
 import ./declarations { BlockNumbers }
 import ./headers { Ending, RoutineKind }
-import ./includes { Identity, Nest }
+import ./includes { Identity, Sources }
 import ./listing { Listing, Origin }
 import ./scope { Scope, Spacing }
-import ./source { Form, Mistake, Statement, mistake }
+import ./source { Form, Mistake, Statement, blame, mistake }
 import ./statements
-import ./syntax { eat_keyword, expect_end }
+import ./syntax { expect_end }
 
-pub type Reader {
+pub type Reader { sources: Sources, routines: Routines }
+
+type Routines {
   spacing: Spacing,
-  folders: List<Text>,  // where else to look for an included file
   listing: Listing = Listing {},
-  files: Map<Text, Size> = Map(),
   blocks: BlockNumbers = Map(),
   routine_names: Set<Text> = Set(),
   total_bytes: Int = 0,
@@ -25,81 +24,32 @@ pub type Reader {
 type Unfinished { kind: RoutineKind, scope: Scope, waiting: List<Statement> = [] }
 
 pub fn Reader.new(spacing: Spacing = :packed, take folders: List<Text> = []) -> Reader {
-  Reader { spacing, folders }
+  Reader { sources: Sources(folders), routines: Routines { spacing } }
 }
 
 pub fn Reader.add_file(edit self, file: Str, contents: [u8], form: Form, identity: Identity? = none)
     fails Mistake {
-  var open: Unfinished? = none, nest = Nest(file, identity)
-  source.each_statement(@number_of(file), contents, form, (take outer) => {
-    var next: Statement? = outer
-    while next is some(statement) {
-      blame(statement.origin, () => {
-        if included_name(statement.text) is some(name) {
-          @include(edit nest, name, statement.origin, form)
-        } else {
-          @add_statement(edit open, statement)
-        }
-      })
-
-      next = nest.next()
-    }
+  var open: Unfinished? = none
+  @sources.each_statement(file, contents, form, identity, statement => {
+    @routines.add_statement(edit open, statement)
   })
 
   if edit open is some(current) {
-    current.read_declarations(edit @blocks)
+    current.read_declarations(edit @routines.blocks)
     fail mistake(current.scope.origin, "{current.scope.routine} has no END")
   }
 }
 
-// Gives a statement's origin to whatever goes wrong in reading it.
-fn blame(origin: Origin, read: fn() fails Mistake | scan.ParseError | TooDeep) fails Mistake {
-  read() catch e {
-    match e {
-      Mistake(known) => fail known
-      scan.ParseError(error) => fail mistake(origin, error.message)
-      TooDeep(_) => fail mistake(origin, "an expression is nested too deeply")
-    }
-  }
-}
-
 pub fn Reader.finish(take self) -> Listing {
-  Listing { ..@listing, files: @files.keys(), blocks: @blocks.keys() }
+  Listing { ..@routines.listing, files: @sources.names(), blocks: @routines.blocks.keys() }
 }
 
 // Words a mistake that `add_file` failed with.
 pub fn Reader.message_for(self, found: Mistake) -> Text {
-  "{@files.keys()[found.file]}:{found.line}: {found.message}"
+  "{@sources.names()[found.file]}:{found.line}: {found.message}"
 }
 
-fn Reader.number_of(edit self, file: Str) -> Size {
-  next_number = @files.size
-  @files.get_or_insert(printf.replace_control_chars(file), next_number)
-}
-
-// Returns none if the statement isn't an INCLUDE.
-fn included_name(text: Str) -> Text? {
-  var input = scan.new(text)
-  if not eat_keyword(edit input, "INCLUDE") { return none }
-  name = try syntax.eat_string(edit input)
-  expect_end(edit input)
-  name
-}
-
-// The file is split by itself, so no statement can continue into or out of it.
-fn Reader.include(edit self, edit nest: Nest, name: Str, origin: Origin, form: Form) {
-  file = nest.find(name, @folders, origin)
-  var inside = List<Statement>()
-  source.each_statement(
-    @number_of(file.name),
-    file.contents,
-    form,
-    (take statement) => inside.push(statement),
-  )
-  nest.enter(file, inside)
-}
-
-fn Reader.add_statement(edit self, edit open: Unfinished?, statement: Statement) {
+fn Routines.add_statement(edit self, edit open: Unfinished?, statement: Statement) {
   is_passed_over = statements.is_passed_over(statement.text)
   if is_passed_over and statement.has_gap { fail continued_past_gap(statement) }
 
@@ -129,7 +79,7 @@ fn Reader.add_statement(edit self, edit open: Unfinished?, statement: Statement)
   }
 }
 
-fn Reader.start(edit self, take started: Unfinished) -> Unfinished {
+fn Routines.start(edit self, take started: Unfinished) -> Unfinished {
   name = started.scope.routine
   if @routine_names.has(name) {
     fail mistake(started.scope.origin, "there's already a routine called {name}")
@@ -140,7 +90,7 @@ fn Reader.start(edit self, take started: Unfinished) -> Unfinished {
 }
 
 // The statement may be one that isn't understood, so the message says what else would do.
-fn Reader.start_main(edit self, origin: Origin) -> Unfinished {
+fn Routines.start_main(edit self, origin: Origin) -> Unfinished {
   scope = Scope("MAIN", origin, @listing)
   @start(Unfinished { kind: :program, scope }) catch e {
     fail mistake(origin, "expected SUBROUTINE, FUNCTION, PROGRAM or BLOCK DATA, as {e.message}")

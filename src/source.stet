@@ -1,4 +1,5 @@
 // Splits a file into statements: drops comments and labels, joins continued lines and folds case.
+import scan
 import ./draft { Draft }
 import ./listing { Origin }
 
@@ -12,6 +13,17 @@ pub data Mistake { file: Size, line: Int, message: Text }
 
 pub fn mistake(origin: Origin, take message: Text) -> Mistake {
   Mistake { file: origin.file, line: origin.line, message }
+}
+
+// Gives a statement's origin to whatever goes wrong in reading it.
+pub fn blame(origin: Origin, read: fn() fails Mistake | scan.ParseError | TooDeep) fails Mistake {
+  read() catch e {
+    match e {
+      Mistake(known) => fail known
+      scan.ParseError(error) => fail mistake(origin, error.message)
+      TooDeep(_) => fail mistake(origin, "an expression is nested too deeply")
+    }
+  }
 }
 
 // In fixed form, these are the indexes of columns 6, 73 and 81.
