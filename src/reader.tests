@@ -1,4 +1,4 @@
-import ./listing { Element, Overlay }
+import ./listing { Element, Origin, Overlay }
 import ./samples { read }
 
 fn members(lines: Str) -> List<Text> {
