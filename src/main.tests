@@ -4,11 +4,23 @@ import tasks
 import server/scenarios { CommandResult, run_command, start_command }
 import ./scope { Spacing }
 
-fn with_files(files: [(Text, Text)], scene: fn()) {
+pub fn with_files(files: [(Text, Text)], scene: fn()) {
   scenarios.run(main, autostart: false, files: files.map(x => (x.0[..], x.1.bytes)), scene)
 }
 
-fn with_tool(scene: fn()) {
+// Runs the tool on standard input, with no files.
+pub fn expect_map(args: Str, input: Str, map: Str, exit_code: u8 = 0) {
+  with_files([], () => {
+    expect run_command(args, input: "{input}\n") == CommandResult { exit_code, stdout: "{map}\n" }
+  })
+}
+
+// Call this inside `with_files`.
+pub fn expect_refusal(args: Str, message: Str, input: Str = "") {
+  expect run_command(args, input) == CommandResult { exit_code: 2, stderr: "overlay: {message}\n" }
+}
+
+fn with_sample_files(scene: fn()) {
   cards = ["C dose", "      SUBROUTINE D", "      REAL*8 W", "      COMMON W", "      END"]
   files: List<(Text, Text)> = [
     ("a.f", "subroutine a\ncommon /b/ x, y\nend\n"),
@@ -21,7 +33,7 @@ fn with_tool(scene: fn()) {
 }
 
 test "files are read together, and a contradiction exits with 1" with scenarios {
-  with_tool(() => {
+  with_sample_files(() => {
     expect run_command("a.f").exit_code == 0
     both = run_command("a.f b.f")
     expect both.exit_code == 1 and both.stderr == ""
@@ -31,7 +43,7 @@ test "files are read together, and a contradiction exits with 1" with scenarios 
 }
 
 test "every file is read, and each contradiction names its own" with scenarios {
-  with_tool(() => {
+  with_sample_files(() => {
     all_three = run_command("a.f b.f c.f")
     expect all_three.exit_code == 1
     expect all_three.stdout.lines()
@@ -43,7 +55,7 @@ test "every file is read, and each contradiction names its own" with scenarios {
 }
 
 test "standard input is read if there's no file" with scenarios {
-  with_tool(() => {
+  with_sample_files(() => {
     expect run_command("", input: "subroutine a\ncommon /b/ x, y\nend") == run_command("a.f")
     expect run_command("", input: "") == CommandResult {
       stdout: "0 blocks, 0 accepted overlays, 0 contradictions, 0 integer/float overlaps, 0 safe divisions\n",
@@ -52,45 +64,32 @@ test "standard input is read if there's no file" with scenarios {
 }
 
 test "fixed form has to be asked for" with scenarios {
-  with_tool(() => {
+  with_sample_files(() => {
     expect run_command("--fixed-form cards.f").stdout.contains("Can be divided before byte 4\n")
     expect run_command("cards.f").exit_code == 2
   })
 }
 
 test "a deck with no line ends isn't taken for one long comment" with scenarios {
-  with_tool(() => {
-    expect run_command("--fixed-form deck.f cards.f") == CommandResult {
-      exit_code: 2,
-      stderr: "overlay: deck.f:1: this comment is over 240 bytes long, so check the line ends\n",
-    }
+  with_sample_files(() => {
+    message = "deck.f:1: this comment is over 240 bytes long, so check the line ends"
+    expect_refusal("--fixed-form deck.f cards.f", message)
   })
 }
 
 test "bad input exits with 2, and prints no map" with scenarios {
-  with_tool(() => {
-    expect run_command("a.f x")
-      == CommandResult { exit_code: 2, stderr: "overlay: \"x\": no such file or folder\n" }
-    expect run_command("a.f a.f") == CommandResult {
-      exit_code: 2,
-      stderr: "overlay: a.f:1: there's already a routine called A\n",
-    }
-
+  with_sample_files(() => {
+    expect_refusal("a.f x", `"x": no such file or folder`)
+    expect_refusal("a.f a.f", "a.f:1: there's already a routine called A")
     expect run_command("--wrong").exit_code == 2
   })
 }
 
 test "a reader that goes away ends the tool with 141" with scenarios {
-  with_tool(() => {
+  with_sample_files(() => {
     process = start_command("a.f")
     process.close_output()
     expect process.wait_for_exit(1m) == 141
-  })
-}
-
-fn expect_map(args: Str, input: Str, map: Str, exit_code: u8 = 0) {
-  with_tool(() => {
-    expect run_command(args, input: "{input}\n") == CommandResult { exit_code, stdout: "{map}\n" }
   })
 }
 
@@ -177,7 +176,7 @@ test "all routines' variables together have to take under 2**63 bytes" with scen
     END
     """
   message = "stdin:7: with B, the variables take 2**63 bytes or more"
-  with_tool(() => expect_refusal("", message, input))
+  with_files([], () => expect_refusal("", message, input))
 }
 
 test "a block that isn't aligned gets one warning, for its first such row" with scenarios {
@@ -444,10 +443,8 @@ test "a comma may follow the length of a CHARACTER statement" with scenarios {
 }
 
 test "a comma can't follow REAL*8" with scenarios {
-  with_tool(() => {
-    expect run_command("", input: "subroutine s\nreal*8, x\ncommon /b/ x\nend\n")
-      == CommandResult { exit_code: 2, stderr: "overlay: stdin:2: expected a name\n" }
-  })
+  input = "subroutine s\nreal*8, x\ncommon /b/ x\nend\n"
+  with_files([], () => expect_refusal("", "stdin:2: expected a name", input))
 }
 
 test "a whole routine is read, and no word in it is reserved" with scenarios {
@@ -519,17 +516,8 @@ test "tabs, an ENTRY and a Hollerith constant are read in fixed form" with scena
 }
 
 test "statements that are joined by ; stop the run" with scenarios {
-  with_tool(() => {
-    expect run_command("", input: "subroutine s\ncommon /b/ x\nx = 1\nx = 2; common /b/ y\nend\n")
-      == CommandResult {
-        exit_code: 2,
-        stderr: "overlay: stdin:4: statements can't be joined by ;\n",
-      }
-  })
-}
-
-fn expect_refusal(args: Str, message: Str, input: Str = "") {
-  expect run_command(args, input) == CommandResult { exit_code: 2, stderr: "overlay: {message}\n" }
+  input = "subroutine s\ncommon /b/ x\nx = 1\nx = 2; common /b/ y\nend\n"
+  with_files([], () => expect_refusal("", "stdin:4: statements can't be joined by ;", input))
 }
 
 test "a declaration may be continued past a bare card, in a numbered deck" with scenarios {
@@ -563,7 +551,7 @@ test "a SAVE that's continued past a bare card is reported before an earlier dec
           END
     """
   message = "stdin:3: this statement is continued past a card with a label or a 0 and no code"
-  with_tool(() => expect_refusal("--fixed-form", message, input))
+  with_files([], () => expect_refusal("--fixed-form", message, input))
 }
 
 test "an END doesn't swallow the header of a file that's joined to it" with scenarios {
@@ -575,12 +563,15 @@ test "an END doesn't swallow the header of a file that's joined to it" with scen
           END
     """
   message = "stdin:3: END BLOCK DATA INIT can't end SUBROUTINE A"
-  with_tool(() => expect_refusal(each("", "--fixed-form"), message, input))
+  with_files([], () => expect_refusal(each("", "--fixed-form"), message, input))
 }
 
 test "an END can't name another routine" with scenarios {
   input = "SUBROUTINE A\nCOMMON /P/ X\nX = 0\nEND SUBROUTINE B\nCOMMON /P/ I\nEND\n"
-  with_tool(() => expect_refusal("", "stdin:4: END SUBROUTINE B can't end SUBROUTINE A", input))
+  with_files(
+    [],
+    () => expect_refusal("", "stdin:4: END SUBROUTINE B can't end SUBROUTINE A", input),
+  )
 }
 
 test "an END doesn't swallow a header that starts on a bare card" with scenarios {
@@ -594,7 +585,7 @@ test "an END doesn't swallow a header that starts on a bare card" with scenarios
           END
     """
   message = "stdin:3: this statement is continued past a card with a label or a 0 and no code"
-  with_tool(() => expect_refusal("--fixed-form", message, input))
+  with_files([], () => expect_refusal("--fixed-form", message, input))
 }
 
 test "an END that's continued past a bare card is reported after the declarations" with scenarios {
@@ -605,7 +596,7 @@ test "an END that's continued past a bare card is reported after the declaration
        10
          1SUBROUTINE
     """
-  with_tool(() => expect_refusal("--fixed-form", "stdin:2: there's no type REAL*3", input))
+  with_files([], () => expect_refusal("--fixed-form", "stdin:2: there's no type REAL*3", input))
 }
 
 test "a whole simulation is read as it is" with scenarios {
@@ -1065,7 +1056,7 @@ test "a mistake in a routine that isn't chosen still stops the run" with scenari
 
 test "a declaration's mistake is reported before a wrong END or --routine" with scenarios {
   input = "SUBROUTINE S\nREAL*3 X\nEND FUNCTION\n"
-  with_tool(() => expect_refusal("--routine NONE", "stdin:2: there's no type REAL*3", input))
+  with_files([], () => expect_refusal("--routine NONE", "stdin:2: there's no type REAL*3", input))
 }
 
 test "a row of aliases isn't broken by a routine that isn't chosen" with scenarios {
