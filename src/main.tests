@@ -315,51 +315,6 @@ test "a SAVE that's continued past a bare card is reported before an earlier dec
   with_files([], () => expect_refusal("--fixed-form", message, input))
 }
 
-test "an END doesn't swallow the header of a file that's joined to it" with scenarios {
-  input = """
-          SUBROUTINE A
-          COMMON /P/ X
-          END      BLOCK DATA INIT
-          COMMON /P/ I
-          END
-    """
-  message = "stdin:3: END BLOCK DATA INIT can't end SUBROUTINE A"
-  with_files([], () => expect_refusal(each("", "--fixed-form"), message, input))
-}
-
-test "an END can't name another routine" with scenarios {
-  input = "SUBROUTINE A\nCOMMON /P/ X\nX = 0\nEND SUBROUTINE B\nCOMMON /P/ I\nEND\n"
-  with_files(
-    [],
-    () => expect_refusal("", "stdin:4: END SUBROUTINE B can't end SUBROUTINE A", input),
-  )
-}
-
-test "an END doesn't swallow a header that starts on a bare card" with scenarios {
-  input = """
-          {each("SUBROUTINE A", "BLOCK DATA A")}
-          COMMON /P/ X
-          END
-         0
-         1BLOCK DATA
-          COMMON /P/ I
-          END
-    """
-  message = "stdin:3: this statement is continued past a card with a label or a 0 and no code"
-  with_files([], () => expect_refusal("--fixed-form", message, input))
-}
-
-test "an END that's continued past a bare card is reported after the declarations" with scenarios {
-  input = """
-          SUBROUTINE S
-          REAL*3 X
-          END
-       10
-         1SUBROUTINE
-    """
-  with_files([], () => expect_refusal("--fixed-form", "stdin:2: there's no type REAL*3", input))
-}
-
 test "a whole simulation is read as it is" with scenarios {
   simulation = """
     C     ONE-COMPARTMENT MODEL, ORAL DOSE

@@ -10,7 +10,7 @@ import ./samples
 import ./source { Form, Mistake }
 
 // Leaves out the contradictions, whose file names and line numbers do depend on the spelling.
-fn maps_for(files: [Text], form: Form) -> List<Text> {
+pub fn maps_for(files: [Text], form: Form) -> List<Text> {
   var reader = Reader(), text = ""
   for file in files { reader.add_file("f", file, form) }
   found = reader.finish()
@@ -284,54 +284,6 @@ test "a declaration that starts on a bare card isn't passed over with the statem
   bare = each("   10", "     0", "10\t", "   10 ! why")
   cards = "      program p\n      z = 1\n{bare}\nc\n     1common /b/ y\n      end"
   expect maps_for([cards], :fixed) fails Mistake { line: 2, .. }
-}
-
-// Each way to start a routine, with the kind and the name that the routine then has.
-const starts: List<(Text, Text, Text)> = [
-  ("subroutine a", "subroutine", "a"),
-  ("SUBROUTINE A(Z)", "subroutine", "a"),
-  ("function a", "function", "a"),
-  ("real*8 function a()", "function", "a"),
-  ("program a", "program", "a"),
-  ("save", "program", "main"),
-  ("block data a", "block data", "a"),
-  ("blockdata", "block data", "blockdata"),
-]
-
-test "an END may give its routine's kind and name, and no other" {
-  form = each(Form.all)
-  for (start, own_kind, own_name) in starts {
-    body = "\t{start}\n\tcommon /p/ x\n\tentry e\n"
-    for kind in ["subroutine", "FUNCTION", "Program", "block data"] {
-      for name in ["", "a", "A", "ab", "e", "x", "Main", "blockdata"] {
-        text = "{body}\tend {kind} {name}"
-        if kind.lower_ascii() == own_kind and (name == "" or name.lower_ascii() == own_name) {
-          expect maps_for([text], form) == maps_for(["{body}\tend"], form)
-        } else {
-          expect maps_for([text], form) fails Mistake { line: 4, .. }
-        }
-      }
-    }
-  }
-}
-
-test "a routine whose start is run into the END above it stops the run there" {
-  (form, joint) = each(
-    (Form.free, "      "),
-    (Form.fixed, "      "),
-    (Form.fixed, "\n     0\n     1"),
-    (Form.fixed, "\n   10\nc\n\t1"),
-  )
-  for (first, kind, _) in starts {
-    for (start, _, _) in starts {
-      second = start.replace(" a", " b").replace(" A", " B")
-
-      // On one line, this is just how a BLOCK DATA may end.
-      if kind == "block data" and second == "blockdata" and joint == "      " { continue }
-      text = "\t{first}\n\tcommon /p/ x\n\tend{joint}{second}\n\tcommon /p/ i\n\tend"
-      expect maps_for([text], form) fails Mistake { line: 3, .. }
-    }
-  }
 }
 
 // Most of these could change where a variable lies.
