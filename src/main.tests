@@ -2,6 +2,7 @@
 // plain report. Those in command/ each cover one feature, and use the helpers here.
 import tasks
 import server/scenarios { CommandResult, run_command, start_command }
+import ./samples
 import ./scope { Spacing }
 
 pub fn with_files(files: [(Text, Text)], scene: fn()) {
@@ -212,7 +213,6 @@ test "damaged input never causes a panic or a hang" (
       return
     }
 
-    declared = reader.finish()
-    report.write(declared, resolution.resolve(declared), Choice {}, _ => {})
+    _ = samples.report_of(reader.finish())
   })
 }

@@ -1,10 +1,7 @@
 // Compares the printed report with a slow model that works a byte at a time. The model calls none
 // of the program's code, and has no union-find.
 import random
-import ./choice { Choice }
 import ./programs { Declared, Named, Pinned, Program, alignment_of, bracketed }
-import ./report
-import ./resolution
 import ./samples
 
 // Lists a variable's elements in the order that they're stored.
@@ -378,10 +375,7 @@ fn Model.check_contradiction(self, refused: Size, lines: [Text]) {
 
 fn report_for(program: Program, is_padded: Bool, chosen: [Int] = []) -> Text {
   found = samples.read(program.lines.join(";"), if is_padded { :padded } else { :packed })
-  choice = Choice.of(found.routines, chosen.map(routine => "r{routine}"))
-  var text = ""
-  report.write(found, resolution.resolve(found), choice, bytes => text.add(bytes.utf8_lossy()))
-  text
+  samples.report_of(found, chosen.map(routine => "r{routine}"))
 }
 
 // Splits a report into sections and lines, and leaves out the spaces that line up its columns.

@@ -1,13 +1,7 @@
 import ./reader { Reader }
-import ./samples { read }
+import ./samples { read, report_of }
 
-fn shown(lines: Str, routines: [Text] = []) -> Text {
-  found = read(lines)
-  choice = Choice.of(found.routines, routines)
-  var text = ""
-  write(found, resolution.resolve(found), choice, bytes => text.add(bytes.utf8_lossy()))
-  text.trim()
-}
+fn shown(lines: Str, routines: [Text] = []) -> Text { report_of(read(lines), routines).trim() }
 
 test "aliases name the elements, and the bytes of those that are only partly shared" {
   lines = """
@@ -178,10 +172,9 @@ test "ODEPACK's /DLS001/ divides only between its reals and its integers" {
           COMMON /DLS001/ RLS(218), ILS(37)
           END
     """
-  var reader = Reader(), text = ""
+  var reader = Reader()
   reader.add_file("f", source, :fixed)
-  found = reader.finish()
-  write(found, resolution.resolve(found), Choice {}, bytes => text.add(bytes.utf8_lossy()))
+  text = report_of(reader.finish())
   expect text.starts_with("COMMON /DLS001/, {218 * 8 + 37 * 4} bytes\n")
   expect text.contains("DSRCOM.RLS(16)..RLS(171) = DSTODE.ELCO(1,1)..ELCO(13,12)\n")
   expect text.contains("DSRCOM.ILS(37) = DSTODE.NQU\n  Can be divided before byte {218 * 8}\n")

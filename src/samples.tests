@@ -1,5 +1,8 @@
+import ./choice { Choice }
 import ./listing { Listing }
 import ./reader { Reader }
+import ./report
+import ./resolution
 import ./scope { Spacing }
 
 // Reads a free-form file called f, whose lines are separated by semicolons.
@@ -7,6 +10,14 @@ pub fn read(lines: Str, spacing: Spacing = :packed) -> Listing {
   var reader = Reader(spacing)
   reader.add_file("f", lines.replace(";", "\n"), :free)
   reader.finish()
+}
+
+// Resolves a listing, and returns its report as `--routine` with these names would narrow it.
+pub fn report_of(found: Listing, routines: [Text] = []) -> Text {
+  choice = Choice.of(found.routines, routines) catch _ { panic("a test names its own routines") }
+  var text = ""
+  report.write(found, resolution.resolve(found), choice, bytes => text.add(bytes.utf8_lossy()))
+  text
 }
 
 // Each of these adds no variable or block. No string has a space, so a comment may follow any word.

@@ -1,20 +1,16 @@
 // Changes how a generated program is written. What's only spelling mustn't change its map, and what
 // isn't understood has to stop the run.
 import random { Rng }
-import ./choice { Choice }
 import ./programs
 import ./reader { Reader }
-import ./report
-import ./resolution
 import ./samples
 import ./source { Form, Mistake }
 
 // Leaves out the contradictions, whose file names and line numbers do depend on the spelling.
 pub fn maps_for(files: [Text], form: Form) -> List<Text> {
-  var reader = Reader(), text = ""
+  var reader = Reader()
   for file in files { reader.add_file("f", file, form) }
-  found = reader.finish()
-  report.write(found, resolution.resolve(found), Choice {}, bytes => text.add(bytes.utf8_lossy()))
+  text = samples.report_of(reader.finish())
   text.split_text("\n\n").filter(part => not part.starts_with("f:")).map(part => "{part}")
 }
 

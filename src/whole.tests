@@ -2,11 +2,8 @@
 // compares the report with the one for its declarations alone. model.tests checks that one.
 import random { Rng }
 import system { FakeDisk }
-import ./choice { Choice }
 import ./programs
 import ./reader { Reader }
-import ./report
-import ./resolution
 import ./samples
 import ./scope { Spacing }
 import ./source { Form }
@@ -63,11 +60,9 @@ fn tree_for(lines: [Text], form: Form, edit rng: Rng) -> Tree {
 }
 
 fn report_for(file: Str, text: Str, form: Form, spacing: Spacing) -> Text {
-  var reader = Reader(spacing, ["lib", "old/"]), shown = ""
+  var reader = Reader(spacing, ["lib", "old/"])
   reader.add_file(file, text, form) catch e { return reader.message_for(e) }
-  found = reader.finish()
-  report.write(found, resolution.resolve(found), Choice {}, bytes => shown.add(bytes.utf8_lossy()))
-  shown
+  samples.report_of(reader.finish())
 }
 
 fn Tree.report(self, spacing: Spacing) -> Text {
