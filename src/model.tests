@@ -164,9 +164,95 @@ fn is_mixed(rows: [Row], byte: Int) -> Bool {
   here.any(row => row.variable.sort.is_integer) and here.any(row => row.variable.sort.is_float)
 }
 
+// Splits an area's bytes wherever the rows that are on them change.
+fn stretches(rows: [Row], bytes: [Int]) -> List<List<Int>> {
+  bytes.chunks_by(byte => rows.map(row => row.start <= byte < row.end)).map(run => copy run)
+}
+
+fn range_text(run: [Int]) -> Text { "{run[0]}-{run[run.size - 1]}" }
+
+fn variable_lines(shown: [Row]) -> List<Text> {
+  ["Variables"] + shown.map(row => {
+    "{row.start}-{row.end - 1} {declaration(row.variable)} in {row.routines.join(", ")}"
+  })
+}
+
+fn alias_lines(shown: [Row], bytes: [Int]) -> List<Text> {
+  var lines = List<Text>()
+  for run in stretches(shown, bytes) {
+    here = shown.filter(row => row.start <= run[0] < row.end)
+    if here.size < 2 { continue }
+    lines.push_unique("Aliases")
+    var line = "{range_text(run)} {here.map(row => row.part(run)).join(" = ")}"
+    if is_mixed(shown, run[0]) { line.add(" ** INTEGER OVER FLOAT") }
+    lines.push(line)
+  }
+
+  lines
+}
+
+// Lists the bytes that all the rows would flag, and those that are shown don't.
+fn hidden_flags_line(title: Str, rows: [Row], shown: [Row], bytes: [Int]) -> Text? {
+  hidden = bytes.filter(byte => is_mixed(rows, byte) and not is_mixed(shown, byte))
+  if hidden.is_empty() { return none }
+  ranges = bytes
+    .chunks_by(byte => hidden.has(byte))
+    .filter(run => hidden.has(run[0]))
+    .map(run => range_text(run))
+  "{title}, bytes {ranges.join(", ")} ** INTEGER OVER FLOAT"
+}
+
+// Returns the row that the storage's warning is about, if it has one.
+fn Model.misaligned(self, storage: Storage) -> Row? {
+  if storage is :local(_) { return none }
+  @rows(storage, _ => true).first_where(row => row.start % alignment_of(row.variable.sort) != 0)
+}
+
+fn Model.warning_lines(self, storage: Storage) -> List<Text> {
+  first = @misaligned(storage) else return []
+  [
+    "Warning: {first.routines[0]}.{first.variable.name} at byte {first.start} isn't aligned, "
+      + "so a compiler that pads may change this map",
+  ]
+}
+
+fn Model.is_disputed(self, storage: Storage) -> Bool {
+  @refused()
+    .map(number => @program.overlays[number])
+    .flat_map(overlay => [overlay.first.variable, overlay.second.variable])
+    .any(number => @places[number].storage == storage)
+}
+
+fn Model.divisions(self, storage: Storage, rows: [Row], bytes: [Int]) -> List<Int> {
+  if storage is :local(_) or @is_disputed(storage) { return [] }
+  var safe = bytes[1..].filter(byte => not rows.any(row => row.start < byte < row.end))
+  if @is_padded { safe.retain(byte => rows.any(row => row.start == byte)) }
+  safe
+}
+
+fn Model.division_lines(self, storage: Storage, rows: [Row], safe: [Int]) -> List<Text> {
+  if storage is :local(_) { return [] }
+  if @is_disputed(storage) {
+    return ["No division is proposed until its contradictions are mended"]
+  }
+
+  if safe.is_empty() { return ["Can't be divided"] }
+  risky = safe.filter(byte => rows.any(row => {
+    alignment = alignment_of(row.variable.sort)
+    row.start >= byte and row.start % alignment == 0 and (row.start - byte) % alignment != 0
+  }))
+
+  var lines: List<Text> = ["Can be divided before {listed(safe)}"]
+  if not risky.is_empty() {
+    lines.push("Caution: if padded, dividing before {listed(risky)} may move later variables")
+  }
+
+  lines
+}
+
 // The counts are those of the full map. `hidden_flags` lists the flagged bytes that `lines` doesn't
 // flag.
-data Section { lines: List<Text>, hidden_flags: Text? = none, flagged: Int = 0, divisions: Int = 0 }
+data Section { lines: List<Text>, hidden_flags: Text?, flagged: Int, divisions: Int }
 
 const hidden_flags_heading = "Flagged in the full map, but not above"
 
@@ -174,74 +260,23 @@ fn Model.section(self, storage: Storage) -> Section {
   rows = @rows(storage, _ => true)
   shown = @rows(storage, number => @shows(number))
   size = rows.map(row => row.end).max() else panic("an area has a variable")
+  bytes = List.filled_by(size, byte => Int(byte))
+  safe = @divisions(storage, rows, bytes)
   title = match storage {
     :block(name) => "COMMON /{name}/"
     :local(_) => "Local storage in {rows[0].routines[0]}"
   }
 
-  var section = Section { lines: ["{title}, {counted(size, "byte")}", "Variables"] }
-  for row in shown {
-    section.lines.push(
-      "{row.start}-{row.end - 1} {declaration(row.variable)} in {row.routines.join(", ")}"
-    )
+  Section {
+    lines: ["{title}, {counted(size, "byte")}"]
+      + variable_lines(shown)
+      + alias_lines(shown, bytes)
+      + @warning_lines(storage)
+      + @division_lines(storage, rows, safe),
+    hidden_flags: hidden_flags_line(title, rows, shown, bytes),
+    flagged: stretches(rows, bytes).count(run => is_mixed(rows, run[0])),
+    divisions: safe.size,
   }
-
-  bytes = List.filled_by(size, byte => Int(byte))
-  for run in bytes.chunks_by(byte => rows.map(row => row.start <= byte < row.end)) {
-    if is_mixed(rows, run[0]) { section.flagged += 1 }
-  }
-
-  for run in bytes.chunks_by(byte => shown.map(row => row.start <= byte < row.end)) {
-    here = shown.filter(row => row.start <= run[0] < row.end)
-    if here.size < 2 { continue }
-    section.lines.push_unique("Aliases")
-    var line = "{run[0]}-{run[run.size - 1]} {here.map(row => row.part(run)).join(" = ")}"
-    if is_mixed(shown, run[0]) { line.add(" ** INTEGER OVER FLOAT") }
-    section.lines.push(line)
-  }
-
-  hidden = bytes.filter(byte => is_mixed(rows, byte) and not is_mixed(shown, byte))
-  if not hidden.is_empty() {
-    ranges = bytes
-      .chunks_by(byte => hidden.has(byte))
-      .filter(run => hidden.has(run[0]))
-      .map(run => "{run[0]}-{run[run.size - 1]}")
-    section.hidden_flags = "{title}, bytes {ranges.join(", ")} ** INTEGER OVER FLOAT"
-  }
-
-  if storage is :local(_) { return section }
-  if rows.first_where(row => row.start % alignment_of(row.variable.sort) != 0) is some(first) {
-    section.lines.push(
-      "Warning: {first.routines[0]}.{first.variable.name} at byte {first.start} isn't aligned, "
-        + "so a compiler that pads may change this map"
-    )
-  }
-
-  named = @refused()
-    .map(number => @program.overlays[number])
-    .flat_map(overlay => [overlay.first.variable, overlay.second.variable])
-  var safe = bytes[1..].filter(byte => not rows.any(row => row.start < byte < row.end))
-  if @is_padded { safe.retain(byte => rows.any(row => row.start == byte)) }
-  if named.any(number => @places[number].storage == storage) {
-    section.lines.push("No division is proposed until its contradictions are mended")
-  } else if safe.is_empty() {
-    section.lines.push("Can't be divided")
-  } else {
-    section.lines.push("Can be divided before {listed(safe)}")
-    section.divisions = safe.size
-    risky = safe.filter(byte => rows.any(row => {
-      alignment = alignment_of(row.variable.sort)
-      row.start >= byte and row.start % alignment == 0 and (row.start - byte) % alignment != 0
-    }))
-
-    if not risky.is_empty() {
-      section.lines.push(
-        "Caution: if padded, dividing before {listed(risky)} may move later variables"
-      )
-    }
-  }
-
-  section
 }
 
 // Whether a chosen routine declares the block, or has the local storage.
@@ -274,13 +309,12 @@ fn Model.maps(self) -> List<List<Text>> {
 
   hidden_flags = sections.filter_map(section => section.hidden_flags)
   if not hidden_flags.is_empty() { maps.push([hidden_flags_heading] + hidden_flags.sorted()) }
-  hidden = Set.of(@program.members.map(member => member.block)).filter(name => {
-    not @has_map(:block(name))
-      and @section(:block(name)).lines.any(line => line.starts_with("Warning"))
+  hidden_warnings = Set.of(@program.members.map(member => member.block)).filter(name => {
+    not @has_map(:block(name)) and @misaligned(:block(name)) is not none
   })
 
-  if not hidden.is_empty() {
-    names = hidden.map(name => "/{name}/")
+  if not hidden_warnings.is_empty() {
+    names = hidden_warnings.map(name => "/{name}/")
     maps.push(["Warning in the full map, but not above: {names.join(", ")}"])
   }
 
