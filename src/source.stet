@@ -2,6 +2,7 @@
 import scan
 import ./draft { Draft }
 import ./listing { Origin }
+import ./syntax { digits }
 
 pub type Form = free | fixed
 
@@ -33,7 +34,6 @@ const sequence_end = 80
 const code_width = sequence_start - continuation_mark - 1
 
 const longest_label = 5
-const digits = ascii_set("0123456789")
 
 // A deck with no line ends is one line. To hide a routine, it needs more than three cards: the
 // comment, a header, a declaration and END.

@@ -1,9 +1,7 @@
 // Tells the statements that say nothing about storage from the rest. It goes by what they are, and
 // not by what they aren't, so that whatever it doesn't know is left to be read or refused.
 import scan { Scanner }
-import ./syntax { eat_keyword, eat_keywords, eat_name }
-
-const digits = ascii_set("0123456789")
+import ./syntax { digits, eat_keyword, eat_keywords, eat_name }
 
 // Fails for a statement that would be passed over, if it could hide a declaration.
 pub fn is_passed_over(text: Str) -> Bool {

@@ -8,7 +8,7 @@ pub type Constants = Map<Text, Int>
 // A type as it's declared. The size is none for CHARACTER*(*).
 pub data Type { kind: Kind, size: ByteCount? }
 
-const digits = ascii_set("0123456789")
+pub const digits = ascii_set("0123456789")
 const name_bytes = ascii_set("ABCDEFGHIJKLMNOPQRSTUVWXYZ0123456789_$")
 
 pub fn eat_keyword(edit input: Scanner, keyword: Str) -> Bool {
