@@ -26,7 +26,7 @@ pub fn Routines.new(spacing: Spacing) -> Routines { Routines { spacing } }
 pub fn Routines.add(edit self, statement: Statement) {
   var input = scan.new(statement.text)
   if statements.is_passed_over(statement.text) {
-    if statement.has_gap { fail continued_past_gap(statement) }
+    statement.check_no_bare_card()
     if @open is none { @open = @start_main(statement.origin) }
   } else if edit @open is some(routine) {
     ending = headers.ending_of(input) else return routine.add(statement, edit input)
@@ -101,17 +101,10 @@ fn Unfinished.read_declarations(edit self, edit blocks: BlockNumbers) fails Mist
 // What follows an END may really be the next routine's header, run into it by mistake.
 fn Unfinished.check_ending(self, ending: Ending, statement: Statement) fails Mistake {
   kind = ending.kind else return
-  if statement.has_gap { fail continued_past_gap(statement) }
+  statement.check_no_bare_card()
   own_name = @scope.routine
   if kind != @kind or (ending.name is some(name) and name != own_name) {
     written = statement.text.words().list().join(" ")
     fail mistake(statement.origin, "{written} can't end {@kind.keyword} {own_name}")
   }
-}
-
-fn continued_past_gap(statement: Statement) -> Mistake {
-  mistake(
-    statement.origin,
-    "this statement is continued past a card with a label or a 0 and no code",
-  )
 }

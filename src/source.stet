@@ -6,9 +6,18 @@ import ./syntax { digits }
 
 pub type Form = free | fixed
 
-// `has_gap` says that it was continued past a card with only a label, or a 0 in column 6. That's
-// where a compiler would start another statement.
-pub data Statement { origin: Origin, text: Text, has_gap: Bool }
+// A bare card has only a label, or a 0 in column 6. This is where a statement's first one is.
+type BareCard = absent | after | inside
+
+pub type Statement { pub origin: Origin, pub text: Text, bare_card: BareCard }
+
+// A compiler starts another statement at a bare card. So call this wherever the rest of a statement
+// could hide one: if it's passed over, or if it's an END whose kind might really be a header.
+pub fn Statement.check_no_bare_card(self) fails Mistake {
+  if @bare_card is :inside {
+    fail mistake(@origin, "this statement is continued past a card with a label or a 0 and no code")
+  }
+}
 
 pub data Mistake { file: Size, line: Int, message: Text }
 
@@ -39,70 +48,98 @@ const longest_label = 5
 // comment, a header, a declaration and END.
 const longest_comment = 3 * sequence_end
 
+// The body follows any label or continuation mark, and may end with a comment.
+data Code { body: [u8], continues: Bool }
+
+// A blank line counts as a comment.
+type Line = comment | bare_card | code(Code)
+
 pub fn each_statement<E>(file: Size, source: [u8], form: Form, handle: fn(take Statement) fails E) {
-  var draft = Draft(), number = 0, expects_more = false
-  var first: Origin? = none, has_gap = false, follows_bare_card = false
+  var joiner = Joiner { form }, number = 0
   for ended in (source.strip_prefix("\u{feff}") else source).split('\n') {
     number += 1
     here = Origin { file, line: number }
     text = ended.trim_end()
-    found = match form {
-      :free => free_line(text, expects_more)
+    line = match form {
+      :free => free_line(text, joiner.expects_more)
       :fixed => fixed_line(text, here)
     }
 
-    // If lines end at CR alone or at NEL, one comment would hide the rest of the file.
-    if has_line_end(text) and not (found is some(code) and quotes_line_ends(text, code, draft)) {
-      fail mistake(here, "lines have to end with LF or CR LF")
-    }
-
-    line = found else {
-      if form is :fixed and is_numbered(text) { follows_bare_card = true }
-      if text.size <= longest_comment { continue }
-      fail mistake(
-        here,
-        "this comment is over {longest_comment} bytes long, so check the line ends",
-      )
-    }
-
-    if not line.continues {
-      if first is some(origin) { handle(finished(edit draft, origin, has_gap)) }
-      first = here
-      follows_bare_card = false
-    } else if first is none {
-      fail mistake(here, "there's no statement for this line to continue")
-    }
-
-    has_gap = follows_bare_card
-    match form {
-      :free => expects_more = add_free(edit draft, line.body)
-      :fixed => add_fixed(edit draft, line.body, here)
-    }
-
-    draft.end_line()
+    check_line_ends(text, line, joiner.draft, here)
+    joiner.add(line, here, handle)
   }
 
-  origin = first else return
-  if expects_more { fail mistake(origin, "the file ends after an &") }
-  handle(finished(edit draft, origin, has_gap))
+  joiner.finish(handle)
 }
 
-fn finished(edit draft: Draft, origin: Origin, has_gap: Bool) -> Statement {
-  if draft.is_in_hollerith() {
+// Joins lines into statements.
+type Joiner {
+  form: Form,
+  origin: Origin? = none,  // where the statement so far starts, if there is one
+  draft: Draft = Draft(),
+  bare_card: BareCard = :absent,
+  expects_more: Bool = false,  // whether its last line ended with an &
+}
+
+// A statement is only known to be whole when the next one starts, so that's when it's handled.
+fn Joiner.add<E>(edit self, line: Line, here: Origin, handle: fn(take Statement) fails E) {
+  match line {
+    :comment => {}
+    :bare_card => if @bare_card is :absent { @bare_card = :after }
+    :code(Code { body, continues }) => {
+      if not continues {
+        @finish(handle)
+        @origin = here
+        @bare_card = :absent
+      } else if @origin is none {
+        fail mistake(here, "there's no statement for this line to continue")
+      } else if @bare_card is :after {
+        @bare_card = :inside
+      }
+
+      match @form {
+        :free => @expects_more = add_free(edit @draft, body)
+        :fixed => add_fixed(edit @draft, body, here)
+      }
+
+      @draft.end_line()
+    }
+  }
+}
+
+// Handles the statement so far, if there is one.
+fn Joiner.finish<E>(edit self, handle: fn(take Statement) fails E) {
+  origin = @origin.take() else return
+  if @expects_more { fail mistake(origin, "the file ends after an &") }
+  if @draft.is_in_hollerith() {
     fail mistake(origin, "a Hollerith constant is shorter than its count")
   }
 
-  Statement { origin, text: draft.finish(), has_gap }
+  handle(Statement { origin, text: @draft.finish(), bare_card: @bare_card })
 }
 
-fn has_line_end(text: [u8]) -> Bool { text.has('\r') or text.contains("\u{85}") }
+// If lines end at CR alone, at NEL or not at all, one comment would hide the rest of the file.
+fn check_line_ends(text: [u8], line: Line, draft: Draft, here: Origin) fails Mistake {
+  if has_line_end(text) and not (line is :code(code) and quotes_line_ends(text, code, draft)) {
+    fail mistake(here, "lines have to end with LF or CR LF")
+  }
+
+  if line is not :code(_) and text.size > longest_comment {
+    fail mistake(here, "this comment is over {longest_comment} bytes long, so check the line ends")
+  }
+}
+
+// Every line is searched, and looking for NEL's last byte first is much quicker.
+fn has_line_end(text: [u8]) -> Bool {
+  text.has('\r') or (text.has(0x85) and text.contains("\u{85}"))
+}
 
 // Whether a line's every CR and NEL is inside a string or a Hollerith constant.
-fn quotes_line_ends(text: [u8], line: Line, draft: Draft) -> Bool {
-  if has_line_end(text[..text.size - line.body.size]) { return false }
-  var trial = if line.continues { copy draft } else { Draft() }
-  for at in 0..line.body.size {
-    rest = line.body[at..]
+fn quotes_line_ends(text: [u8], code: Code, draft: Draft) -> Bool {
+  if has_line_end(text[..text.size - code.body.size]) { return false }
+  var trial = if code.continues { copy draft } else { Draft() }
+  for at in 0..code.body.size {
+    rest = code.body[at..]
     if (rest.starts_with("\r") or rest.starts_with("\u{85}")) and not trial.is_quoting() {
       return false
     }
@@ -114,15 +151,11 @@ fn quotes_line_ends(text: [u8], line: Line, draft: Draft) -> Bool {
   true
 }
 
-// The body follows any label or continuation mark, and may end with a comment.
-data Line { body: [u8], continues: Bool }
-
-// Returns none for a comment or a blank line.
-fn free_line(text: [u8], continues: Bool) -> Line? {
+fn free_line(text: [u8], continues: Bool) -> Line {
   whole = text.trim_start()
-  if has_no_code(whole) { return none }
+  if has_no_code(whole) { return :comment }
   body = if continues { whole.strip_prefix("&") else text } else { without_label(whole) }
-  Line { body, continues }
+  :code(Code { body, continues })
 }
 
 // Returns whether the next line continues this one.
@@ -139,10 +172,9 @@ fn without_label(code: [u8]) -> [u8] {
   if has_label { code[size..] } else { code }
 }
 
-// Returns none for a comment or a blank line.
-fn fixed_line(text: [u8], here: Origin) -> Line? {
-  if text.is_empty() or text[0] is 'C' | 'c' | '*' { return none }
-  if text.first_items(continuation_mark).trim_start().starts_with("!") { return none }
+fn fixed_line(text: [u8], here: Origin) -> Line {
+  if text.is_empty() or text[0] is 'C' | 'c' | '*' { return :comment }
+  if text.first_items(continuation_mark).trim_start().starts_with("!") { return :comment }
   Card { label, mark, body } = card_of(text)
   if not label.all(byte => byte == ' ' or byte.is_digit()) {
     fail mistake(here, "columns 1 to 5 may hold only spaces and a label")
@@ -153,12 +185,14 @@ fn fixed_line(text: [u8], here: Origin) -> Line? {
     fail mistake(here, "a line that's marked in column 6 can't have a label")
   }
 
-  if continues or not has_no_code(body.first_items(code_width)) { return Line { body, continues } }
+  if continues or not has_no_code(body.first_items(code_width)) {
+    return :code(Code { body, continues })
+  }
 
   // This card adds nothing, but its code might be all past column 72.
   var unused = Draft()
   add_fixed(edit unused, body, here)
-  none
+  if mark == '0' or not label.trim().is_empty() { :bare_card } else { :comment }
 }
 
 fn add_fixed(edit draft: Draft, body: [u8], here: Origin) {
@@ -173,10 +207,6 @@ fn add_fixed(edit draft: Draft, body: [u8], here: Origin) {
   if not field.is_empty() and not is_sequence_number(field, code) {
     fail mistake(here, "the statement runs past column 72")
   }
-}
-
-fn is_numbered(card: [u8]) -> Bool {
-  card.first_items(continuation_mark + 1).trim_start().first() is some('0'..='9')
 }
 
 fn has_no_code(text: [u8]) -> Bool { text.trim_start().first() is none | some('!') }

@@ -38,6 +38,28 @@ test "a tab moves to column 7, or to column 6 before a digit from 1 to 9" {
   expect statements("x\treal a", :fixed) fails Mistake { line: 1, .. }
 }
 
+// Whether each statement is refused for a bare card, should that be checked.
+fn bare_card_refusals(source: [u8]) -> List<Bool> {
+  var found = List<Bool>()
+  each_statement(0, source, :fixed, statement => {
+    statement.check_no_bare_card() catch _ { return found.push(true) }
+    found.push(false)
+  })
+
+  found
+}
+
+test "a bare card counts only against a statement that's continued past it" {
+  bare = each("   10", "     0", "10\t", "   10 ! why")
+  cards = "{bare}\n\ta\n\t1b\n{bare}\n\tc\n{bare}\n\t1d\n\t1e\n{bare}\n\tf\n\t1g\n{bare}"
+  expect bare_card_refusals(cards) == [false, true, false]
+}
+
+test "a comment or a blank line isn't a bare card" {
+  other = each("", "C 10", "  ! 10", "\t! 10", "PK000010".pad_start(80))
+  expect bare_card_refusals("\ta\n{other}\n\t1b") == [false]
+}
+
 test "columns count on from a tab" {
   start = each("\t", "10\t", "     \t", "\tend\n\t1")
   full = start + "A".pad_start(66)
