@@ -1,7 +1,8 @@
 # Notes
 
 ## Rules that must always hold
-They hold whether blocks are packed or padded, unless they name `--align`.
+They hold whether blocks are packed or padded, unless they name `--align`. The only known
+exceptions are under Limits in README.md.
 
 1. Every overlay that's accepted puts my two elements at exactly the same byte.
 2. An overlay is only refused if it can't hold, and the statements that I'm shown really conflict.

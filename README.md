@@ -1,17 +1,19 @@
 # overlay
-Resolves the COMMON and EQUIVALENCE declarations of old Fortran routines. It shows which variables
-share bytes, which statements contradict each other, and where each block can safely be divided.
+`overlay` is a command that reads old Fortran 77 source and prints a map of its shared storage.
 
-Build it with `stet build -o tmp/overlay`, put that on your PATH, and run
+In such code, each routine describes a global COMMON block in its own way, and EQUIVALENCE
+statements pin one variable onto another. So two variables with different names or types can be the
+same bytes, and a change to one routine can silently break another. Before you rename a variable,
+change its type or break up a block, the map shows you which variables share bytes, which statements
+contradict each other, and where the block can be cut safely.
 
-    overlay [--fixed-form] [--align] [--include DIR]... [--routine NAME]... [FILE...]
+## Mapping a program
+Build the command from the top of this project.
 
-Give it whole source files, as they are. With no file it reads standard input. It exits with 0 if
-there's no contradiction, 1 if there is one, 2 for input that can't be read or understood, a routine
-that isn't in it or an `--include` that isn't a folder, and 3 if output was lost.
+    stet build -o tmp/overlay
 
-## The map
-examples/kinetics.f is
+Then give it your source files, whole and as they are. Add `--fixed-form` if they're laid out for
+punched cards. For example, examples/kinetics.f has two routines that share the block /PK/.
 ```fortran
 ! Two routines that describe one block differently.
 subroutine absorb
@@ -28,7 +30,7 @@ subroutine elim
 end
 ```
 ```
-$ overlay examples/kinetics.f
+$ tmp/overlay examples/kinetics.f
 COMMON /PK/, 52 bytes
   Variables
      0-31  REAL*8 CONC(0:3) in ABSORB
@@ -48,48 +50,26 @@ COMMON /PK/, 52 bytes
 
 1 block, 1 accepted overlay, 0 contradictions, 1 integer/float overlap, 2 safe divisions
 ```
-Bytes count from 0, and a range includes both ends. Routines that declare a variable alike share a
-row, and the aliases call it by the first of them. `X(2)[4-7]` is bytes 4 to 7 of that element.
-Local variables that EQUIVALENCE joins outside any block get a map too.
+- **Variables** says which bytes each variable takes. Bytes count from 0, and a range includes both
+  ends. Routines that declare a variable with the same name, place, type and bounds share a row.
+- **Aliases** says which differing variables are the same bytes, such as ABSORB's KA and ELIM's
+  RATES(1). It calls a shared row by its first routine. `X(2)[4-7]` is bytes 4 to 7 of that element.
+- A row is **flagged** with `** INTEGER OVER FLOAT` if it has both an integer and a float, since
+  writing either one garbles the other.
+- A **division** is a place where the block can be split into two blocks without cutting through any
+  routine's variable. Here there's none before KE, since it would cut ELIM's RATES.
+- The last line is the summary. An **overlay** is a pair of elements that an EQUIVALENCE puts at the
+  same byte, such as IWORK(1) and RATES(2).
 
-## Choosing routines
-`--routine NAME` narrows the map to a routine. Repeat it to compare several, in any order and any
-case. MAIN and BLOCKDATA are names like any other. A name that no routine has, such as an ENTRY's,
-stops the run with exit code 2.
-```
-$ overlay --routine absorb examples/kinetics.f
-COMMON /PK/, 52 bytes
-  Variables
-     0-31  REAL*8 CONC(0:3) in ABSORB
-    32-39  REAL*8 KA in ABSORB
-    40-47  REAL*8 KE in ABSORB
-    48-51  INTEGER*4 NSTEP in ABSORB
-  Can be divided before bytes 32, 48
-
-Flagged in the full map, but not above
-  COMMON /PK/, bytes 40-47  ** INTEGER OVER FLOAT
-
-1 block, 1 accepted overlay, 0 contradictions, 1 integer/float overlap, 2 safe divisions
-```
-- Only the blocks that a chosen routine declares are shown, and only the chosen routines' local
-  storage. So a routine may have no map at all.
-- Variables and Aliases list the chosen routines' variables alone, and the aliases call a shared row
-  by the first chosen routine in the input.
-- A block's size, warning, divisions and caution still go by every routine. Above, there's no
-  division before KE, since it would cut ELIM's RATES.
-- The contradictions, the summary and the exit code are those of the whole input.
-- **Narrowing never hides an integer over a float.** If either belongs to a routine that isn't
-  chosen, and no row flags those bytes, they're listed before the summary. There's a line for each
-  block or local storage that has any, even one that isn't shown. The full map names the variables.
-- **Nor does it hide that padding matters.** If any block that isn't shown has a warning in the full
-  map, one line names them all, in the full map's order. It comes last before the summary, with or
-  without `--align`, as in `Warning in the full map, but not above: /PK/, //`.
+Local variables that overlays join outside any block get a map too.
 
 ## Contradictions
 An overlay is refused if it would put a variable in two places, join two blocks, start a variable
-before its block, or use a subscript that's out of bounds. The rest are still solved.
+before its block, or use a subscript that's out of bounds. Each refusal is a **contradiction**, and
+is printed with its **chain**, which is a list of statements that can't all hold. The other overlays
+are still solved, but a block that has a contradiction gets no divisions.
 ```
-$ overlay examples/conflict.f
+$ tmp/overlay examples/conflict.f
 examples/conflict.f:5: contradiction in DOSE: TIMES would start 8 bytes before itself
   line 3: COMMON /PLAN/ starts TIMES at byte 32
   line 3: COMMON /PLAN/ starts AMOUNT at byte 0
@@ -109,28 +89,81 @@ COMMON /PLAN/, 64 bytes
 1 block, 1 accepted overlay, 1 contradiction, 0 integer/float overlaps, 0 safe divisions
 ```
 
+## Options and exit codes
+    overlay [--fixed-form] [--align] [--include DIR]... [--routine NAME]... [FILE...]
+
+With no file, the command reads standard input.
+
+| Option | What it does |
+|-|-|
+| `--fixed-form` | It reads the punched-card layout, with comments in column 1 and continuation marks in column 6. |
+| `--align` | It pads each block, as many compilers do. See [Padding](#padding). |
+| `--include DIR` | It looks for included files in DIR too. See [Includes](#includes). |
+| `--routine NAME` | It narrows the map to that routine. See [Choosing routines](#choosing-routines). |
+
+| Exit code | What it means |
+|-|-|
+| 0 | There's no contradiction, though there may be flags or warnings. |
+| 1 | There's a contradiction. |
+| 2 | The input can't be read or understood, or an option is wrong. |
+| 3 | Some of the output was lost. |
+
+## Choosing routines
+`--routine NAME` narrows the map to a routine. Repeat it to compare several, in any order and any
+case. MAIN and BLOCKDATA are names like any other. A name that no routine has, such as an ENTRY's,
+stops the run with exit code 2.
+```
+$ tmp/overlay --routine absorb examples/kinetics.f
+COMMON /PK/, 52 bytes
+  Variables
+     0-31  REAL*8 CONC(0:3) in ABSORB
+    32-39  REAL*8 KA in ABSORB
+    40-47  REAL*8 KE in ABSORB
+    48-51  INTEGER*4 NSTEP in ABSORB
+  Can be divided before bytes 32, 48
+
+Flagged in the full map, but not above
+  COMMON /PK/, bytes 40-47  ** INTEGER OVER FLOAT
+
+1 block, 1 accepted overlay, 0 contradictions, 1 integer/float overlap, 2 safe divisions
+```
+- Only the blocks that a chosen routine declares are shown, and only the chosen routines' local
+  storage. So a routine may have no map at all.
+- Variables and Aliases list the chosen routines' variables alone, and the aliases call a shared row
+  by the first chosen routine in the input. A row is flagged only if it names an integer and a float
+  itself.
+- A block's size and divisions still go by every routine, and so do the warning and the caution that
+  [Padding](#padding) describes. Above, there's still no division before KE.
+- The contradictions, the summary and the exit code are those of the whole input.
+- **Narrowing never hides an integer over a float.** If either belongs to a routine that isn't
+  chosen, and no row flags those bytes, they're listed before the summary. There's a line for each
+  block or local storage that has any, even one that isn't shown. The full map names the variables.
+- **Nor does it hide that padding matters.** If any block that isn't shown has a warning in the full
+  map, one line names them all, in the full map's order. It comes last before the summary, with or
+  without `--align`, as in `Warning in the full map, but not above: /PK/, //`.
+
 ## Padding
-**Blocks are packed by default,** but many compilers pad theirs so that each member is aligned.
+**Blocks are packed by default,** with no gaps, but many compilers pad theirs to align each member.
 A variable's **alignment** is its element's size, or half of that for COMPLEX, or 1 for CHARACTER.
 Your compiler's own rule may differ, so check it.
 
-If any variable in a block starts off a multiple of its alignment, the block gets one line, just
-before its divisions. It names the first such row, and changes no division, count or exit code.
-Local storage never gets it.
+If any variable in a block starts off a multiple of its alignment, the block gets one **warning**,
+just before its divisions. It names the first such row, and changes no division, count or exit code.
+Local storage never gets one.
 
       Warning: S.D at byte 4 isn't aligned, so a compiler that pads may change this map
 
 With `--align`, each COMMON member starts at the first multiple of its alignment that's clear of
-the members that its routine listed earlier in that block, and the whole report goes by those places.
+those that its routine listed earlier in that block, and the whole report goes by those places.
 - EQUIVALENCE never moves a member, so an overlay can still cause the warning. Local storage isn't
   padded.
 - Padding has no row, and none follows the last member. An overlay, or another routine's variable,
   may lie on it. A division is only proposed where a variable starts.
 - A report that has no warning without `--align` is the same with it, whichever routines are chosen.
 
-**Dividing a padded block can change its padding,** as each part starts again at byte 0. So a line
-straight after the divisions lists each one where some variable, of any routine, starts at or after
-it and is aligned, but wouldn't be if counted from there.
+**Dividing a padded block can change its padding,** as each part starts again at byte 0. So a
+**caution** straight after the divisions lists each one where some variable, of any routine, starts
+at or after it and is aligned, but wouldn't be if counted from there.
 
       Caution: if padded, dividing before bytes 2, 4 may move later variables
 
@@ -139,7 +172,7 @@ count or exit code. With `--align`, dividing where there's no caution moves no v
 part. If you divide where there is one, map the parts again.
 
 ## What's read
-A routine's declarations may come in any order, even after executable statements, except that a
+A declaration may stand anywhere in its routine, even after executable statements, except that a
 PARAMETER needs its type before its value, and its value before its use. Outside a routine, a
 statement that isn't a header starts a main program called MAIN, which needs its END.
 
@@ -237,73 +270,49 @@ their number: 1,000 layouts of 50 arrays with random sizes print 600 MB in 4 sec
 layouts of 50 arrays, of up to 1,000 elements each, take 5 seconds.
 
 ## What's proved, and what's only tested
-The proofs start from the declarations as they were read, and end where a row or a chain is turned
-into text. So reading the source and printing the report are only tested. The proofs are about runs
-that finish, with blocks that are packed or padded. A **chosen variable** is one that belongs to a
-routine that `--routine` names, or to any routine without that option.
+`stet prove` checks the proofs, and `stet test --scripts` runs the tests. The proofs are about runs
+that finish, with blocks that are packed or padded. They start from the declarations as they were
+read, and end where a row or a chain is turned into text. A **chosen** variable belongs to a routine
+that `--routine` names, or to any routine without that option.
 
-Proved:
-- A variable's size is that of all its elements.
-- In a packed block, each COMMON member comes right after those that its routine listed earlier.
-  In a padded one, it's aligned with the least padding that does it, so a routine whose members are
-  all aligned anyway gets the same places. Laying out a routine keeps each member's file and line,
-  and moves no earlier routine's members.
-- Every accepted overlay puts its two elements at exactly the same byte. No block is moved into
-  another, and nothing lies before the start of its block.
-- Variables are joined and placed only as COMMON and the accepted overlays force them to be.
-- An overlay is called out of bounds exactly when one of its subscripts is. Any other is refused
-  only if no layout could keep it along with COMMON and the overlays accepted before it.
-- The distance that goes with each statement of a chain is the one that the statement gives.
-- The names given to `--routine` choose just those routines, whatever their case. They're refused
-  exactly when one of them is no routine's name.
-- A block gets a map exactly when it has a chosen variable. The map has all its chosen variables and
-  no others, at their solved places and full sizes. The same goes for local variables that are
-  joined.
-- No division cuts through any routine's variable, chosen or not, and a block that has a
-  contradiction gets none. Any other block that's shown has one at every byte inside it where some
-  routine's variable starts and none is cut.
-- A division gets a caution exactly when some routine's variable starts at or after it and is
-  aligned, but wouldn't be if counted from there.
-- Every byte that two chosen variables share is in a row of aliases, unless they have the same name,
-  place, type and bounds. A row has every chosen variable that's on its bytes and no other, and it's
-  flagged exactly when an integer and a float are among them.
-- No integer over a float is missed, whichever routines are chosen. The list "Flagged in the full
-  map, but not above" has exactly the bytes where there's one that no row flags.
-- A block that's shown gets a warning exactly when some routine's variable in it isn't aligned, and
-  the warning is about such a variable. Local storage gets none. "Warning in the full map, but not
-  above" names exactly the blocks that have such a variable and aren't shown.
-- Given a byte of an array, the program finds the subscripts of the element that holds it.
+These are proved:
+- **Members.** A variable's size is that of all its elements. Each COMMON member follows those that
+  its routine listed earlier, with no gap if packed, or the least gap that aligns it if padded.
+- **Overlays.** Every accepted overlay puts its two elements at exactly the same byte, and variables
+  are joined only as COMMON and those overlays force them to be. An overlay is refused only if a
+  subscript is out of bounds, or no layout could keep it with COMMON and those accepted before it.
+- **Chains.** The distance that goes with each statement is the one that the statement gives.
+- **Maps.** A block gets a map exactly when it has a chosen variable, and the map has just its
+  chosen variables, at their solved places. The same goes for local variables that are joined.
+- **Aliases.** Every byte that two chosen variables share is in a row, unless they have the same
+  name, place, type and bounds. A row has just the chosen variables that are on its bytes.
+- **Flags.** A row is flagged exactly when it has an integer and a float. "Flagged in the full map,
+  but not above" lists exactly the bytes that have both, and that no row flags.
+- **Divisions.** No division cuts through any routine's variable, and a block with a contradiction
+  gets none. Any other block that's shown has one wherever a variable starts inside it and none is
+  cut.
+- **Warnings and cautions.** A block gets a warning, or is named as having one if it isn't shown,
+  exactly when some variable in it isn't aligned. A division gets a caution exactly when
+  [Padding](#padding) says that it does.
 
-Checked on every call, so that the program stops if either is ever false:
-- A chain's distances add up to a conflict. It's proved that if they do, no layout keeps all the
-  statements that are shown.
-- The solver accepts every COMMON member. It's proved that each then lies where it was put.
+Two things are checked on every call, so the program stops if either is ever false. One is that a
+chain's distances add up to a conflict, in which case it's proved that no layout keeps all its
+statements. The other is that the solver accepts every COMMON member.
 
-Only tested:
-- Reading the declarations, which includes giving each name its routine, type and bounds, and
-  stopping at a statement that isn't understood or an END that isn't its routine's.
-- That no declaration is passed over, that each `--include` is a folder, which file an INCLUDE
-  finds, and that every place that's cited is its statement's true file and line.
-- That a chain is always found, has the refused overlay, and blames no other that was refused or
+These are only tested:
+- **Reading.** That covers each name's type and bounds, each type's alignment, which statements are
+  passed over or stop the run, which file an INCLUDE finds, and the file and line that are cited.
+- **Printing.** That covers the text, its order and its counts, and that every contradiction and
+  every row of variables is printed.
+- **Chains.** One is always found, has the refused overlay, and blames no other that was refused or
   comes later.
-- That every contradiction and every row of variables gets printed.
-- That a packed block has no unused bytes, and so no safe place but where a variable starts. That no
-  division is proposed at either end of a block, or in padding where no variable starts.
-- That with `--align`, dividing where there's no caution moves no variable within its part.
-- Each type's alignment, that `--align` turns padding on, and that padding counts toward the limit of
-  2^63 bytes.
-- That a block has at most one warning, and that it names the first row that isn't aligned. That the
-  hidden blocks with warnings are named once each, and in order.
-- That a report with no warning is the same with `--align`, whichever routines are chosen.
-- That `--routine` passes its names on, and leaves the contradictions, the summary, and the blocks'
-  order and sizes as they were. That choosing every routine gives the same report as choosing none.
-- The printed text, with its line numbers, headings, names, byte ranges, sizes and counts. That
-  includes which elements a row of aliases names, and writing out the flags, warnings, divisions and
-  cautions that were proved.
-- The exit codes, and that nothing overflows or panics.
+- **Divisions.** None is proposed at either end of a block, or where no variable starts. A packed
+  block has no unused bytes to divide at. With `--align`, dividing where there's no caution
+  moves no variable within its part.
+- **Options.** Each has the effect that's described above. In particular, a report with no warning
+  is the same with `--align`, and `--routine` leaves the contradictions and the summary alone.
+- **Exits.** The exit codes are right, and nothing overflows or panics.
 
-On generated programs, packed and padded, in full and narrowed, every row of the map and the summary
-are compared with a slow model's, and each line of a chain is checked against the statement that it
-cites. The same programs are read in both forms, and with unsupported statements put in. They're
-also mixed with statements to pass over and scattered among included files, and must then give the
-same report, with the places that their lines went to. Nothing is compared with a Fortran compiler.
+The tests compare the reports for generated programs with a slow model's, packed and padded, in full
+and narrowed. They also respell those programs in both forms, mix in other statements and scatter
+them among included files. Nothing is compared with a Fortran compiler.

@@ -7,7 +7,7 @@ cd "$(dirname "$0")/.."
 check() {
   code=0
   actual=$("$PROGRAM" $2) || code=$?
-  expected=$(sed -n "\\|^\\$ overlay $2\$|,/^\`\`\`/p" README.md | sed '1d;$d')
+  expected=$(sed -n "\\|^\\$ tmp/overlay $2\$|,/^\`\`\`/p" README.md | sed '1d;$d')
   if [ "$code" != "$1" ] || [ "$actual" != "$expected" ]; then
     echo "$2 exited with $code, and printed:"
     echo "$actual"
