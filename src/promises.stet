@@ -11,6 +11,7 @@ import ./resolution { Resolution }
 import ./spans { Span }
 import ./wording { HiddenFlags }
 
+// Each `wrote_every` is the body of a claim on `report.write`, whose comment puts it in words.
 pub spec fn wrote_every_map(listing: Listing, resolved: Resolution, choice: Choice) -> Bool {
   every number in 0..listing.variables.size {
     if is_shared(listing, resolved, number) and is_chosen(listing, choice, number) {
